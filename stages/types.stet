@@ -1,0 +1,41 @@
+// The types that a value can have.
+
+// Each is named as it is in GLSL, apart from the textures. A float or a vector is one column, and a
+// texture has none, since it can only be sampled.
+pub table Type | rows: u8 | columns: u8 | glsl: Str = name {
+  float        | 1        | 1
+  vec2         | 2        | 1
+  vec3         | 3        | 1
+  vec4         | 4        | 1
+  mat2         | 2        | 2
+  mat3         | 3        | 3
+  mat4         | 4        | 4
+  texture_2d   | 0        | 0           | "sampler2D"
+  texture_3d   | 0        | 0           | "sampler3D"
+  texture_cube | 0        | 0           | "samplerCube"
+}
+
+// How many numbers a value of this type holds.
+pub fn Type.components(self) -> Size { Int(@rows) * @columns }
+
+// A float counts as a vector of one component.
+internal fn Type.is_vector(self) -> Bool { @columns == 1 }
+
+internal fn Type.is_matrix(self) -> Bool { @columns > 1 }
+
+internal fn Type.is_texture(self) -> Bool { @columns == 0 }
+
+pub table vector_of(size: Int) -> Type? {
+  1    => :float
+  2    => :vec2
+  3    => :vec3
+  4    => :vec4
+  else => none
+}
+
+pub table matrix_of(size: Int) -> Type? {
+  2    => :mat2
+  3    => :mat3
+  4    => :mat4
+  else => none
+}
