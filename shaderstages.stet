@@ -2,8 +2,13 @@
 
 pub module
 
+import ./stages/graphs
 import ./stages/operations
+import ./stages/problems
 import ./stages/types
 
+pub type Graph = graphs.Graph
+pub type Value = graphs.Value
 pub type Type = types.Type
 pub type Operation = operations.Operation
+pub type Problem = problems.Problem

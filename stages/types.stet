@@ -25,7 +25,11 @@ internal fn Type.is_matrix(self) -> Bool { @columns > 1 }
 
 internal fn Type.is_texture(self) -> Bool { @columns == 0 }
 
-pub table vector_of(size: Int) -> Type? {
+internal fn Type.column_type(self) -> Type {
+  vector_of(@rows) else panic("a texture has no columns")
+}
+
+internal table vector_of(size: Int) -> Type? {
   1    => :float
   2    => :vec2
   3    => :vec3
@@ -33,7 +37,7 @@ pub table vector_of(size: Int) -> Type? {
   else => none
 }
 
-pub table matrix_of(size: Int) -> Type? {
+internal table matrix_of(size: Int) -> Type? {
   2    => :mat2
   3    => :mat3
   4    => :mat4

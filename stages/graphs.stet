@@ -1,0 +1,140 @@
+// Builds a graph of expressions, and refuses any that GLSL wouldn't compile.
+import fnv
+import splitmix
+import ./nodes { Kind, Node }
+import ./operations { Operation }
+import ./problems { Problem }
+import ./types { Type, matrix_of, vector_of }
+
+// Stands for one expression of a graph. The stamp is a hash of the whole expression, by which
+// another graph can tell that the value isn't its own.
+pub type Value { id: Size, stamp: u64, pub readonly type: Type }
+
+pub Value is Equal
+
+// An expression that's built twice is stored once. A call that fails adds nothing.
+pub type Graph {
+  internal readonly nodes: List<Node> = [],
+  stamps: List<u64> = [],
+  ids: Map<Node, Size> = Map(),
+  inputs: Map<Text, Size> = Map(),
+}
+
+pub fn Graph.new() -> Graph { Graph {} }
+
+// Declares a value that the caller supplies for each vertex.
+pub fn Graph.attribute(edit self, name: Str, type: Type) -> Value fails Problem {
+  if type.is_texture() { fail Problem.wrong_types("attribute", [type]) }
+  @declare(name, :attribute(name), type)
+}
+
+// Declares a value that's shared by a whole draw call, which GLSL calls a uniform.
+pub fn Graph.setting(edit self, name: Str, type: Type) -> Value fails Problem {
+  @declare(name, :setting(name), type)
+}
+
+pub fn Graph.texture(edit self, name: Str, type: Type = :texture_2d) -> Value fails Problem {
+  if not type.is_texture() { fail Problem.wrong_types("texture", [type]) }
+  @setting(name, type)
+}
+
+pub fn Graph.number(edit self, number: F32) -> Value fails Problem {
+  if not number.is_finite() { fail Problem.not_finite }
+  @intern(:number(number.bits()), :float, [])
+}
+
+// A constant of one to four components.
+pub fn Graph.vector(edit self, numbers: [F32]) -> Value fails Problem {
+  if vector_of(numbers.size) is none {
+    fail Problem.wrong_types("vector", numbers.map(_ => :float))
+  }
+
+  if not numbers.all(number => number.is_finite()) { fail Problem.not_finite }
+  @apply(:join, numbers.map(number => @number(number)))
+}
+
+pub fn Graph.apply(edit self, operation: Operation, operands: [Value]) -> Value fails Problem {
+  ids = operands.map(operand => @id_of(operand))
+  types = operands.map(operand => operand.type)
+  type = operation.result_type(types) else fail Problem.wrong_types(operation.name, types)
+  @intern(:apply(operation), type, ids)
+}
+
+// Picks a vector's components by letters from "xyzw" or from "rgba", as in "zyx". A float has only
+// an x, so "xxx" spreads it over a vec3.
+pub fn Graph.swizzle(edit self, vector: Value, letters: Str) -> Value fails Problem {
+  id = @id_of(vector)
+  if not vector.type.is_vector() { fail Problem.wrong_types("swizzle", [vector.type]) }
+
+  size = vector.type.rows
+  is_spelled = ["xyzw", "rgba"].any(set => letters.bytes.all(letter => set[..size].has(letter)))
+  picked = if is_spelled { vector_of(letters.size) } else { none }
+  type = picked else fail Problem.no_such_part(vector.type, "\"{letters}\"")
+
+  // GLSL ES can't swizzle a float.
+  if vector.type is :float { return @apply(:join, List.filled(letters.size, vector)) }
+  @intern(:swizzle(letters), type, [id])
+}
+
+// Columns are numbered from 0.
+pub fn Graph.column(edit self, matrix: Value, index: Int) -> Value fails Problem {
+  id = @id_of(matrix)
+  if not matrix.type.is_matrix() { fail Problem.wrong_types("column", [matrix.type]) }
+  if not 0 <= index < matrix.type.columns {
+    fail Problem.no_such_part(matrix.type, "column {index}")
+  }
+
+  @intern(:column(index), matrix.type.column_type(), [id])
+}
+
+// The first `size` rows and columns of a matrix, such as a transform without its translation.
+pub fn Graph.upper_left(edit self, matrix: Value, size: Int) -> Value fails Problem {
+  id = @id_of(matrix)
+  if not matrix.type.is_matrix() { fail Problem.wrong_types("upper_left", [matrix.type]) }
+  corner = if size <= matrix.type.rows { matrix_of(size) } else { none }
+  type = corner else fail Problem.no_such_part(matrix.type, "corner of size {size}")
+  @intern(:upper_left, type, [id])
+}
+
+// Returns the position of a value's node.
+internal fn Graph.id_of(self, value: Value) -> Size {
+  if @stamps.get(value.id) != value.stamp { fail Problem.foreign_value }
+  value.id
+}
+
+fn Graph.declare(edit self, name: Str, take kind: Kind, type: Type) -> Value {
+  if not is_name(name) { fail Problem.invalid_name(name) }
+  if @inputs.get(name) is some(id) and (@nodes[id].kind != kind or @nodes[id].type != type) {
+    fail Problem.name_in_use(name)
+  }
+
+  value = @intern(kind, type, [])
+  @inputs[name] = value.id
+  value
+}
+
+// Finds the node, or adds it.
+fn Graph.intern(edit self, take kind: Kind, type: Type, take operands: List<Size>) -> Value {
+  node = Node { kind, type, operands }
+  if @ids.get(node) is some(id) { return Value { id, stamp: @stamps[id], type } }
+
+  var stamp = fnv.hash_64("{node.kind} {type}")
+  for operand in node.operands { stamp = splitmix.mix(stamp) +% @stamps[operand] }
+
+  id = @nodes.size
+  @ids[node] = id
+  @stamps.push(stamp)
+  @nodes.push(node)
+  Value { id, stamp, type }
+}
+
+// GLSL ES allows 1024 characters in an identifier, and a name gets a prefix of two.
+const max_name_size = 1022
+
+// GLSL reserves identifiers with two underscores in a row, and the prefix ends with one.
+fn is_name(name: Str) -> Bool {
+  1 <= name.size <= max_name_size
+    and name[0].is_letter()
+    and name.bytes.all(byte => byte.is_letter() or byte.is_digit() or byte == '_')
+    and not name.contains("__")
+}

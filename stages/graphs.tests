@@ -1,0 +1,71 @@
+test "an expression that's built twice is stored once" {
+  var g = Graph.new()
+  first = g.apply(:add, [g.attribute("uv", :vec2), g.vector([1.0, 2.0])])
+  size = g.nodes.size
+  expect g.apply(:add, [g.attribute("uv", :vec2), g.vector([1.0, 2.0])]) == first
+  expect g.nodes.size == size and first.type == :vec2
+  expect g.number(0.0) != g.number(-0.0)
+}
+
+test "a name stands for one input" {
+  var g = Graph.new()
+  _ = g.attribute("color", :vec3)
+  expect g.attribute("color", :vec4) fails :name_in_use("color")
+  expect g.setting("color", :vec3) fails :name_in_use("color")
+  expect g.texture("color") fails :name_in_use("color")
+}
+
+test "a name can't break the source text" {
+  var g = Graph.new()
+  name = each("", "1a", "_a", "a__b", "a b", "a;", "é", "a\n", "a".repeat(1023))
+  expect g.setting(name, :float) fails :invalid_name(_)
+  expect g.nodes.is_empty()
+}
+
+test "mistakes in types are refused" {
+  var g = Graph.new()
+  uv = g.attribute("uv", :vec2)
+  normal = g.attribute("normal", :vec3)
+  expect g.apply(:dot, [uv, normal]) fails :wrong_types("dot", [:vec2, :vec3])
+  expect g.attribute("image", :texture_2d) fails :wrong_types(_, _)
+  expect g.texture("image", :vec4) fails :wrong_types(_, _)
+  expect g.vector([]) fails :wrong_types(_, _)
+  expect g.vector([1.0, 2.0, 3.0, 4.0, 5.0]) fails :wrong_types(_, _)
+  expect g.number(each(F32.infinity(), F32.nan())) fails :not_finite
+  expect g.vector([1.0, F32.nan()]) fails :not_finite
+  expect g.nodes.size == 2
+}
+
+test "a swizzle picks only components that exist" {
+  var g = Graph.new()
+  normal = g.attribute("normal", :vec3)
+  expect g.swizzle(normal, "zx").type == :vec2 and g.swizzle(normal, "bgrr").type == :vec4
+  expect g.swizzle(g.swizzle(normal, "y"), "xxx").type == :vec3
+  expect g.swizzle(normal, each("", "w", "a", "xg", "xxxxx", "é")) fails :no_such_part(:vec3, _)
+  expect g.swizzle(g.setting("model", :mat4), "x") fails :wrong_types(_, _)
+}
+
+test "a matrix has only its own columns and corners" {
+  var g = Graph.new()
+  model = g.setting("model", :mat3)
+  expect g.column(model, 2).type == :vec3 and g.upper_left(model, 2).type == :mat2
+  expect g.column(model, each(-1, 3)) fails :no_such_part(:mat3, _)
+  expect g.upper_left(model, each(1, 4)) fails :no_such_part(:mat3, _)
+  expect g.column(g.number(1.0), 0) fails :wrong_types(_, _)
+  expect g.upper_left(g.texture("image"), 2) fails :wrong_types(_, _)
+}
+
+test "a value from another graph is refused, but a copy accepts what it was copied with" {
+  var g = Graph.new(), empty = Graph.new()
+  time = g.setting("time", :float)
+  var variant = copy g
+  sine = g.apply(:sin, [time])
+  _ = variant.apply(:cos, [time])
+  expect variant.apply(:abs, [sine]) fails :foreign_value
+  expect empty.apply(:abs, [time]) fails :foreign_value
+}
+
+test "a problem says what was wrong" {
+  expect "{Problem.wrong_types("dot", [:vec2, :vec3])}" == "dot doesn't accept (vec2, vec3)"
+  expect "{Problem.no_such_part(:mat3, "column 3")}" == "a mat3 has no column 3"
+}

@@ -1,0 +1,25 @@
+// Everything that the package can refuse.
+import ./types { Type }
+
+pub type Problem =
+  | invalid_name(name: Text)
+  | name_in_use(name: Text)
+  | wrong_types(call: Text, types: List<Type>)
+  | no_such_part(type: Type, part: Text)
+  | not_finite
+  | foreign_value
+
+pub Problem is Shown {
+  fn text(self) -> Text {
+    match self {
+      :invalid_name(name) => "\"{name}\" can't be a name. Use up to 1022 ASCII letters, digits and "
+        + "single underscores, and start with a letter"
+      :name_in_use(name) => "\"{name}\" is already the name of a different input"
+      :wrong_types(call, types) =>
+        "{call} doesn't accept ({types.map(type => type.name).join(", ")})"
+      :no_such_part(type, part) => "a {type} has no {part}"
+      :not_finite => "a constant has to be a finite number"
+      :foreign_value => "that value came from another graph"
+    }
+  }
+}
