@@ -3,6 +3,7 @@
 pub module
 
 import ./stages/graphs
+import ./stages/nodes
 import ./stages/operations
 import ./stages/problems
 import ./stages/types
@@ -10,5 +11,6 @@ import ./stages/types
 pub type Graph = graphs.Graph
 pub type Value = graphs.Value
 pub type Type = types.Type
+pub type Rate = nodes.Rate
 pub type Operation = operations.Operation
 pub type Problem = problems.Problem

@@ -1,14 +1,14 @@
 // Builds a graph of expressions, and refuses any that GLSL wouldn't compile.
 import fnv
 import splitmix
-import ./nodes { Kind, Node }
+import ./nodes { Kind, Node, Rate }
 import ./operations { Operation }
 import ./problems { Problem }
 import ./types { Type, matrix_of, vector_of }
 
 // Stands for one expression of a graph. The stamp is a hash of the whole expression, by which
 // another graph can tell that the value isn't its own.
-pub type Value { id: Size, stamp: u64, pub readonly type: Type }
+pub type Value { id: Size, stamp: u64, pub readonly type: Type, pub readonly rate: Rate }
 
 pub Value is Equal
 
@@ -96,6 +96,31 @@ pub fn Graph.upper_left(edit self, matrix: Value, size: Int) -> Value fails Prob
   @intern(:upper_left, type, [id])
 }
 
+// The pixel's place in the window, which is GLSL's gl_FragCoord.
+pub fn Graph.pixel_position(edit self) -> Value { @intern(:pixel_position, :vec4, []) }
+
+// Asks for a value to be worked out at each vertex and interpolated, even if it isn't linear. That
+// changes the picture, as per-vertex lighting does.
+pub fn Graph.per_vertex(edit self, value: Value) -> Value fails Problem {
+  id = @vertex_id_of(value)
+  if value.type.is_texture() { fail Problem.wrong_types("per_vertex", [value.type]) }
+  @intern(:per_vertex, value.type, [id])
+}
+
+// Returns the same value, but whatever is calculated from it stays in the pixel program.
+pub fn Graph.per_pixel(edit self, value: Value) -> Value fails Problem {
+  id = @id_of(value)
+  if value.type.is_texture() { fail Problem.wrong_types("per_pixel", [value.type]) }
+  @intern(:per_pixel, value.type, [id])
+}
+
+// Returns the position of a value's node, for a value that the vertex program has to work out.
+internal fn Graph.vertex_id_of(self, value: Value) -> Size {
+  id = @id_of(value)
+  if @nodes[id].is_pixel_only { fail Problem.pixel_only }
+  id
+}
+
 // Returns the position of a value's node.
 internal fn Graph.id_of(self, value: Value) -> Size {
   if @stamps.get(value.id) != value.stamp { fail Problem.foreign_value }
@@ -115,8 +140,8 @@ fn Graph.declare(edit self, name: Str, take kind: Kind, type: Type) -> Value {
 
 // Finds the node, or adds it.
 fn Graph.intern(edit self, take kind: Kind, type: Type, take operands: List<Size>) -> Value {
-  node = Node { kind, type, operands }
-  if @ids.get(node) is some(id) { return Value { id, stamp: @stamps[id], type } }
+  node = Node.after(@nodes, kind, type, operands)
+  if @ids.get(node) is some(id) { return @value_at(id) }
 
   var stamp = fnv.hash_64("{node.kind} {type}")
   for operand in node.operands { stamp = splitmix.mix(stamp) +% @stamps[operand] }
@@ -125,7 +150,11 @@ fn Graph.intern(edit self, take kind: Kind, type: Type, take operands: List<Size
   @ids[node] = id
   @stamps.push(stamp)
   @nodes.push(node)
-  Value { id, stamp, type }
+  @value_at(id)
+}
+
+internal fn Graph.value_at(self, id: Size) -> Value {
+  Value { id, stamp: @stamps[id], type: @nodes[id].type, rate: @nodes[id].rate }
 }
 
 // GLSL ES allows 1024 characters in an identifier, and a name gets a prefix of two.

@@ -69,3 +69,52 @@ test "a problem says what was wrong" {
   expect "{Problem.wrong_types("dot", [:vec2, :vec3])}" == "dot doesn't accept (vec2, vec3)"
   expect "{Problem.no_such_part(:mat3, "column 3")}" == "a mat3 has no column 3"
 }
+
+// Applies an operation to floats that have these rates.
+fn rate_of(operation: Operation, rates: [Rate]) -> Rate {
+  var g = Graph.new()
+  operands = rates.map(rate => match rate {
+    :constant => g.number(2.0)
+    :draw => g.setting("time", :float)
+    :vertex => g.attribute("height", :float)
+    :pixel => g.swizzle(g.pixel_position(), "x")
+  })
+
+  g.apply(operation, operands).rate
+}
+
+test rate_of {
+  :sin, [:constant]                 => :constant
+  :pow, [:constant, :draw]          => :draw
+  :sin, [:vertex]                   => :pixel
+  :add, [:vertex, :vertex]          => :vertex
+  :add, [:vertex, :pixel]           => :pixel
+  :multiply, [:draw, :vertex]       => :vertex
+  :multiply, [:vertex, :vertex]     => :pixel
+  :divide, [:vertex, :draw]         => :vertex
+  :divide, [:draw, :vertex]         => :pixel
+  :mix, [:vertex, :vertex, :draw]   => :vertex
+  :mix, [:constant, :draw, :vertex] => :vertex
+  :mix, [:draw, :vertex, :vertex]   => :pixel
+  :reflect, [:vertex, :draw]        => :vertex
+  :reflect, [:draw, :vertex]        => :pixel
+  :dx, [:draw]                      => :pixel
+}
+
+test "the caller can ask for either stage" {
+  var g = Graph.new()
+  normal = g.attribute("normal", :vec3)
+  unit = g.apply(:normalize, [normal])
+  expect unit.rate == :pixel and g.per_vertex(unit).rate == :vertex
+  expect g.apply(:negate, [g.per_pixel(normal)]).rate == :pixel
+  expect g.per_vertex(g.texture("image")) fails :wrong_types(_, _)
+  expect g.per_pixel(g.texture("image")) fails :wrong_types(_, _)
+}
+
+test "what only a pixel has can't be asked of a vertex" {
+  var g = Graph.new()
+  uv = g.attribute("uv", :vec2)
+  for source in [g.pixel_position(), g.apply(:dx, [uv]), g.apply(:dy, [uv]), g.per_pixel(uv)] {
+    expect g.per_vertex(g.apply(:length, [source])) fails :pixel_only
+  }
+}

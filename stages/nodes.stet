@@ -10,5 +10,57 @@ internal type Kind =
   | swizzle(letters: Text)
   | column(index: Int)
   | upper_left
+  | pixel_position
+  | per_vertex
+  | per_pixel
 
-internal data Node { kind: Kind, type: Type, operands: List<Size> }
+// How often a value has to be worked out for a pixel to see it, from the rarest to the most often.
+pub type Rate =
+  | constant
+  | draw    // It depends on settings, and is the same all over a triangle.
+  | vertex  // Working it out at the corners and interpolating gives the right answer.
+  | pixel
+
+internal fn Rate.varies(self) -> Bool { self is :vertex | :pixel }
+
+// A vertex program can work out a value whose rate is `pixel`, for a position or when the caller
+// asks, unless the value is also pixel-only.
+internal data Node { kind: Kind, type: Type, operands: List<Size>, rate: Rate, is_pixel_only: Bool }
+
+// Makes the node that would follow `earlier`, and infers how often it varies.
+internal fn Node.after(
+  earlier: [Node],
+  take kind: Kind,
+  type: Type,
+  take operands: List<Size>,
+) -> Node {
+  rate = infer_rate(kind, operands.map(id => earlier[id].rate))
+  is_pixel_only = kind.is_pixel_only() or operands.any(id => earlier[id].is_pixel_only)
+  Node { kind, type, operands, rate, is_pixel_only }
+}
+
+internal fn Kind.is_pixel_only(self) -> Bool {
+  self is :pixel_position | :per_pixel or (self is :apply(operation) and operation.is_pixel_only)
+}
+
+fn infer_rate(kind: Kind, operands: [Rate]) -> Rate {
+  match kind {
+    :number(_) => :constant
+    :setting(_) => :draw
+    :attribute(_) | :per_vertex => :vertex
+    :pixel_position | :per_pixel => :pixel
+    :swizzle(_) | :column(_) | :upper_left => fastest(operands)
+    :apply(operation) => {
+      rate = fastest(operands)
+      is_nonlinear =
+        rate is :vertex and not operation.is_linear(operands.map(each => each.varies()))
+      if operation.is_pixel_only or is_nonlinear { :pixel } else { rate }
+    }
+  }
+}
+
+fn fastest(rates: [Rate]) -> Rate {
+  if rates.has(:pixel) { return :pixel }
+  if rates.has(:vertex) { return :vertex }
+  if rates.has(:draw) { :draw } else { :constant }
+}

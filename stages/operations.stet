@@ -1,4 +1,4 @@
-// The calculations that a graph can hold, and the types that each accepts.
+// The calculations that a graph can hold, the types that each accepts, and when it's linear.
 import ./types { Type, matrix_of, vector_of }
 
 // Operations that share a signature accept the same types of operand.
@@ -18,51 +18,68 @@ type Signature =
   | sample
   | sample_level
 
-// Each means what it does in GLSL.
-pub table Operation | signature: Signature {
-  add               | :arithmetic
-  subtract          | :arithmetic
-  multiply          | :product
-  divide            | :arithmetic
-  negate            | :negation
-  abs               | :each(1)
-  sign              | :each(1)
-  floor             | :each(1)
-  ceil              | :each(1)
-  fract             | :each(1)
-  sqrt              | :each(1)
-  exp               | :each(1)
-  log               | :each(1)
-  sin               | :each(1)
-  cos               | :each(1)
-  tan               | :each(1)
-  asin              | :each(1)
-  acos              | :each(1)
-  atan2             | :each(2)
-  pow               | :each(2)
-  mod               | :each(2)
-  min               | :each(2)
-  max               | :each(2)
-  step              | :each(2)
-  clamp             | :each(3)
-  mix               | :each(3)
-  smoothstep        | :each(3)
-  length            | :measure(1)
-  distance          | :measure(2)
-  dot               | :measure(2)
-  cross             | :cross
-  normalize         | :same(1)
-  reflect           | :same(2)
-  refract           | :refraction
-  join              | :join
-  matrix            | :matrix
-  transpose         | :matrix_to_matrix
-  inverse           | :matrix_to_matrix
-  determinant       | :matrix_to_float
-  sample            | :sample
-  sample_level      | :sample_level
-  dx                | :each(1)
-  dy                | :each(1)
+// Which operands may vary across a triangle while the result stays linear in them. As is usual in
+// graphics, "linear" allows for adding something that doesn't vary.
+type Linearity = in_all | in_any_one | in_first | in_ends_or_weight | in_none
+
+// Each means what it does in GLSL, where dx and dy are dFdx and dFdy.
+pub table Operation | signature: Signature | linearity: Linearity = :in_none
+    | is_pixel_only: Bool = false {
+  add          | :arithmetic       | :in_all
+  subtract     | :arithmetic       | :in_all
+  multiply     | :product          | :in_any_one
+  divide       | :arithmetic       | :in_first
+  negate       | :negation         | :in_all
+  abs          | :each(1)
+  sign         | :each(1)
+  floor        | :each(1)
+  ceil         | :each(1)
+  fract        | :each(1)
+  sqrt         | :each(1)
+  exp          | :each(1)
+  log          | :each(1)
+  sin          | :each(1)
+  cos          | :each(1)
+  tan          | :each(1)
+  asin         | :each(1)
+  acos         | :each(1)
+  atan2        | :each(2)
+  pow          | :each(2)
+  mod          | :each(2)
+  min          | :each(2)
+  max          | :each(2)
+  step         | :each(2)
+  clamp        | :each(3)
+  mix          | :each(3)          | :in_ends_or_weight
+  smoothstep   | :each(3)
+  length       | :measure(1)
+  distance     | :measure(2)
+  dot          | :measure(2)       | :in_any_one
+  cross        | :cross            | :in_any_one
+  normalize    | :same(1)
+  reflect      | :same(2)          | :in_first
+  refract      | :refraction
+  join         | :join             | :in_all
+  matrix       | :matrix           | :in_all
+  transpose    | :matrix_to_matrix | :in_all
+  inverse      | :matrix_to_matrix
+  determinant  | :matrix_to_float
+  sample       | :sample
+  sample_level | :sample_level
+  dx           | :each(1)          | _ | true
+  dy           | :each(1)          | _ | true
+}
+
+// Whether it makes no difference if this operation is done before interpolation or after it, given
+// which of its operands are interpolated.
+internal fn Operation.is_linear(self, varies: [Bool]) -> Bool {
+  match (@linearity, varies) {
+    (:in_all, _) => true
+    (:in_any_one, [first, second]) => not (first and second)
+    (:in_first, [_, second]) => not second
+    (:in_ends_or_weight, [from, to, weight]) => not (weight and (from or to))
+    else => false
+  }
 }
 
 // Returns the type of the result, or none if the operation doesn't accept these operands.

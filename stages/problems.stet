@@ -8,6 +8,7 @@ pub type Problem =
   | no_such_part(type: Type, part: Text)
   | not_finite
   | foreign_value
+  | pixel_only
 
 pub Problem is Shown {
   fn text(self) -> Text {
@@ -20,6 +21,8 @@ pub Problem is Shown {
       :no_such_part(type, part) => "a {type} has no {part}"
       :not_finite => "a constant has to be a finite number"
       :foreign_value => "that value came from another graph"
+      :pixel_only =>
+        "a vertex can't use a value that comes from dx, dy, pixel_position or per_pixel"
     }
   }
 }
