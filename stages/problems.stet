@@ -9,6 +9,7 @@ pub type Problem =
   | not_finite
   | foreign_value
   | pixel_only
+  | too_many_slots(needed: Int, limit: Int)
 
 pub Problem is Shown {
   fn text(self) -> Text {
@@ -23,6 +24,8 @@ pub Problem is Shown {
       :foreign_value => "that value came from another graph"
       :pixel_only =>
         "a vertex can't use a value that comes from dx, dy, pixel_position or per_pixel"
+      :too_many_slots(needed, limit) =>
+        "the stages need {needed.with_noun("slot", "slots")} between them, but max_slots is {limit}"
     }
   }
 }
