@@ -3,6 +3,7 @@
 pub module
 
 import ./stages/graphs
+import ./stages/inputs
 import ./stages/nodes
 import ./stages/operations
 import ./stages/problems
@@ -14,3 +15,6 @@ pub type Type = types.Type
 pub type Rate = nodes.Rate
 pub type Operation = operations.Operation
 pub type Problem = problems.Problem
+pub type Input = inputs.Input
+pub type InputKind = inputs.InputKind
+pub type Programs = graphs.Programs

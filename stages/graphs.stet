@@ -1,8 +1,14 @@
 // Builds a graph of expressions, and refuses any that GLSL wouldn't compile.
+part splitting
+
 import fnv
 import splitmix
+import ./glsl
+import ./inputs { Input, list_inputs }
 import ./nodes { Kind, Node, Rate }
 import ./operations { Operation }
+import ./packing { pack }
+import ./placement { place }
 import ./problems { Problem }
 import ./types { Type, matrix_of, vector_of }
 
@@ -115,7 +121,7 @@ pub fn Graph.per_pixel(edit self, value: Value) -> Value fails Problem {
 }
 
 // Returns the position of a value's node, for a value that the vertex program has to work out.
-internal fn Graph.vertex_id_of(self, value: Value) -> Size {
+fn Graph.vertex_id_of(self, value: Value) -> Size {
   id = @id_of(value)
   if @nodes[id].is_pixel_only { fail Problem.pixel_only }
   id
@@ -153,7 +159,7 @@ fn Graph.intern(edit self, take kind: Kind, type: Type, take operands: List<Size
   @value_at(id)
 }
 
-internal fn Graph.value_at(self, id: Size) -> Value {
+fn Graph.value_at(self, id: Size) -> Value {
   Value { id, stamp: @stamps[id], type: @nodes[id].type, rate: @nodes[id].rate }
 }
 

@@ -70,6 +70,8 @@ pub table Operation | signature: Signature | linearity: Linearity = :in_none
   dy           | :each(1)          | _ | true
 }
 
+internal fn Operation.is_by_component(self) -> Bool { @signature is :each(_) }
+
 // Whether it makes no difference if this operation is done before interpolation or after it, given
 // which of its operands are interpolated.
 internal fn Operation.is_linear(self, varies: [Bool]) -> Bool {

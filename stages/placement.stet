@@ -18,8 +18,16 @@ internal fn place(nodes: [Node], position: Size, colors: [Size]) -> Placement {
     if in_pixel[id] and is_cut[id] { carried.push(id) }
   }
 
+  carried.sort_by(id => packing_order(nodes[id].type.components()))
+
   in_vertex = needed_by(nodes, carried + [position], List.filled(nodes.size, false))
   Placement { in_vertex, in_pixel, carried }
+}
+
+// Values that fill whole slots go first, and then those that fill half of one, so that none of
+// those straddles two slots.
+fn packing_order(components: Size) -> Int {
+  if components % 4 == 0 { 0 } else if components == 2 { 1 } else { 2 }
 }
 
 // Marks the results and all that goes into them, without looking behind a node that's given.

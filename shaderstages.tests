@@ -1,0 +1,85 @@
+test "a small graph becomes two programs and a table" {
+  var g = Graph.new()
+  position = g.attribute("position", :vec4)
+  uv = g.apply(:multiply, [g.attribute("uv", :vec2), g.setting("tiling", :float)])
+  shade = g.apply(:max, [g.attribute("tint", :vec3), g.number(0.5)])
+  texel = g.apply(:sample, [g.texture("image"), uv])
+  color = g.apply(:multiply, [texel, g.apply(:join, [shade, g.number(1.0)])])
+  programs = g.split(position, [color])
+
+  expect programs.vertex == """
+    #version 300 es
+    precision highp float;
+
+    layout(location = 0) in vec4 a_position;
+    layout(location = 1) in vec2 a_uv;
+    layout(location = 2) in vec3 a_tint;
+    uniform float u_tiling;
+    out vec4 slot0;
+    out vec4 slot1;
+
+    void main() \{
+      vec2 t3 = a_uv * u_tiling;
+      gl_Position = a_position;
+      slot0 = vec4(t3, a_tint.xy);
+      slot1 = vec4(a_tint.z, 0.0, 0.0, 0.0);
+    }
+
+    """
+  expect programs.pixel == """
+    #version 300 es
+    precision highp float;
+
+    uniform highp sampler2D u_image;
+    in vec4 slot0;
+    in vec4 slot1;
+    layout(location = 0) out vec4 color0;
+
+    void main() \{
+      vec2 t3 = slot0.xy;
+      vec3 a_tint = vec3(slot0.zw, slot1.x);
+      vec3 t6 = max(a_tint, vec3(0.5));
+      vec4 t8 = texture(u_image, t3);
+      vec4 t10 = vec4(t6, 1.0);
+      vec4 t11 = t8 * t10;
+      color0 = t11;
+    }
+
+    """
+  expect programs.slot_count == 2 and programs.carried[0] == uv
+}
+
+test "the table has the inputs that are used, and a matrix takes a location for each column" {
+  var g = Graph.new()
+  _ = g.attribute("unused", :vec2)
+  position = g.apply(:multiply, [g.attribute("model", :mat4), g.attribute("position", :vec4)])
+  color = g.apply(:sample, [g.texture("sky", :texture_cube), g.setting("up", :vec3)])
+  expect g.split(position, [color]).inputs == [
+    Input { name: "model", identifier: "a_model", type: :mat4, kind: :attribute(0) },
+    Input { name: "position", identifier: "a_position", type: :vec4, kind: :attribute(4) },
+    Input { name: "sky", identifier: "u_sky", type: :texture_cube, kind: :texture },
+    Input { name: "up", identifier: "u_up", type: :vec3, kind: :setting },
+  ]
+}
+
+test "too many slots are reported" {
+  var g = Graph.new()
+  colors = List.filled_by(16, index => g.attribute("color{index}", :vec4))
+  expect g.split(colors[0], colors[..15]).slot_count == 15
+  expect g.split(colors[0], colors) fails :too_many_slots(16, 15)
+  expect g.split(colors[0], colors, max_slots: 16).slot_count == 16
+  expect g.split(colors[0], [], max_slots: 0).slot_count == 0
+}
+
+test "the outputs are checked" {
+  var g = Graph.new(), other = Graph.new()
+  position = g.attribute("position", :vec4)
+  uv = g.attribute("uv", :vec2)
+  window = g.pixel_position()
+  foreign = other.setting("color", :vec4)
+  expect g.split(uv, [position]) fails :wrong_types("split", [:vec2, :vec4])
+  expect g.split(position, [uv]) fails :wrong_types("split", [:vec4, :vec2])
+  expect g.split(window, [position]) fails :pixel_only
+  expect g.split(foreign, [position]) fails :foreign_value
+  expect g.split(position, [foreign]) fails :foreign_value
+}
