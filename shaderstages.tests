@@ -83,3 +83,54 @@ test "the outputs are checked" {
   expect g.split(foreign, [position]) fails :foreign_value
   expect g.split(position, [foreign]) fails :foreign_value
 }
+
+test "a constant or a repeated component isn't carried" {
+  var g = Graph.new()
+  position = g.attribute("position", :vec4)
+  tint = g.attribute("tint", :vec3)
+  gray = g.attribute("gray", :float)
+  colors = [g.apply(:join, [tint, g.number(1.0)]), g.swizzle(gray, "xxxx")]
+  expect g.split(position, colors).carried == [tint, gray]
+}
+
+test "only the part of an attribute that's used is carried" {
+  var g = Graph.new()
+  position = g.attribute("position", :vec4)
+  height = g.swizzle(position, "y")
+  color = g.swizzle(g.apply(:sin, [height]), "xxxx")
+  expect g.split(position, [color]).carried == [height]
+}
+
+test "a blur's offsets move to the vertex program only if they fit" {
+  var g = Graph.new()
+  position = g.attribute("position", :vec4)
+  uv = g.apply(:multiply, [g.attribute("uv", :vec2), g.setting("tiling", :vec2)])
+  taps = List.filled_by(8, tap => g.apply(:add, [uv, g.vector([F32(tap), 0.0])]))
+  var color = g.number(0.0)
+  for tap in taps {
+    color = g.apply(:add, [color, g.apply(:sample, [g.texture("image"), tap])])
+  }
+
+  expect g.split(position, [color], max_slots: 4).carried == taps
+
+  // The tiling costs no room, so it still moves.
+  expect g.split(position, [color], max_slots: 3).carried == [uv]
+  expect g.split(position, [color], max_slots: 0) fails :too_many_slots(1, 0)
+}
+
+test "the narrowest place may be between the attributes and the pixel's work" {
+  var g = Graph.new()
+  a = g.attribute("a", :vec4)
+  b = g.attribute("b", :vec4)
+  waist = g.apply(:dot, [g.apply(:add, [a, b]), g.setting("plane", :vec4)])
+  colors = List.filled_by(2, index => g.apply(:multiply, [waist, g.setting("ink{index}", :vec4)]))
+  expect g.split(a, colors, max_slots: 1).carried == [waist]
+}
+
+test "what the caller asked for is never undone to save room" {
+  var g = Graph.new()
+  position = g.attribute("position", :vec4)
+  x = g.swizzle(position, "xxxx")
+  colors = [g.per_vertex(g.apply(:sin, [x])), g.per_vertex(g.apply(:cos, [x]))]
+  expect g.split(position, colors, max_slots: 1) fails :too_many_slots(2, 1)
+}

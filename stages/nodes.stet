@@ -43,6 +43,13 @@ internal fn Kind.is_pixel_only(self) -> Bool {
   self is :pixel_position | :per_pixel or (self is :apply(operation) and operation.is_pixel_only)
 }
 
+internal fn Kind.is_vertex_only(self) -> Bool { self is :attribute(_) | :per_vertex }
+
+// Whether it just moves components around, with no arithmetic.
+internal fn Kind.only_rearranges(self) -> Bool {
+  self is :swizzle(_) | :column(_) | :upper_left | :apply(:join | :matrix | :transpose)
+}
+
 fn infer_rate(kind: Kind, operands: [Rate]) -> Rate {
   match kind {
     :number(_) => :constant

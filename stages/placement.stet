@@ -1,5 +1,7 @@
 // Decides which program works out each node, and which nodes are carried from one to the other.
+import ./cuts { narrowest_cut }
 import ./nodes { Node }
+import ./packing { slots_for }
 
 // The lists of Bools have an item for each node. A node may be worked out in both programs: a
 // setting is never worth a slot, and a position may share a nonlinear step with a color.
@@ -9,8 +11,32 @@ internal data Placement {
   carried: List<Size>,
 }
 
-internal fn place(nodes: [Node], position: Size, colors: [Size]) -> Placement {
-  is_cut = nodes.map(node => node.rate is :vertex)
+// All the linear arithmetic moves to the vertex program, unless its results wouldn't fit in the
+// slots. Then as little as possible is carried, and that may still be too much.
+internal fn place(nodes: [Node], position: Size, colors: [Size], max_slots: Size) -> Placement {
+  wanted = place_by(nodes, position, colors, nodes.map(node => node.rate is :vertex)).carried
+
+  // Picking components apart or putting them together is free, so it's done wherever that saves
+  // room. Nothing is gained by interpolating the 1 of vec4(color, 1).
+  eager_cut = narrowest_cut(nodes, wanted, node => node.kind.only_rearranges())
+  eager = place_by(nodes, position, colors, eager_cut)
+  if slots_for(eager.sizes(nodes)) <= max_slots { return eager }
+
+  thrifty_cut = narrowest_cut(nodes, wanted, node => not node.kind.is_vertex_only())
+  place_by(nodes, position, colors, thrifty_cut)
+}
+
+// The number of components in each carried value.
+internal fn Placement.sizes(self, nodes: [Node]) -> List<Size> {
+  @carried.map(id => nodes[id].type.components())
+}
+
+// Any proposal gives a correct placement, so a mistake in choosing one can only cost slots.
+fn place_by(nodes: [Node], position: Size, colors: [Size], is_proposed: [Bool]) -> Placement {
+  is_cut = List.filled_by(nodes.size, id => {
+    nodes[id].rate is :vertex and (is_proposed[id] or nodes[id].kind.is_vertex_only())
+  })
+
   in_pixel = needed_by(nodes, colors, is_cut)
 
   var carried = List<Size>()

@@ -2,7 +2,7 @@ import ./graphs { Graph, Value }
 
 // Says where each of the values is worked out, when a pixel's color depends on `color`.
 fn stages_of(g: Graph, position: Value, color: Value, values: [Value]) -> List<Text> {
-  placement = place(g.nodes, g.id_of(position), [g.id_of(color)])
+  placement = place(g.nodes, g.id_of(position), [g.id_of(color)], 15)
   values.map(value => {
     id = g.id_of(value)
     if placement.carried.has(id) { return "carried" }

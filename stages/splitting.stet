@@ -25,8 +25,8 @@ pub fn Graph.split(
   types = [position.type] + colors.map(color => color.type)
   if types.any(type => type != :vec4) { fail :wrong_types("split", types) }
 
-  placement = place(@nodes, position_id, color_ids)
-  layout = pack(placement.carried.map(id => @nodes[id].type.components()), max_slots)
+  placement = place(@nodes, position_id, color_ids, max_slots)
+  layout = pack(placement.sizes(@nodes), max_slots)
   inputs = list_inputs(@nodes, placement)
   Programs {
     vertex: glsl.vertex_program(@nodes, placement, layout, inputs, position_id),
