@@ -1,0 +1,220 @@
+// Random graphs, each with one triangle and the colors that one of its pixels should get.
+//
+// This is the plain model. It has no stages: it interpolates the attributes, and whatever the
+// caller asked for by per_vertex, and works out all the rest at the pixel.
+import random
+import shaderstages { Graph, Operation, Programs, Type, Value }
+import ./numbers { Numbers, evaluate, vector, weighted_sum }
+
+// The triangle covers a window of one pixel, and its corners are at different depths.
+const triangle: [[F64; 4]; 3] = [
+  [-1.0, -1.0, 0.0, 1.0],
+  [6.0, -2.0, 0.0, 2.0],
+  [-4.0, 12.0, 0.0, 4.0],
+]
+
+// How much each corner counts at that pixel, on the screen and with perspective allowed for.
+const screen_weights: [F64; 3] = [0.5, 0.25, 0.25]
+pub const weights: [F64; 3] = [8.0 / 11.0, 2.0 / 11.0, 1.0 / 11.0]
+
+// A value, and what it works out to. One that only a pixel has is left without corners.
+pub data Known { value: Value, corners: List<Numbers>, pixel: Numbers }
+
+pub data Scene {
+  graph: Graph,
+  inputs: Map<Text, List<Numbers>>,  // What each input is at each corner.
+  position: Known,
+  colors: List<Known>,
+  pixel_position: Numbers,
+}
+
+pub fn Scene.split(self, max_slots: Size) -> Programs {
+  @graph.split(@position.value, @colors.map(color => color.value), max_slots)
+}
+
+pub fn Scene.fewest_slots(self) -> Size {
+  (@split(0).slot_count) catch e {
+    :too_many_slots(needed, _) = e else panic("{e}")
+    Size(needed)
+  }
+}
+
+type Builder {
+  rng: random.Rng,
+  graph: Graph = Graph.new(),
+  inputs: Map<Text, List<Numbers>> = Map(),
+  known: List<Known> = [],
+}
+
+pub fn random_scene(seed: Int, steps: Size) -> Scene {
+  var builder = Builder { rng: random.new(seed) }
+  builder.add_inputs()
+  for _ in 0..steps { builder.add_step() }
+  builder.finish()
+}
+
+fn Builder.add_inputs(edit self) {
+  for type in Type.all {
+    @add_input("shared_{type}", type, is_attribute: false)
+    if type.components() > 0 and @rng.chance(0.7) {
+      @add_input("own_{type}", type, is_attribute: true)
+    }
+  }
+
+  constant = @random_numbers(:float)
+  @known.push(steady(@graph.number(F32(constant.items[0])), constant))
+  window = @graph.swizzle(@graph.pixel_position(), "xy")
+  @known.push(Known { value: window, corners: [], pixel: vector([0.5, 0.5]) })
+}
+
+fn Builder.add_input(edit self, name: Str, type: Type, is_attribute: Bool) {
+  input = if is_attribute {
+    interpolated(@graph.attribute(name, type), List.filled_by(3, _ => @random_numbers(type)))
+  } else {
+    steady(@graph.setting(name, type), @random_numbers(type))
+  }
+
+  @inputs[name] = input.corners
+  @known.push(input)
+}
+
+// These are all exact in an F32.
+fn Builder.random_numbers(edit self, type: Type) -> Numbers {
+  items = List.filled_by(max(type.components(), 1), _ => F64(@rng.between(-96, 96)) / 64.0)
+  match type {
+    :texture_2d => vector(items + [2.0])
+    :texture_3d => vector(items + [3.0])
+    :texture_cube => vector(items + [6.0])
+    else => Numbers { items, columns: type.columns }
+  }
+}
+
+// These are drawn more often, or few steps would get the chance to move.
+const often: [Operation; 8] = [:add, :subtract, :multiply, :multiply, :divide, :mix, :dot, :join]
+
+// Picks a step, and looks for operands that the graph accepts and that give a stable result.
+fn Builder.add_step(edit self) {
+  kind = @rng.below(14)
+  operation = @pick(if @rng.chance(0.4) { often[..] } else { Operation.all[..] })
+  if operation is :dx | :dy { return }
+
+  for _ in 0..200 {
+    step = @attempt(kind, operation) catch _ { continue }
+    if step is some(known) { return @known.push(known) }
+  }
+}
+
+fn Builder.attempt(edit self, kind: Int, operation: Operation) -> Known? {
+  operands =
+    List.filled_by(if kind < 6 { 1 } else { 1 + @rng.below(4) }, _ => @rng.below(@known.size))
+  first = copy @known[operands[0]]
+  match kind {
+    0 | 1 => {
+      letters = List.filled_by(1 + @rng.below(4), _ => @pick(["x", "y", "z", "w"])).join("")
+      derived(@graph.swizzle(first.value, letters), [first], xs => xs[0].swizzle(letters))
+    }
+    2 => {
+      index = @rng.below(4)
+      derived(@graph.column(first.value, index), [first], xs => xs[0].column(index))
+    }
+    3 => {
+      size = 2 + @rng.below(3)
+      derived(@graph.upper_left(first.value, size), [first], xs => xs[0].upper_left(size))
+    }
+    4 => interpolated(@graph.per_vertex(first.value), first.corners)
+    5 => Known { value: @graph.per_pixel(first.value), corners: [], pixel: first.pixel }
+    else => {
+      value = @graph.apply(operation, operands.map(at => @known[at].value))
+      stable(value, operation, operands.map(at => @known[at]))
+    }
+  }
+}
+
+// The depth comes from a random value, and each color from one or two of the latest.
+fn Builder.finish(edit self) -> Scene {
+  corner = interpolated(@graph.attribute("corner", :vec4), triangle.map(items => vector(items)))
+  @inputs["corner"] = corner.corners
+
+  candidates = @known.filter(known => known.value.type.components() > 0)
+  source = @as_vec4(@pick(candidates.filter(known => not known.corners.is_empty())))
+  mask = steady(@graph.vector([0.0, 0.0, 0.5, 0.0]), vector([0.0, 0.0, 0.5, 0.0]))
+  position = @apply(:add, [corner, @apply(:multiply, [@apply(:sin, [source]), mask])])
+
+  var colors = List<Known>()
+  for _ in 0..1 + @rng.below(3) {
+    terms = List.filled_by(2, _ => @as_vec4(@pick(candidates.last_items(8))))
+    colors.push(if @rng.chance(0.5) { terms[0] } else { @apply(:add, terms) })
+  }
+
+  // A pixel learns its depth and 1 / w, which shows whether the position was right.
+  on_screen = position.corners.map(at => vector([
+    0.5,
+    0.5,
+    0.5 + 0.5 * at.items[2] / at.items[3],
+    1.0 / at.items[3],
+  ]))
+  pixel_position = weighted_sum(on_screen, screen_weights)
+  colors.push(Known { value: @graph.pixel_position(), corners: [], pixel: pixel_position })
+  Scene { graph: @graph, inputs: @inputs, position, colors, pixel_position }
+}
+
+// Every component has some effect on the result.
+fn Builder.as_vec4(edit self, known: Known) -> Known {
+  size = known.pixel.rows()
+  column = if known.pixel.columns == 1 {
+    known
+  } else {
+    scales: [F32; 4] = [1.0, -0.5, 0.25, 0.75]
+    scale = steady(@graph.vector(scales[..size]), vector(scales[..size].map(x => F64(x))))
+    @apply(:multiply, [known, scale])
+  }
+
+  letters = "xyzw"[..size].pad_end(4, 'x')
+  derived(@graph.swizzle(column.value, letters), [column], xs => xs[0].swizzle(letters))
+}
+
+fn Builder.apply(edit self, operation: Operation, operands: [Known]) -> Known {
+  value = @graph.apply(operation, operands.map(operand => operand.value))
+  derived(value, operands, xs => evaluate(operation, xs))
+}
+
+fn Builder.pick<T: Copy>(edit self, items: [T]) -> T { @rng.choice(items) else panic("no items") }
+
+fn steady(value: Value, numbers: Numbers) -> Known {
+  Known { value, corners: List.filled(3, numbers), pixel: numbers }
+}
+
+fn interpolated(value: Value, corners: [Numbers]) -> Known {
+  Known { value, corners, pixel: weighted_sum(corners, weights) }
+}
+
+fn derived(value: Value, operands: [Known], calculate: fn([Numbers]) -> Numbers) -> Known {
+  results = operands_at_each_point(operands).map(xs => calculate(xs))
+  Known { value, corners: results[1..], pixel: results[0] }
+}
+
+// The pixel comes first, and then the corners if there are any.
+fn operands_at_each_point(operands: [Known]) -> List<List<Numbers>> {
+  corner_count = if operands.any(operand => operand.corners.is_empty()) { 0 } else { 3 }
+  corners = List.filled_by(corner_count, at => operands.map(operand => operand.corners[at]))
+  [operands.map(operand => operand.pixel)] + corners
+}
+
+// Leaves out a step that's undefined, huge or close to a jump, since rounding would decide it.
+fn stable(value: Value, operation: Operation, operands: [Known]) -> Known? {
+  for xs in operands_at_each_point(operands) {
+    exact = evaluate(operation, xs)
+    if not exact.items.all(x => x.abs() < 20.0) { return none }
+    for operand in 0..xs.size {
+      for at in 0..operands[operand].value.type.components() {
+        for nudge in [-0.01, 0.01] {
+          var nudged = copy xs
+          nudged[operand].items[at] += nudge
+          if evaluate(operation, nudged).gap_to(exact) > 0.1 { return none }
+        }
+      }
+    }
+  }
+
+  derived(value, operands, xs => evaluate(operation, xs))
+}
