@@ -134,3 +134,10 @@ test "what the caller asked for is never undone to save room" {
   colors = [g.per_vertex(g.apply(:sin, [x])), g.per_vertex(g.apply(:cos, [x]))]
   expect g.split(position, colors, max_slots: 1) fails :too_many_slots(2, 1)
 }
+
+test "a mat2 that fills one slot is read back as a matrix" {
+  var g = Graph.new()
+  position = g.attribute("position", :vec4)
+  color = g.swizzle(g.apply(:determinant, [g.attribute("turn", :mat2)]), "xxxx")
+  expect g.split(position, [color]).pixel.contains("mat2 a_turn = mat2(slot0);")
+}

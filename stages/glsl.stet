@@ -190,5 +190,6 @@ fn gather(type: Type, parts: [Part]) -> Text {
     start = at + 1
   }
 
-  if pieces is [only] { only } else { call(type.glsl, pieces) }
+  // A mat2 can be all of one slot, and still has to be converted.
+  if type.is_vector() and pieces is [only] { only } else { call(type.glsl, pieces) }
 }
