@@ -1,3 +1,4 @@
+import /test/support/scenes { random_scene }
 import ./graphs { Graph, Value }
 
 // Says where each of the values is worked out, when a pixel's color depends on `color`.
@@ -46,4 +47,27 @@ test "a value that doesn't vary takes no slot" {
   var g = Graph.new()
   pulse = g.apply(:sin, [g.setting("time", :float)])
   expect stages_of(g, pulse, pulse, [pulse]) == ["both"]
+}
+
+test "no other choice of values to carry would be narrower" (seed: Int) {
+  scene = random_scene(seed, 12)
+  nodes = scene.graph.nodes
+  position = scene.graph.id_of(scene.position.value)
+  colors = scene.colors.map(color => scene.graph.id_of(color.value))
+  chosen = place(nodes, position, colors, 0)
+
+  // Starting with only what has to be carried, try every choice among the ten latest of the rest.
+  is_used = place_by(nodes, position, colors, List.filled(nodes.size, false)).in_pixel
+  var optional = List<Size>()
+  for id, node in nodes {
+    if is_used[id] and node.rate is :vertex and not node.kind.is_vertex_only() { optional.push(id) }
+  }
+
+  tried = optional.last_items(10)
+  for choice in 0..(1 << tried.size) {
+    var is_proposed = List.filled(nodes.size, false)
+    for bit, id in tried { is_proposed[id] = ((choice >> bit) & 1) == 1 }
+    other = place_by(nodes, position, colors, is_proposed)
+    expect chosen.sizes(nodes).sum() <= other.sizes(nodes).sum()
+  }
 }

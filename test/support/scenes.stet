@@ -105,8 +105,7 @@ fn Builder.add_step(edit self) {
 }
 
 fn Builder.attempt(edit self, kind: Int, operation: Operation) -> Known? {
-  operands =
-    List.filled_by(if kind < 6 { 1 } else { 1 + @rng.below(4) }, _ => @rng.below(@known.size))
+  operands = List.filled_by(if kind < 6 { 1 } else { 1 + @rng.below(4) }, _ => @pick_operand())
   first = copy @known[operands[0]]
   match kind {
     0 | 1 => {
@@ -130,6 +129,11 @@ fn Builder.attempt(edit self, kind: Int, operation: Operation) -> Known? {
   }
 }
 
+// Recent values are favored, so that expressions get deep.
+fn Builder.pick_operand(edit self) -> Int {
+  @known.size - 1 - @rng.below(if @rng.chance(0.4) { 4 } else { @known.size })
+}
+
 // The depth comes from a random value, and each color from one or two of the latest.
 fn Builder.finish(edit self) -> Scene {
   corner = interpolated(@graph.attribute("corner", :vec4), triangle.map(items => vector(items)))
@@ -141,8 +145,8 @@ fn Builder.finish(edit self) -> Scene {
   position = @apply(:add, [corner, @apply(:multiply, [@apply(:sin, [source]), mask])])
 
   var colors = List<Known>()
-  for _ in 0..1 + @rng.below(3) {
-    terms = List.filled_by(2, _ => @as_vec4(@pick(candidates.last_items(8))))
+  for _ in 0..3 {
+    terms = List.filled_by(2, _ => @as_vec4(@pick(candidates.last_items(16))))
     colors.push(if @rng.chance(0.5) { terms[0] } else { @apply(:add, terms) })
   }
 

@@ -1,0 +1,73 @@
+// Runs the programs of random graphs as a graphics card would, and compares them with the model.
+import shaderstages { Programs }
+import /test/support/numbers { Numbers, weighted_sum }
+import /test/support/scenes { Scene, random_scene, weights }
+import ./interpreter { Declaration, declarations, run }
+
+// Only what the table lists is supplied.
+fn supplies(scene: Scene, programs: Programs, corner: Int) -> Map<Text, Numbers> {
+  Map.of(programs.inputs, input => (input.identifier, scene.inputs[input.name][corner]))
+}
+
+fn expect_the_models_picture(scene: Scene, programs: Programs) {
+  corners = List.filled_by(3, corner => run(programs.vertex, supplies(scene, programs, corner)))
+  for corner, variables in corners {
+    expect variables["gl_Position"].gap_to(scene.position.corners[corner]) < 1e-9
+  }
+
+  var supplied = supplies(scene, programs, 0)
+  supplied.retain((name, _) => name.starts_with("u_"))
+  supplied["gl_FragCoord"] = scene.pixel_position
+  for slot in declared_as("out", programs.vertex) {
+    supplied[slot.name] = weighted_sum(corners.map(variables => variables[slot.name]), weights)
+  }
+
+  pixel = run(programs.pixel, supplied)
+  for output in declared_as("out", programs.pixel) {
+    target = output.location else panic("a color has no location")
+    expect pixel[output.name].gap_to(scene.colors[target].pixel) < 1e-9
+  }
+
+  expect declared_as("out", programs.pixel).size == scene.colors.size
+}
+
+fn declared_as(qualifier: Str, program: Str) -> List<Declaration> {
+  declarations(program).filter(declaration => declaration.qualifier == qualifier)
+}
+
+test "splitting doesn't change the picture, with room to spare or with none" (seed: Int) {
+  scene = random_scene(seed, 40)
+  expect_the_models_picture(scene, scene.split(100))
+  expect_the_models_picture(scene, scene.split(scene.fewest_slots()))
+}
+
+test "both programs declare the same slots" (seed: Int) {
+  programs = random_scene(seed, 20).split(100)
+  written = declared_as("out", programs.vertex)
+  expect declared_as("in", programs.pixel)
+    == written.map(slot => Declaration { ..slot, qualifier: "in" })
+  expect written.size == programs.slot_count and written.all(slot => slot.type == :vec4)
+}
+
+test "the table lists exactly what the programs declare" (seed: Int) {
+  programs = random_scene(seed, 20).split(100)
+  declared = declared_as("in", programs.vertex)
+    + declared_as("uniform", programs.vertex)
+    + declared_as("uniform", programs.pixel)
+  listed = programs.inputs.map(input => match input.kind {
+    :attribute(location) => Declaration {
+      qualifier: "in",
+      type: input.type,
+      name: input.identifier,
+      location,
+    }
+    :setting | :texture => Declaration {
+      qualifier: "uniform",
+      type: input.type,
+      name: input.identifier,
+      location: none,
+    }
+  })
+
+  expect Set.of(listed) == Set.of(declared) and Set.of(listed).size == listed.size
+}
