@@ -1,0 +1,119 @@
+// Has a real OpenGL ES driver compile, link and draw what the package writes. It's skipped on a
+// machine without one. Mesa's software driver will do.
+import exec
+import io
+import json { Json }
+import shaderstages { Graph, Operation, Programs, Type, Value }
+import system
+import ./support/scenes { random_scene }
+
+data Supply { identifier: Text, type: Text, location: Int?, corners: List<List<F64>> }
+
+// A case with no colors is only compiled and linked.
+data Case is Json {
+  title: Text,
+  vertex: Text,
+  pixel: Text,
+  inputs: List<Supply>,
+  colors: List<List<F64>>,
+}
+
+fn main() -> u8 {
+  var cases: List<Case> = [derivatives(), odd_names_and_numbers()]
+  for operation in Operation.all { cases.push(every_overload(operation)) }
+  for seed in 0..150 { cases.append(drawn_scene(seed)) }
+
+  io.make_folders("tmp")
+  io.save("tmp/driver-cases.json", json.encode(cases))
+  result = exec.run("python3 test/support/draw.py tmp/driver-cases.json", timeout: 5m)
+  if result.code() == 77 and Env.get("SKIP_FILE") is some(skip_file) {
+    io.save(system.any_path(skip_file), "no OpenGL ES driver was found")
+    return 0
+  }
+
+  Console.print(result.unchecked_output.utf8_lossy() + result.error.utf8_lossy())
+  if result.code() == 0 { 0 } else { 1 }
+}
+
+fn drawn_scene(seed: Int) -> List<Case> {
+  scene = random_scene(seed, 40)
+  fewest = scene.fewest_slots()
+  [fewest, max(fewest, 15)].map(max_slots => {
+    drawn(
+      "seed {seed} in {max_slots} slots",
+      scene.split(max_slots),
+      scene.colors.map(color => color.pixel.items),
+      name => scene.inputs[name].map(corner => corner.items),
+    )
+  })
+}
+
+// The model sees one pixel, so it has no derivatives. Clip space is two units across that pixel.
+fn derivatives() -> Case {
+  var g = Graph.new()
+  corner = g.attribute("corner", :vec4)
+  slopes = [g.apply(:dx, [corner]), g.apply(:dy, [corner])]
+  drawn("derivatives", g.split(corner, slopes), [[2.0, 0.0, 0.0, 0.0], [0.0, 2.0, 0.0, 0.0]], _ => {
+    [[-1.0, -1.0, 0.0, 1.0], [3.0, -1.0, 0.0, 1.0], [-1.0, 3.0, 0.0, 1.0]]
+  })
+}
+
+fn odd_names_and_numbers() -> Case {
+  var g = Graph.new(), values = List<Value>()
+  for name in ["main", "float", "gl_Position", "slot0", "t1", "x_", "a".repeat(1022)] {
+    values.push(g.attribute(name, :float))
+  }
+
+  for number in [-0.0, -1.0, 3e10, F32.max_value(), F32.min_value(), F32.from_bits(1)] {
+    values.push(g.apply(:negate, [g.number(number)]))
+  }
+
+  total = sum(edit g, values)
+  linked("odd names and numbers", g.split(total, [total]))
+}
+
+// Uses an operation on every list of types that the graph accepts for it.
+fn every_overload(operation: Operation) -> Case {
+  var g = Graph.new(), results = List<Value>()
+  samples = Type.all.map(type => g.setting("some_{type}", type))
+  var lists: List<List<Value>> = [[]]
+  for _ in 0..4 {
+    lists = lists.flat_map(list => samples.map(sample => list + [sample]))
+    for operands in lists {
+      results.push(g.apply(operation, operands) catch _ { continue })
+    }
+  }
+
+  color = sum(edit g, results)
+  position = if operation.is_pixel_only { g.setting("position", :vec4) } else { color }
+  linked("every {operation}", g.split(position, [color]))
+}
+
+// A vec4 that depends on all the values, so that none is left out of the programs.
+fn sum(edit g: Graph, values: [Value]) -> Value {
+  var total = g.number(0.0)
+  for value in values {
+    vector = if value.type.columns > 1 { g.column(value, 0) } else { value }
+    total = g.apply(:add, [total, g.swizzle(vector, "xxxx")])
+  }
+
+  total
+}
+
+fn linked(title: Str, programs: Programs) -> Case { drawn(title, programs, [], _ => []) }
+
+fn drawn(
+  title: Str,
+  programs: Programs,
+  colors: [List<F64>],
+  corners_of: fn(Str) -> List<List<F64>>,
+) -> Case {
+  inputs = programs.inputs.map(input => Supply {
+    identifier: input.identifier,
+    type: input.type.name,
+    location: if input.kind is :attribute(location) { location } else { none },
+    corners: corners_of(input.name),
+  })
+
+  Case { title, vertex: programs.vertex, pixel: programs.pixel, inputs, colors }
+}
