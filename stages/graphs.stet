@@ -1,5 +1,5 @@
 // Builds a graph of expressions, and refuses any that GLSL wouldn't compile.
-part splitting
+part shorthands, splitting
 
 import fnv
 import splitmix
