@@ -40,13 +40,13 @@ pub fn evaluate(operation: Operation, operands: [Numbers]) -> Numbers {
   match operation {
     :multiply if a.items.size > 1 and b.items.size > 1 and a.columns * b.columns > 1 =>
       product(a, b)
-    :length => vector([dot(a.items, a.items).sqrt()])
-    :distance => evaluate(:length, [evaluate(:subtract, operands)])
+    :length => length(a)
+    :distance => length(weighted_sum([a, b], [1.0, -1.0]))
     :dot => vector([dot(a.items, b.items)])
     :cross => vector(List.filled_by(3, at => {
       a.items[(at + 1) % 3] * b.items[(at + 2) % 3] - a.items[(at + 2) % 3] * b.items[(at + 1) % 3]
     }))
-    :normalize => evaluate(:divide, [a, evaluate(:length, [a])])
+    :normalize => by_component([a, length(a)], xs => xs[0] / xs[1])
     :reflect => weighted_sum([a, b], [1.0, -2.0 * dot(a.items, b.items)])
     :refract => refract(a, b, operands[2].items[0])
     :join => vector(operands.flat_map(operand => operand.items))
@@ -111,6 +111,8 @@ fn sample(texture: Numbers, at: [F64]) -> Numbers {
   vector(List.filled_by(3, axis => (2.0 * (at.get(axis) else 0.0) - 0.5).clamp(0.0, 1.0)) + [alpha])
 }
 
+fn length(a: Numbers) -> Numbers { vector([dot(a.items, a.items).sqrt()]) }
+
 fn refract(incident: Numbers, normal: Numbers, eta: F64) -> Numbers {
   cosine = dot(incident.items, normal.items)
   k = 1.0 - eta * eta * (1.0 - cosine * cosine)
@@ -132,6 +134,8 @@ fn product(a: Numbers, b: Numbers) -> Numbers {
 
 fn determinant(matrix: Numbers) -> F64 {
   if matrix.columns == 1 { return matrix.items[0] }
+
+  // allow(may-not-terminate): each minor has one column fewer
   dot(matrix.column(0).items, List.filled_by(matrix.columns, row => cofactor(matrix, 0, row)))
 }
 

@@ -1,0 +1,49 @@
+// Splits graphs far larger than any real shader, to show that neither depth nor sharing runs away
+// with the stack, the time or the text.
+import shaderstages { Graph, Problem }
+
+const steps = 100_000
+
+fn main() {
+  timed("a deep graph", deep)
+  timed("a wide graph", wide)
+}
+
+fn timed(title: Str, run: fn() fails Problem) {
+  start = Clock.monotonic()
+  run()
+  Console.print("{title} took {Clock.monotonic() - start}")
+}
+
+// Each step uses the last one twice, so written as a tree this would have 2^100,000 leaves. With
+// one slot, the search for a narrow cut has to follow the whole chain.
+fn deep() {
+  var g = Graph.new()
+  position = g.attribute("position", :vec4)
+  var value = position
+  for _ in 0..steps { value = g.add(value, value) }
+
+  colors = [g.sin(value), g.sin(position)]
+  if g.split(position, colors).slot_count != 2 { panic("both ends should be carried") }
+
+  programs = g.split(position, colors, max_slots: 1)
+  if programs.carried != [position] { panic("only the attribute should be carried") }
+  if programs.pixel.size > 40 * steps { panic("the text should have one short line a step") }
+}
+
+fn wide() {
+  var g = Graph.new()
+  var running = g.number(0.0), total = g.vector([0.0, 0.0, 0.0, 0.0])
+  for step in 0..steps {
+    running = g.add(running, g.attribute("input{step}", :float))
+    total = g.add(total, g.sin(running))
+  }
+
+  _ = g.split(total, [total]) catch e {
+    if e != :too_many_slots(steps / 4, 15) { fail e }
+    if g.split(total, [total], steps / 4).inputs.size != steps { panic("an input is missing") }
+    return
+  }
+
+  panic("15 slots can't hold all that")
+}
