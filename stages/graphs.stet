@@ -5,7 +5,7 @@ import fnv
 import splitmix
 import ./glsl
 import ./inputs { Input, list_inputs }
-import ./nodes { Kind, Node, Rate }
+import ./nodes { Kind, Node, Rate, can_follow, is_well_formed }
 import ./operations { Operation }
 import ./packing { pack }
 import ./placement { place }
@@ -25,6 +25,7 @@ pub type Graph {
   ids: Map<Node, Size> = Map(),
   inputs: Map<Text, Size> = Map(),
 }
+  claim is_well_formed(@nodes) and @stamps.size == @nodes.size
 
 pub fn Graph.new() -> Graph { Graph {} }
 
@@ -146,6 +147,8 @@ fn Graph.declare(edit self, name: Str, take kind: Kind, type: Type) -> Value {
 
 // Finds the node, or adds it.
 fn Graph.intern(edit self, take kind: Kind, type: Type, take operands: List<Size>) -> Value {
+  proved require can_follow(@nodes, kind, operands)
+
   node = Node.after(@nodes, kind, type, operands)
   if @ids.get(node) is some(id) { return @value_at(id) }
 

@@ -34,6 +34,9 @@ internal fn Node.after(
   type: Type,
   take operands: List<Size>,
 ) -> Node {
+  proved require is_well_formed(earlier), can_follow(earlier, kind, operands)
+  claim result.operands == old operands and has_sound_rate(earlier, result)
+
   rate = infer_rate(kind, operands.map(id => earlier[id].rate))
   is_pixel_only = kind.is_pixel_only() or operands.any(id => earlier[id].is_pixel_only)
   Node { kind, type, operands, rate, is_pixel_only }
@@ -70,4 +73,47 @@ fn fastest(rates: [Rate]) -> Rate {
   if rates.has(:pixel) { return :pixel }
   if rates.has(:vertex) { return :vertex }
   if rates.has(:draw) { :draw } else { :constant }
+}
+
+// What's true of every node in a graph. The rest of the package is proved from this.
+internal spec fn is_well_formed(nodes: [Node]) -> Bool {
+  every id, node in nodes {
+    (every operand in node.operands { operand < id }) and has_sound_rate(nodes, node)
+  }
+}
+
+internal spec fn has_sound_rate(nodes: [Node], node: Node) -> Bool {
+  require every operand in node.operands { operand < nodes.size }
+
+  uses_pixel_only = any operand in node.operands { nodes[operand].is_pixel_only }
+  node.is_pixel_only == (node.kind.is_pixel_only() or uses_pixel_only) and match node.rate {
+    :constant | :draw => not node.is_pixel_only
+      and not node.kind.is_vertex_only()
+      and every operand in node.operands { not nodes[operand].rate.varies() }
+    :vertex => not node.is_pixel_only and may_be_interpolated(nodes, node)
+    :pixel => not node.kind.is_vertex_only()
+  }
+}
+
+// It's an attribute, or the caller asked for it, or it's linear in operands that each may be
+// interpolated or don't vary. stages/linearity.stet shows that `is_linear` deserves its name.
+internal spec fn may_be_interpolated(nodes: [Node], node: Node) -> Bool {
+  require every operand in node.operands { operand < nodes.size }
+
+  if node.kind is :attribute(_) | :per_vertex { return true }
+  if any operand in node.operands { nodes[operand].rate is :pixel } { return false }
+  if node.kind is :apply(operation) {
+    return operation.is_linear(node.operands.map(operand => nodes[operand].rate is :vertex))
+  }
+
+  node.kind is :swizzle(_) | :column(_) | :upper_left
+}
+
+// What a node of this kind needs of its operands.
+internal spec fn can_follow(earlier: [Node], kind: Kind, operands: [Size]) -> Bool {
+  (every operand in operands { operand < earlier.size }) and match kind {
+    :number(_) | :attribute(_) | :setting(_) => operands.is_empty()
+    :per_vertex => every operand in operands { not earlier[operand].is_pixel_only }
+    else => true
+  }
 }
