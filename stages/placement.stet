@@ -1,6 +1,6 @@
 // Decides which program works out each node, and which nodes are carried from one to the other.
 import ./cuts { narrowest_cut }
-import ./nodes { Node }
+import ./nodes { Node, is_well_formed }
 import ./packing { slots_for }
 
 // The lists of Bools have an item for each node. A node may be worked out in both programs: a
@@ -14,6 +14,9 @@ internal data Placement {
 // All the linear arithmetic moves to the vertex program, unless its results wouldn't fit in the
 // slots. Then as little as possible is carried, and that may still be too much.
 internal fn place(nodes: [Node], position: Size, colors: [Size], max_slots: Size) -> Placement {
+  proved require is_well_formed(nodes), are_outputs(nodes, position, colors)
+  claim result.is_correct(nodes, position, colors)
+
   wanted = place_by(nodes, position, colors, nodes.map(node => node.rate is :vertex)).carried
 
   // Picking components apart or putting them together is free, so it's done wherever that saves
@@ -33,6 +36,9 @@ internal fn Placement.sizes(self, nodes: [Node]) -> List<Size> {
 
 // Any proposal gives a correct placement, so a mistake in choosing one can only cost slots.
 fn place_by(nodes: [Node], position: Size, colors: [Size], is_proposed: [Bool]) -> Placement {
+  proved require is_well_formed(nodes), are_outputs(nodes, position, colors)
+  claim result.is_correct(nodes, position, colors)
+
   is_cut = List.filled_by(nodes.size, id => {
     nodes[id].rate is :vertex and (is_proposed[id] or nodes[id].kind.is_vertex_only())
   })
@@ -58,6 +64,21 @@ fn packing_order(components: Size) -> Int {
 
 // Marks the results and all that goes into them, without looking behind a node that's given.
 fn needed_by(nodes: [Node], results: [Size], is_given: [Bool]) -> List<Bool> {
+  proved require is_well_formed(nodes), is_given.size == nodes.size
+  proved require every id in results { id < nodes.size }
+  claim result.size == nodes.size and every id in results { result[id] }
+  claim every id, node in nodes {
+    if result[id] and not is_given[id] {
+      every operand in node.operands { result[operand] }
+    }
+  }
+
+  claim if every id in results { not nodes[id].is_pixel_only } {
+    every id, node in nodes {
+      if result[id] { not node.is_pixel_only }
+    }
+  }
+
   var is_needed = List.filled(nodes.size, false)
   for id in results { is_needed[id] = true }
   for id in reverse 0..nodes.size {
@@ -67,4 +88,37 @@ fn needed_by(nodes: [Node], results: [Size], is_given: [Bool]) -> List<Bool> {
   }
 
   is_needed
+}
+
+internal spec fn are_outputs(nodes: [Node], position: Size, colors: [Size]) -> Bool {
+  position < nodes.size
+    and not nodes[position].is_pixel_only
+    and every id in colors { id < nodes.size }
+}
+
+internal spec fn Placement.is_correct(self, nodes: [Node], position: Size, colors: [Size]) -> Bool {
+  require is_well_formed(nodes), are_outputs(nodes, position, colors)
+
+  if @in_vertex.size != nodes.size or @in_pixel.size != nodes.size { return false }
+  has_outputs = @in_vertex[position] and every id in colors { @in_pixel[id] }
+
+  // Only what may be interpolated is, and the vertex program has it to give.
+  carries_soundly = every id in @carried {
+    id < nodes.size and nodes[id].rate is :vertex and @in_vertex[id]
+  }
+
+  // Each program has the operands of all that it works out, and does nothing that it can't.
+  vertex_is_whole = every id, node in nodes {
+    if @in_vertex[id] {
+      not node.kind.is_pixel_only() and every operand in node.operands { @in_vertex[operand] }
+    }
+  }
+
+  pixel_is_whole = every id, node in nodes {
+    if @in_pixel[id] and not @carried.has(id) {
+      not node.kind.is_vertex_only() and every operand in node.operands { @in_pixel[operand] }
+    }
+  }
+
+  has_outputs and carries_soundly and vertex_is_whole and pixel_is_whole
 }

@@ -20,6 +20,15 @@ pub fn Graph.split(
   colors: [Value],
   max_slots: Size = default_max_slots,
 ) -> Programs fails Problem {
+  claim if succeeds { result.slot_count <= max_slots }
+  claim if succeeds {
+    every value in result.carried { value.rate is :vertex }
+  }
+
+  claim if fails {
+    glsl.vertex_program never called and glsl.pixel_program never called
+  }
+
   position_id = @vertex_id_of(position)
   color_ids = colors.map(color => @id_of(color))
   types = [position.type] + colors.map(color => color.type)
