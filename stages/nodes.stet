@@ -89,7 +89,7 @@ internal spec fn has_sound_rate(nodes: [Node], node: Node) -> Bool {
   node.is_pixel_only == (node.kind.is_pixel_only() or uses_pixel_only) and match node.rate {
     :constant | :draw => not node.is_pixel_only
       and not node.kind.is_vertex_only()
-      and every operand in node.operands { not nodes[operand].rate.varies() }
+      and every operand in node.operands { nodes[operand].rate is :constant | :draw }
     :vertex => not node.is_pixel_only and may_be_interpolated(nodes, node)
     :pixel => not node.kind.is_vertex_only()
   }
