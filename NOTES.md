@@ -12,3 +12,18 @@
 4. If my values don't fit in the slots, I'm told so and get no text. If they do fit, I'm not refused.
 5. A mistake in an expression is refused as I build it, so the programs that I get compile.
 6. The table lists exactly the inputs that the programs declare.
+
+## Other rules
+- A name has up to 1022 ASCII letters, digits and single underscores, and starts with a letter. Words that GLSL reserves are allowed, since the texts add a prefix.
+- Attributes, settings and textures share one set of names. Declaring a name again gives the same value if it's declared alike, and is refused otherwise.
+- The table and the attributes' locations follow the order of declaration. Locations start at 0 and have no gaps, so they change when an earlier attribute falls out of use.
+- Only slots have a limit. A device's limits on attributes, settings, textures and render targets are left to its driver.
+- Rule 4 counts whole values of the graph. Using `v.xy` and `v.yz` of a vec4 costs four components, and not three.
+- A value may begin in one slot and end in the next.
+- When the linear work doesn't all fit, the narrowest choice is carried, even if a wider one would also fit.
+- Putting components together or picking them apart stays at the pixel where that saves room.
+- `per_vertex` is never undone to save room, and its result is carried even if it's the same at every corner.
+- `sample` in the vertex program reads the texture's base level.
+- A constant is a finite 32-bit float. Nothing is folded, so `x * 0` still varies.
+- A value may be used with a copy of its graph that was made after it.
+- `split` accepts an empty list of colors, for a pass that only writes depth.
