@@ -118,3 +118,14 @@ test "what only a pixel has can't be asked of a vertex" {
     expect g.per_vertex(g.apply(:length, [source])) fails :pixel_only
   }
 }
+
+test "a product of vectors is linear in either one, but not in both" {
+  var g = Graph.new()
+  normal = g.attribute("normal", :vec3)
+  tangent = g.attribute("tangent", :vec3)
+  up = g.setting("up", :vec3)
+  product = each(Operation.dot, Operation.cross, Operation.multiply)
+  expect g.apply(product, [normal, up]).rate == :vertex
+  expect g.apply(product, [up, normal]).rate == :vertex
+  expect g.apply(product, [normal, tangent]).rate == :pixel
+}
