@@ -152,8 +152,10 @@ fn Graph.intern(edit self, take kind: Kind, type: Type, take operands: List<Size
   node = Node.after(@nodes, kind, type, operands)
   if @ids.get(node) is some(id) { return @value_at(id) }
 
-  var stamp = fnv.hash_64("{node.kind} {type}")
-  for operand in node.operands { stamp = splitmix.mix(stamp) +% @stamps[operand] }
+  // Each operand is mixed after it's added. Otherwise the stamps of nested steps would just add up,
+  // and sin(cos(a)) would have the same one as cos(sin(a)).
+  var stamp = splitmix.mix(fnv.hash_64("{node.kind} {type}"))
+  for operand in node.operands { stamp = splitmix.mix(stamp +% @stamps[operand]) }
 
   id = @nodes.size
   @ids[node] = id

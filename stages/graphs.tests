@@ -65,6 +65,62 @@ test "a value from another graph is refused, but a copy accepts what it was copi
   expect empty.apply(:abs, [time]) fails :foreign_value
 }
 
+test "a value from another graph is refused, though it has the same steps in another order" {
+  var g = Graph.new(), other = Graph.new()
+  _ = g.sin(g.cos(g.setting("time", :float)))
+  foreign = other.cos(other.sin(other.setting("time", :float)))
+  expect g.abs(foreign) fails :foreign_value
+}
+
+// Builds one of 216 expressions. Whichever it is, its graph has the same number of nodes.
+fn numbered_expression(number: Int) -> (Graph, Value) {
+  var g = Graph.new(), value = g.number(0.0)
+  inputs = [g.setting("a", :float), g.setting("b", :float)]
+  for choice in [number % 6, number / 6 % 6, number / 36] {
+    input = inputs[choice % 2]
+    value = match choice / 2 {
+      0 => g.subtract(value, input)
+      1 => g.subtract(input, value)
+      else => g.divide(input, value)
+    }
+  }
+
+  (g, value)
+}
+
+test "no expression passes for another that's at the same place in its graph" {
+  built = List.filled_by(216, number => numbered_expression(number))
+  for own, (g, _) in built {
+    for other, (_, value) in built {
+      if own != other { expect g.id_of(value) fails :foreign_value }
+    }
+  }
+}
+
+test "an input of another graph is refused if its name, its kind or its type differs" {
+  var g = Graph.new(), other = Graph.new()
+  _ = g.setting("a", :vec2)
+  foreign = match each("name", "kind", "type") {
+    "name" => other.setting("b", :vec2)
+    "kind" => other.attribute("a", :vec2)
+    else => other.setting("a", :vec3)
+  }
+
+  expect g.abs(foreign) fails :foreign_value
+}
+
+test "each way of using a value refuses one from another graph" {
+  var g = Graph.new(), other = Graph.new()
+  own = g.setting("own", :mat2)
+  foreign = other.setting("foreign", :mat2)
+  expect g.add(own, foreign) fails :foreign_value
+  expect g.swizzle(foreign, "x") fails :foreign_value
+  expect g.column(foreign, 0) fails :foreign_value
+  expect g.upper_left(foreign, 2) fails :foreign_value
+  expect g.per_vertex(foreign) fails :foreign_value
+  expect g.per_pixel(foreign) fails :foreign_value
+}
+
 test "a problem says what was wrong" {
   expect "{Problem.wrong_types("dot", [:vec2, :vec3])}" == "dot doesn't accept (vec2, vec3)"
   expect "{Problem.no_such_part(:mat3, "column 3")}" == "a mat3 has no column 3"
