@@ -1,0 +1,206 @@
+// Checks which values are carried, against a model that tries every choice.
+//
+// The model keeps its own record of the graph, and uses nothing of the package's placement. It does
+// take each value's rate from the package.
+import random
+import shaderstages { Graph, Operation, Type, Value }
+
+table width_of(type: Type) -> Int {
+  :float         => 1
+  :vec2          => 2
+  :vec3          => 3
+  :vec4 or :mat2 => 4
+  :mat3          => 9
+  :mat4          => 16
+  else           => 0
+}
+
+const number_types: [Type; 7] = [:float, :vec2, :vec3, :vec4, :mat2, :mat3, :mat4]
+
+// Only a vertex has a source, which is an attribute or what the caller asked for by per_vertex.
+type Role = source | rearranging | calculating
+
+data Step { value: Value, role: Role, operands: List<Value> }
+
+// A graph, with a list of how each of its values was made.
+data Sketch { graph: Graph = Graph.new(), steps: List<Step> = [], colors: List<Value> = [] }
+
+fn Sketch.record(edit self, value: Value, role: Role, operands: [Value]) -> Value {
+  if not @steps.any(step => step.value == value) { @steps.push(Step { value, role, operands }) }
+  value
+}
+
+fn Sketch.attribute(edit self, name: Str, type: Type) -> Value {
+  @record(@graph.attribute(name, type), :source, [])
+}
+
+fn Sketch.apply(edit self, operation: Operation, operands: [Value]) -> Value {
+  role: Role = if operation is :join | :matrix | :transpose { :rearranging } else { :calculating }
+  @record(@graph.apply(operation, operands), role, operands)
+}
+
+// Adds a color for which the pixel program needs all of the value.
+fn Sketch.show(edit self, value: Value) {
+  measure = @apply(if value.type.columns > 1 { :determinant } else { :length }, [value])
+  @colors.push(@apply(:join, List.filled(4, measure)))
+}
+
+fn Sketch.carried(self, max_slots: Size) -> List<Value> {
+  var g = copy @graph
+  g.split(g.setting("position", :vec4), @colors, max_slots).carried
+}
+
+// What's carried, and how many steps that leaves to the pixel program.
+data Choice { carried: List<Value>, pixel_steps: Int }
+
+fn Choice.width(self) -> Int { @carried.sum(value => width_of(value.type)) }
+
+// Goes back through the steps, and tries both carrying and working out each one that's needed.
+// Among equally narrow choices, the best leaves the pixel program the least to do.
+fn best_choice(steps: [Step], needed: [Value], may_stay: [Role]) -> Choice {
+  at = steps.find_last_where(step => needed.has(step.value))
+    else return Choice { carried: [], pixel_steps: 0 }
+  step = steps[at]
+  is_interpolable = step.value.rate == :vertex
+
+  var choices = List<Choice>()
+  if is_interpolable {
+    rest = best_choice(steps[..at], needed, may_stay)
+    choices.push(Choice { ..rest, carried: rest.carried + [step.value] })
+  }
+
+  if not is_interpolable or may_stay.has(step.role) {
+    rest = best_choice(steps[..at], needed + step.operands, may_stay)
+    choices.push(Choice { ..rest, pixel_steps: rest.pixel_steps + 1 })
+  }
+
+  choices.min_by(choice => (choice.width(), choice.pixel_steps)) else panic("there's a choice")
+}
+
+fn expect_carried(sketch: Sketch, max_slots: Int, expected: [Value]) {
+  carried = sketch.carried(Size(max_slots))
+  expect carried.size == expected.size and expected.all(value => carried.has(value))
+}
+
+// Tries the limits on both sides of each point where the answer should change.
+fn expect_the_best_choices(sketch: Sketch) {
+  eager = best_choice(sketch.steps, sketch.colors, [:rearranging])
+  roomy = eager.width().ceil_div(4)
+  expect_carried(sketch, roomy, eager.carried)
+  expect_carried(sketch, roomy + 100, eager.carried)
+
+  narrowest = best_choice(sketch.steps, sketch.colors, [:rearranging, :calculating])
+  fewest = narrowest.width().ceil_div(4)
+  if fewest < roomy {
+    expect_carried(sketch, roomy - 1, narrowest.carried)
+    expect_carried(sketch, fewest, narrowest.carried)
+  }
+
+  if fewest > 0 {
+    _ = sketch.carried(Size(fewest - 1)) catch e {
+      expect e == :too_many_slots(fewest, fewest - 1)
+      return
+    }
+
+    panic("the split should have been refused")
+  }
+}
+
+// Picks a step, and looks for operands that the graph accepts. Most steps can be linear.
+fn Sketch.add_random_step(edit self, edit rng: random.Rng, settings: [Value]) {
+  names = "swizzle swizzle column upper_left join matrix transpose per_vertex "
+    + "add subtract multiply divide negate mix dot cross reflect sin"
+  name = rng.choice(names.words().list()) else panic("there are names")
+
+  for _ in 0..100 {
+    operands = List.filled_by(1 + rng.below(4), _ => {
+      values = if rng.chance(0.3) { copy settings } else { @steps.map(step => step.value) }
+      values[rng.below(values.size)]
+    })
+
+    @attempt(edit rng, name, operands) catch _ { continue }
+    return
+  }
+}
+
+fn Sketch.attempt(edit self, edit rng: random.Rng, name: Str, operands: [Value]) {
+  first = operands[0]
+  part = rng.below(4)
+  letters = "wzyxxy"[part..=part + rng.below(3)]
+  _ = match name {
+    "swizzle" => @record(@graph.swizzle(first, letters), :rearranging, [first])
+    "column" => @record(@graph.column(first, part), :rearranging, [first])
+    "upper_left" => @record(@graph.upper_left(first, part + 1), :rearranging, [first])
+    "per_vertex" => @record(@graph.per_vertex(first), :source, [first])
+    else => @apply(Operation.from_name(name) else panic("no operation {name}"), operands)
+  }
+}
+
+fn random_sketch(edit rng: random.Rng) -> Sketch {
+  var sketch = Sketch {}
+  settings = number_types.map(type => sketch.graph.setting("shared_{type}", type))
+  for index in 0..1 + rng.below(3) {
+    _ = sketch.attribute("own{index}", number_types[rng.below(number_types.size)])
+  }
+
+  for _ in 0..rng.below(14) { sketch.add_random_step(edit rng, settings) }
+  for step in copy sketch.steps {
+    if rng.chance(0.4) { sketch.show(step.value) }
+  }
+
+  sketch
+}
+
+test "the best choice of values is carried, and a refusal means that none would fit" (seed: Int) {
+  var rng = random.new(seed)
+  for _ in 0..10 { expect_the_best_choices(random_sketch(edit rng)) }
+}
+
+// Random graphs seldom come within one component of a tie.
+test "a value is carried whole exactly when that's narrower than what's made from it" {
+  var sketch = Sketch {}
+  type = each(number_types)
+  is_narrower = each(false, true)
+  whole = sketch.attribute("whole", type)
+  axis_type = number_types[type.rows - 1]
+  parts = List.filled_by(width_of(type) + (if is_narrower { 1 } else { 0 }), index => {
+    axis = sketch.graph.setting("axis{index}", axis_type)
+    sketch.apply(:dot, [sketch.apply(:multiply, [whole, axis]), axis])
+  })
+
+  for part in parts { sketch.show(part) }
+
+  // The multiples of this don't fit, so the narrowest choice is made.
+  gray = sketch.attribute("gray", :float)
+  for index in 0..5 {
+    sketch.show(sketch.apply(:multiply, [gray, sketch.graph.setting("ink{index}", :float)]))
+  }
+
+  expected = if is_narrower { [whole, gray] } else { parts + [gray] }
+  expect_carried(sketch, (width_of(type) + 1).ceil_div(4), expected)
+}
+
+test "three columns of a mat4 fit in three slots" {
+  var g = Graph.new()
+  frame = g.attribute("frame", :mat4)
+  columns = List.filled_by(3, index => g.column(frame, index))
+  colors = columns.map(column => g.sin(column))
+  expect g.split(colors[0], colors, max_slots: 3).carried == columns
+}
+
+test "a matrix is taken apart or put together at the pixel if that saves room, even with plenty" {
+  var g = Graph.new()
+  frame = g.attribute("frame", :mat3)
+  axis = g.attribute("axis", :vec3)
+  (source, derived) = match each("column", "upper_left", "transpose", "matrix") {
+    "column" => (frame, g.column(frame, 1))
+    "upper_left" => (frame, g.upper_left(frame, 2))
+    "transpose" => (frame, g.transpose(frame))
+    else => (axis, g.matrix([axis, axis, axis]))
+  }
+
+  var sketch = Sketch { graph: g }
+  sketch.show(source)
+  sketch.show(derived)
+  expect sketch.carried(100) == [source]
+}
