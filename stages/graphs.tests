@@ -22,6 +22,13 @@ test "a name can't break the source text" {
   expect g.nodes.is_empty()
 }
 
+test "a name of the greatest length is accepted, and so is one that GLSL reserves" {
+  var g = Graph.new()
+  name = each("a".repeat(1022), "main", "float", "gl_Position", "x_", "Z9_z")
+  value = g.attribute(name, :vec4)
+  expect g.split(value, [value]).inputs.map(input => input.identifier) == ["a_{name}"]
+}
+
 test "mistakes in types are refused" {
   var g = Graph.new()
   uv = g.attribute("uv", :vec2)
