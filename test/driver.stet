@@ -5,7 +5,8 @@ import io
 import json { Json }
 import shaderstages { Graph, Operation, Programs, Type, Value }
 import system
-import ./support/scenes { random_scene }
+import ./support/overloads { overloads }
+import ./support/scenes { Scene, random_scene, scene_of }
 
 data Supply { identifier: Text, type: Text, location: Int?, corners: List<List<F64>> }
 
@@ -20,8 +21,22 @@ data Case is Json {
 
 fn main() -> u8 {
   var cases: List<Case> = [derivatives(), odd_names_and_numbers()]
-  for operation in Operation.all { cases.push(every_overload(operation)) }
-  for seed in 0..150 { cases.append(drawn_scene(seed)) }
+  for operation in Operation.all {
+    cases.push(every_overload(operation))
+    if operation is :dx | :dy { continue }
+    for seed, overload in overloads(operation) {
+      scene = scene_of(operation, overload.operands, seed)
+      cases.push(drawn_scene("{operation} of {overload.operands}", scene, 15))
+    }
+  }
+
+  for seed in 0..150 {
+    scene = random_scene(seed, 40)
+    fewest = scene.fewest_slots()
+    for max_slots in [fewest, max(fewest, 15)] {
+      cases.push(drawn_scene("seed {seed}", scene, max_slots))
+    }
+  }
 
   io.make_folders("tmp")
   io.save("tmp/driver-cases.json", json.encode(cases))
@@ -35,17 +50,13 @@ fn main() -> u8 {
   if result.code() == 0 { 0 } else { 1 }
 }
 
-fn drawn_scene(seed: Int) -> List<Case> {
-  scene = random_scene(seed, 40)
-  fewest = scene.fewest_slots()
-  [fewest, max(fewest, 15)].map(max_slots => {
-    drawn(
-      "seed {seed} in {max_slots} slots",
-      scene.split(max_slots),
-      scene.colors.map(color => color.pixel.items),
-      name => scene.inputs[name].map(corner => corner.items),
-    )
-  })
+fn drawn_scene(title: Str, scene: Scene, max_slots: Size) -> Case {
+  drawn(
+    "{title} in {max_slots} slots",
+    scene.split(max_slots),
+    scene.colors.map(color => color.pixel.items),
+    name => scene.inputs[name].map(corner => corner.items),
+  )
 }
 
 // The model sees one pixel, so it has no derivatives. Clip space is two units across that pixel.

@@ -1,7 +1,8 @@
 // Runs the programs of random graphs as a graphics card would, and compares them with the model.
-import shaderstages { Programs }
+import shaderstages { Operation, Programs }
 import /test/support/numbers { Numbers, weighted_sum }
-import /test/support/scenes { Scene, random_scene, weights }
+import /test/support/overloads { overloads }
+import /test/support/scenes { Scene, random_scene, scene_of, weights }
 import ./interpreter { Declaration, declarations, run }
 
 // Only what the table lists is supplied.
@@ -39,6 +40,18 @@ test "splitting doesn't change the picture, with room to spare or with none" (se
   scene = random_scene(seed, 40)
   expect_the_models_picture(scene, scene.split(100))
   expect_the_models_picture(scene, scene.split(scene.fewest_slots()))
+}
+
+// Random graphs may go a long time without showing a given operation.
+test "each operation gives the model's picture, with every type that it accepts" {
+  operation = each(Operation.all)
+  if operation is :dx | :dy { return }
+  for overload in overloads(operation) {
+    for seed in 0..4 {
+      scene = scene_of(operation, overload.operands, seed)
+      expect_the_models_picture(scene, scene.split(100))
+    }
+  }
 }
 
 test "both programs declare the same slots" (seed: Int) {

@@ -50,7 +50,23 @@ pub fn random_scene(seed: Int, steps: Size) -> Scene {
   var builder = Builder { rng: random.new(seed) }
   builder.add_inputs()
   for _ in 0..steps { builder.add_step() }
-  builder.finish()
+  builder.finish(builder.known.filter(known => known.value.type.components() > 0))
+}
+
+// A scene whose colors come from one use of the operation, on random inputs of these types.
+pub fn scene_of(operation: Operation, types: [Type], seed: Int) -> Scene {
+  for attempt in 0..5000 {
+    var builder = Builder { rng: random.stream(seed, attempt) }
+    for at, type in types {
+      is_attribute = type.components() > 0 and builder.rng.chance(0.5)
+      builder.add_input("operand{at}", type, is_attribute)
+    }
+
+    value = builder.graph.apply(operation, builder.known.map(known => known.value))
+    if stable(value, operation, builder.known) is some(result) { return builder.finish([result]) }
+  }
+
+  panic("no operands give {operation} a stable result")
 }
 
 fn Builder.add_inputs(edit self) {
@@ -134,12 +150,11 @@ fn Builder.pick_operand(edit self) -> Int {
   @known.size - 1 - @rng.below(if @rng.chance(0.4) { 4 } else { @known.size })
 }
 
-// The depth comes from a random value, and each color from one or two of the latest.
-fn Builder.finish(edit self) -> Scene {
+// The depth comes from a random candidate, and each color from one or two of the latest.
+fn Builder.finish(edit self, candidates: [Known]) -> Scene {
   corner = interpolated(@graph.attribute("corner", :vec4), triangle.map(items => vector(items)))
   @inputs["corner"] = corner.corners
 
-  candidates = @known.filter(known => known.value.type.components() > 0)
   source = @as_vec4(@pick(candidates.filter(known => not known.corners.is_empty())))
   mask = steady(@graph.vector([0.0, 0.0, 0.5, 0.0]), vector([0.0, 0.0, 0.5, 0.0]))
   position = @apply(:add, [corner, @apply(:multiply, [@apply(:sin, [source]), mask])])
