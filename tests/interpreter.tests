@@ -98,7 +98,8 @@ fn call(function: Str, arguments: [Numbers]) -> Numbers {
   if type_named(function) is some(type) { return construct(type, arguments) }
   operation = match function {
     "atan" => Operation.atan2
-    "texture" | "textureLod" => Operation.sample
+    "texture" => Operation.sample
+    "textureLod" => Operation.sample_level
     else => Operation.from_name(function) else panic("no function {function}")
   }
 

@@ -12,7 +12,8 @@ VERTEX_SHADER, FRAGMENT_SHADER, LINK_STATUS = 0x8B31, 0x8B30, 0x8B82
 TRIANGLES, FLOAT, RGBA, RGBA32F, ARRAY_BUFFER, STATIC_DRAW = 4, 0x1406, 0x1908, 0x8814, 0x8892, 0x88E4
 FRAMEBUFFER, RENDERBUFFER, COLOR_ATTACHMENT, COLOR_BUFFER_BIT = 0x8D40, 0x8D41, 0x8CE0, 0x4000
 TEXTURE_UNIT, CUBE_FACE, NEAREST, LINEAR, CLAMP_TO_EDGE = 0x84C0, 0x8515, 0x2600, 0x2601, 0x812F
-FILTERS, WRAPS = (0x2800, 0x2801), (0x2802, 0x2803, 0x8072)
+NEAREST_MIPMAP_LINEAR, LINEAR_MIPMAP_LINEAR = 0x2702, 0x2703
+MAG_FILTER, MIN_FILTER, MAX_LEVEL, WRAPS = 0x2800, 0x2801, 0x813D, (0x2802, 0x2803, 0x8072)
 TEXTURES = {"texture_2d": 0x0DE1, "texture_3d": 0x806F, "texture_cube": 0x8513}
 TARGET_COUNT = 4
 
@@ -88,21 +89,30 @@ def bind_attribute(location, columns, corners):
         gl.glVertexAttribPointer(location + column, rows, FLOAT, 0, 4 * rows * columns, offset)
 
 
-def bind_texture(unit, type, alpha):
+def set_level(type, level, size, color_of):
+    """Fills one level of the bound texture. `color_of` takes a face and a texel's number."""
+    for face in range(6 if type == "texture_cube" else 1):
+        texels = floats([x for at in range(size**3) for x in color_of(face, at)])
+        if type == "texture_3d":
+            gl.glTexImage3D(TEXTURES[type], level, RGBA32F, size, size, size, 0, RGBA, FLOAT, texels)
+        else:
+            target = CUBE_FACE + face if type == "texture_cube" else TEXTURES[type]
+            gl.glTexImage2D(target, level, RGBA32F, size, size, 0, RGBA, FLOAT, texels)
+
+
+def bind_texture(unit, type, alpha, levels):
     """Makes the texture that `sample` in numbers.stet describes."""
-    target = TEXTURES[type]
+    target, is_cube = TEXTURES[type], type == "texture_cube"
     gl.glActiveTexture(TEXTURE_UNIT + unit)
     gl.glBindTexture(target, generate(gl.glGenTextures))
-    texels = floats([x for at in range(8) for x in (at & 1, at >> 1 & 1, at >> 2, alpha)])
-    if type == "texture_2d":
-        gl.glTexImage2D(target, 0, RGBA32F, 2, 2, 0, RGBA, FLOAT, texels)
-    elif type == "texture_3d":
-        gl.glTexImage3D(target, 0, RGBA32F, 2, 2, 2, 0, RGBA, FLOAT, texels)
+    if is_cube:
+        set_level(type, 0, 2, lambda face, _: (face, 0, 0, alpha))
     else:
-        for face in range(6):
-            gl.glTexImage2D(CUBE_FACE + face, 0, RGBA32F, 1, 1, 0, RGBA, FLOAT, floats([face, 0, 0, alpha]))
-    for setting in FILTERS:
-        gl.glTexParameteri(target, setting, NEAREST if type == "texture_cube" else LINEAR)
+        set_level(type, 0, 2, lambda _, at: (at & 1, at >> 1 & 1, at >> 2, alpha))
+    set_level(type, 1, 1, lambda *_: (-1, -1, -1, -1))
+    gl.glTexParameteri(target, MAX_LEVEL, levels - 1)
+    gl.glTexParameteri(target, MAG_FILTER, NEAREST if is_cube else LINEAR)
+    gl.glTexParameteri(target, MIN_FILTER, NEAREST_MIPMAP_LINEAR if is_cube else LINEAR_MIPMAP_LINEAR)
     for setting in WRAPS:
         gl.glTexParameteri(target, setting, CLAMP_TO_EDGE)
 
@@ -117,7 +127,7 @@ def supply(program, inputs):
             columns = int(type[3]) if type.startswith("mat") else 1
             bind_attribute(input["location"], columns, input["corners"])
         elif type in TEXTURES:
-            bind_texture(unit, type, items[0])
+            bind_texture(unit, type, items[0], int(items[2]))
             gl.glUniform1i(uniform, unit)
         elif type.startswith("mat"):
             getattr(gl, f"glUniformMatrix{type[3]}fv")(uniform, 1, 0, floats(items))

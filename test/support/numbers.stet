@@ -57,7 +57,8 @@ pub fn evaluate(operation: Operation, operands: [Numbers]) -> Numbers {
     :transpose => square(a.columns, (column, row) => a.entry(row, column))
     :inverse => square(a.columns, (column, row) => cofactor(a, row, column) / determinant(a))
     :determinant => vector([determinant(a)])
-    :sample | :sample_level => sample(a, b.items)
+    :sample => sample(a, b.items)
+    :sample_level => sample_level(a, b.items, operands[2].items[0])
     else => by_component(operands, xs => evaluate_component(operation, xs))
   }
 }
@@ -98,10 +99,21 @@ fn evaluate_component(operation: Operation, operands: [F64]) -> F64 {
   }
 }
 
-// A texture is modeled as its alpha, and then a 2 for a 2D one, a 3 for 3D or a 6 for a cube. The
-// first two kinds have two texels a side, which are filtered, and whose colors are their
-// coordinates. A cube's red is the number of the face.
+// A texture is modeled as its alpha, then a 2 for a 2D one, a 3 for 3D or a 6 for a cube, and then
+// how many levels it has. Given two, each driver has its own way to choose between them.
 fn sample(texture: Numbers, at: [F64]) -> Numbers {
+  if texture.items[2] == 1.0 { base_level(texture, at) } else { vector([F64.nan(); 4]) }
+}
+
+// A second level is all -1, and is blended with the base level.
+fn sample_level(texture: Numbers, at: [F64], level: F64) -> Numbers {
+  share = level.clamp(0.0, texture.items[2] - 1.0)
+  weighted_sum([base_level(texture, at), vector([-1.0])], [1.0 - share, share])
+}
+
+// A 2D or 3D texture has two texels a side, which are filtered, and whose colors are their
+// coordinates. A cube's red is the number of the face.
+fn base_level(texture: Numbers, at: [F64]) -> Numbers {
   alpha = texture.items[0]
   if texture.items[1] == 6.0 {
     axis = at.find_max_by(x => x.abs()) else panic("a direction has components")

@@ -10,6 +10,14 @@ test "matrices are in column order" {
   expect result_of(:determinant, [matrix]) == [-2.0]
 }
 
+test "a level between a texture's two blends them" {
+  texture = vector([1.0, 2.0, 2.0])
+  at = vector([1.0, 0.0])
+  expect result_of(:sample_level, [texture, at, vector([-1.0])]) == [1.0, 0.0, 0.0, 1.0]
+  expect result_of(:sample_level, [texture, at, vector([0.25])]) == [0.5, -0.25, -0.25, 0.5]
+  expect result_of(:sample_level, [texture, at, vector([2.0])]) == [-1.0, -1.0, -1.0, -1.0]
+}
+
 test "an undefined result is far from everything" {
   undefined = evaluate(:sqrt, [vector([-1.0, 4.0])])
   expect undefined.gap_to(vector([0.0, 2.0])) == F64.infinity()

@@ -62,6 +62,9 @@ pub fn scene_of(operation: Operation, types: [Type], seed: Int) -> Scene {
       builder.add_input("operand{at}", type, is_attribute)
     }
 
+    // Only a second level shows which one was asked for.
+    if operation is :sample_level and builder.known[0].pixel.items[2] == 1.0 { continue }
+
     value = builder.graph.apply(operation, builder.known.map(known => known.value))
     if stable(value, operation, builder.known) is some(result) { return builder.finish([result]) }
   }
@@ -97,10 +100,11 @@ fn Builder.add_input(edit self, name: Str, type: Type, is_attribute: Bool) {
 // These are all exact in an F32.
 fn Builder.random_numbers(edit self, type: Type) -> Numbers {
   items = List.filled_by(max(type.components(), 1), _ => F64(@rng.between(-96, 96)) / 64.0)
+  levels = @pick([1.0, 2.0])
   match type {
-    :texture_2d => vector(items + [2.0])
-    :texture_3d => vector(items + [3.0])
-    :texture_cube => vector(items + [6.0])
+    :texture_2d => vector(items + [2.0, levels])
+    :texture_3d => vector(items + [3.0, levels])
+    :texture_cube => vector(items + [6.0, levels])
     else => Numbers { items, columns: type.columns }
   }
 }
