@@ -135,6 +135,12 @@ test "what the caller asked for is never undone to save room" {
   expect g.split(position, colors, max_slots: 1) fails :too_many_slots(2, 1)
 }
 
+test "what the caller asked for is carried even if it's the same at every corner" {
+  var g = Graph.new()
+  color = g.per_vertex(g.sin(g.setting("time", :vec4)))
+  expect g.split(g.attribute("position", :vec4), [color]).carried == [color]
+}
+
 test "a mat2 that fills one slot is read back as a matrix" {
   var g = Graph.new()
   position = g.attribute("position", :vec4)

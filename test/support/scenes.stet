@@ -80,7 +80,7 @@ fn Builder.add_inputs(edit self) {
     }
   }
 
-  constant = @random_numbers(:float)
+  constant = random_numbers(edit @rng, :float)
   @known.push(steady(@graph.number(F32(constant.items[0])), constant))
   window = @graph.swizzle(@graph.pixel_position(), "xy")
   @known.push(Known { value: window, corners: [], pixel: vector([0.5, 0.5]) })
@@ -88,9 +88,12 @@ fn Builder.add_inputs(edit self) {
 
 fn Builder.add_input(edit self, name: Str, type: Type, is_attribute: Bool) {
   input = if is_attribute {
-    interpolated(@graph.attribute(name, type), List.filled_by(3, _ => @random_numbers(type)))
+    interpolated(
+      @graph.attribute(name, type),
+      List.filled_by(3, _ => random_numbers(edit @rng, type)),
+    )
   } else {
-    steady(@graph.setting(name, type), @random_numbers(type))
+    steady(@graph.setting(name, type), random_numbers(edit @rng, type))
   }
 
   @inputs[name] = input.corners
@@ -98,9 +101,9 @@ fn Builder.add_input(edit self, name: Str, type: Type, is_attribute: Bool) {
 }
 
 // These are all exact in an F32.
-fn Builder.random_numbers(edit self, type: Type) -> Numbers {
-  items = List.filled_by(max(type.components(), 1), _ => F64(@rng.between(-96, 96)) / 64.0)
-  levels = @pick([1.0, 2.0])
+pub fn random_numbers(edit rng: random.Rng, type: Type) -> Numbers {
+  items = List.filled_by(max(type.components(), 1), _ => F64(rng.between(-96, 96)) / 64.0)
+  levels = F64(rng.between(1, 2))
   match type {
     :texture_2d => vector(items + [2.0, levels])
     :texture_3d => vector(items + [3.0, levels])
