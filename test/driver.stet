@@ -23,7 +23,6 @@ fn main() -> u8 {
   var cases: List<Case> = [derivatives(), odd_names_and_numbers()]
   for operation in Operation.all {
     cases.push(every_overload(operation))
-    if operation is :dx | :dy { continue }
     for seed, overload in overloads(operation) {
       scene = scene_of(operation, overload.operands, seed)
       cases.push(drawn_scene("{operation} of {overload.operands}", scene, 15))
@@ -54,12 +53,12 @@ fn drawn_scene(title: Str, scene: Scene, max_slots: Size) -> Case {
   drawn(
     "{title} in {max_slots} slots",
     scene.split(max_slots),
-    scene.colors.map(color => color.pixel.items),
+    scene.colors.map(color => color.pixels[0].items),
     name => scene.inputs[name].map(corner => corner.items),
   )
 }
 
-// The model sees one pixel, so it has no derivatives. Clip space is two units across that pixel.
+// These slopes were worked out by hand. Clip space is two units across the one pixel.
 fn derivatives() -> Case {
   var g = Graph.new()
   corner = g.attribute("corner", :vec4)

@@ -17,14 +17,21 @@ pub fn declarations(program: Str) -> List<Declaration> {
   })
 }
 
-// Returns all of the program's variables as they are when it ends.
-pub fn run(program: Str, supplied: Map<Text, Numbers>) -> Map<Text, Numbers> {
+pub type Variables = Map<Text, Numbers>
+
+// Runs the program at several points in step, as dFdx and dFdy need, and returns the variables of
+// each as they are when it ends. Pixels come in the order of the model's.
+pub fn run(program: Str, supplies: [Variables]) -> List<Variables> {
   declared = declarations(program)
-  var variables = Map<Text, Numbers>()
-  if supplied.get("gl_FragCoord") is some(place) { variables["gl_FragCoord"] = place }
-  for declaration in declared {
-    if declaration.qualifier != "out" { variables[declaration.name] = supplied[declaration.name] }
-  }
+  var points = supplies.map(supplied => {
+    var variables = Variables()
+    if supplied.get("gl_FragCoord") is some(place) { variables["gl_FragCoord"] = place }
+    for declaration in declared {
+      if declaration.qualifier != "out" { variables[declaration.name] = supplied[declaration.name] }
+    }
+
+    variables
+  })
 
   for line in program.lines() {
     statement = line.strip_prefix("  ") else continue
@@ -36,14 +43,16 @@ pub fn run(program: Str, supplied: Map<Text, Numbers>) -> Map<Text, Numbers> {
       else => panic("can't read {line}")
     }
 
-    var input = scan.new(expression else "")
-    value = read_expression(edit input, variables)
-    input.expect_token(";")
-    if variables.has(name) or type?.components() != value.items.size { panic("{line} is wrong") }
-    variables[name] = value
+    for at in 0..points.size {
+      var input = scan.new(expression else "")
+      value = read_expression(edit input, points, at)
+      input.expect_token(";")
+      if points[at].has(name) or type?.components() != value.items.size { panic("{line} is wrong") }
+      points[at][name] = value
+    }
   }
 
-  variables
+  points
 }
 
 const name_bytes = ascii_set_where(c => c is 'a'..='z' | 'A'..='Z' | '0'..='9' | '_')
@@ -56,21 +65,24 @@ const operators: [(Str, Operation); 4] = [
   ("/", :divide),
 ]
 
-fn read_expression(edit input: scan.Scanner, variables: Map<Text, Numbers>) -> Numbers {
-  if input.eat_token("-") { return evaluate(:negate, [read_term(edit input, variables)]) }
-  left = read_term(edit input, variables)
+fn read_expression(edit input: scan.Scanner, points: [Variables], at: Size) -> Numbers {
+  if input.eat_token("-") {
+    return evaluate(:negate, [read_term(edit input, points, at)])
+  }
+
+  left = read_term(edit input, points, at)
   for (symbol, operation) in operators {
     if input.eat_token(symbol) {
-      return evaluate(operation, [left, read_term(edit input, variables)])
+      return evaluate(operation, [left, read_term(edit input, points, at)])
     }
   }
 
   left
 }
 
-fn read_term(edit input: scan.Scanner, variables: Map<Text, Numbers>) -> Numbers {
+fn read_term(edit input: scan.Scanner, points: [Variables], at: Size) -> Numbers {
   if input.eat_token("(") {
-    inner = read_expression(edit input, variables)
+    inner = read_expression(edit input, points, at)
     input.expect_token(")")
     return inner
   }
@@ -78,14 +90,20 @@ fn read_term(edit input: scan.Scanner, variables: Map<Text, Numbers>) -> Numbers
   if input.eat_word(digits).to_float() is some(number) { return vector([number]) }
 
   name = input.eat_word(name_bytes)
+  if name is "dFdx" | "dFdy" {
+    var again = copy input
+    neighbor = read_term(edit again, points, if name == "dFdx" { 1 } else { 2 })
+    return evaluate(:subtract, [neighbor, read_term(edit input, points, 0)])
+  }
+
   if input.eat("(") {
-    var arguments: List<Numbers> = [read_term(edit input, variables)]
-    while input.eat(",") { arguments.push(read_term(edit input, variables)) }
+    var arguments: List<Numbers> = [read_term(edit input, points, at)]
+    while input.eat(",") { arguments.push(read_term(edit input, points, at)) }
     input.expect_token(")")
     return call(name, arguments)
   }
 
-  var value = variables.get(name) else panic("{name} has no value")
+  var value = points[at].get(name) else panic("{name} has no value")
   if input.eat("[") {
     value = value.column(input.eat_word(digits).to_int() else panic("no column"))
     input.expect_token("]")

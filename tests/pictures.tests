@@ -11,22 +11,26 @@ fn supplies(scene: Scene, programs: Programs, corner: Int) -> Map<Text, Numbers>
 }
 
 fn expect_the_models_picture(scene: Scene, programs: Programs) {
-  corners = List.filled_by(3, corner => run(programs.vertex, supplies(scene, programs, corner)))
+  corners = run(programs.vertex, List.filled_by(3, corner => supplies(scene, programs, corner)))
   for corner, variables in corners {
     expect variables["gl_Position"].gap_to(scene.position.corners[corner]) < 1e-9
   }
 
-  var supplied = supplies(scene, programs, 0)
-  supplied.retain((name, _) => name.starts_with("u_"))
-  supplied["gl_FragCoord"] = scene.pixel_position
-  for slot in declared_as("out", programs.vertex) {
-    supplied[slot.name] = weighted_sum(corners.map(variables => variables[slot.name]), weights)
-  }
+  slots = declared_as("out", programs.vertex)
+  pixels = run(programs.pixel, List.filled_by(3, at => {
+    var supplied = supplies(scene, programs, 0)
+    supplied.retain((name, _) => name.starts_with("u_"))
+    supplied["gl_FragCoord"] = scene.pixel_positions[at]
+    for slot in slots {
+      supplied[slot.name] = weighted_sum(corners.map(corner => corner[slot.name]), weights[at])
+    }
 
-  pixel = run(programs.pixel, supplied)
+    supplied
+  }))
+
   for output in declared_as("out", programs.pixel) {
     target = output.location else panic("a color has no location")
-    expect pixel[output.name].gap_to(scene.colors[target].pixel) < 1e-9
+    expect pixels[0][output.name].gap_to(scene.colors[target].pixels[0]) < 1e-9
   }
 
   expect declared_as("out", programs.pixel).size == scene.colors.size
@@ -45,7 +49,6 @@ test "splitting doesn't change the picture, with room to spare or with none" (se
 // Random graphs may go a long time without showing a given operation.
 test "each operation gives the model's picture, with every type that it accepts" {
   operation = each(Operation.all)
-  if operation is :dx | :dy { return }
   for overload in overloads(operation) {
     for seed in 0..4 {
       scene = scene_of(operation, overload.operands, seed)

@@ -20,10 +20,11 @@ fn can_move(operation: Operation, types: [Type], varies: [Bool]) -> Bool {
 
     results = List.filled_by(3, at => evaluate(operation, corners.map(operand => operand[at])))
     interpolated = List.filled_by(types.size, at => {
-      if varies[at] { weighted_sum(corners[at], weights) } else { corners[at][0] }
+      if varies[at] { weighted_sum(corners[at], weights[0]) } else { corners[at][0] }
     })
 
-    gaps = evaluate(:subtract, [weighted_sum(results, weights), evaluate(operation, interpolated)])
+    gaps =
+      evaluate(:subtract, [weighted_sum(results, weights[0]), evaluate(operation, interpolated)])
     if gaps.items.any(gap => gap.abs() > 1e-6) { return false }
   }
 

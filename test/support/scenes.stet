@@ -13,19 +13,26 @@ const triangle: [[F64; 4]; 3] = [
   [-4.0, 12.0, 0.0, 4.0],
 ]
 
-// How much each corner counts at that pixel, on the screen and with perspective allowed for.
-const screen_weights: [F64; 3] = [0.5, 0.25, 0.25]
-pub const weights: [F64; 3] = [8.0 / 11.0, 2.0 / 11.0, 1.0 / 11.0]
+// How much each corner counts, on the screen and with perspective allowed for. The rows are for
+// that pixel, the one to its right and the one above it, which a card also runs for dx and dy.
+const screen_weights: [[F64; 3]; 3] = [[0.5, 0.25, 0.25], [0.0, 0.75, 0.25], [0.0, 0.25, 0.75]]
 
-// A value, and what it works out to. One that only a pixel has is left without corners.
-pub data Known { value: Value, corners: List<Numbers>, pixel: Numbers }
+pub const weights: [[F64; 3]; 3] = [
+  [8.0 / 11.0, 2.0 / 11.0, 1.0 / 11.0],
+  [0.0, 6.0 / 7.0, 1.0 / 7.0],
+  [0.0, 2.0 / 5.0, 3.0 / 5.0],
+]
+
+// A value, and what it works out to. One that only a pixel has is left without corners. One that
+// comes from dx or dy has just the first pixel, since GLSL leaves a second derivative undefined.
+pub data Known { value: Value, corners: List<Numbers>, pixels: List<Numbers> }
 
 pub data Scene {
   graph: Graph,
   inputs: Map<Text, List<Numbers>>,  // What each input is at each corner.
   position: Known,
   colors: List<Known>,
-  pixel_position: Numbers,
+  pixel_positions: List<Numbers>,
 }
 
 pub fn Scene.split(self, max_slots: Size) -> Programs {
@@ -63,7 +70,7 @@ pub fn scene_of(operation: Operation, types: [Type], seed: Int) -> Scene {
     }
 
     // Only a second level shows which one was asked for.
-    if operation is :sample_level and builder.known[0].pixel.items[2] == 1.0 { continue }
+    if operation is :sample_level and builder.known[0].pixels[0].items[2] == 1.0 { continue }
 
     value = builder.graph.apply(operation, builder.known.map(known => known.value))
     if stable(value, operation, builder.known) is some(result) { return builder.finish([result]) }
@@ -83,7 +90,8 @@ fn Builder.add_inputs(edit self) {
   constant = random_numbers(edit @rng, :float)
   @known.push(steady(@graph.number(F32(constant.items[0])), constant))
   window = @graph.swizzle(@graph.pixel_position(), "xy")
-  @known.push(Known { value: window, corners: [], pixel: vector([0.5, 0.5]) })
+  centers: List<Numbers> = [vector([0.5, 0.5]), vector([1.5, 0.5]), vector([0.5, 1.5])]
+  @known.push(Known { value: window, corners: [], pixels: centers })
 }
 
 fn Builder.add_input(edit self, name: Str, type: Type, is_attribute: Bool) {
@@ -119,8 +127,6 @@ const often: [Operation; 8] = [:add, :subtract, :multiply, :multiply, :divide, :
 fn Builder.add_step(edit self) {
   kind = @rng.below(14)
   operation = @pick(if @rng.chance(0.4) { often[..] } else { Operation.all[..] })
-  if operation is :dx | :dy { return }
-
   for _ in 0..200 {
     step = @attempt(kind, operation) catch _ { continue }
     if step is some(known) { return @known.push(known) }
@@ -144,7 +150,7 @@ fn Builder.attempt(edit self, kind: Int, operation: Operation) -> Known? {
       derived(@graph.upper_left(first.value, size), [first], xs => xs[0].upper_left(size))
     }
     4 => interpolated(@graph.per_vertex(first.value), first.corners)
-    5 => Known { value: @graph.per_pixel(first.value), corners: [], pixel: first.pixel }
+    5 => Known { value: @graph.per_pixel(first.value), corners: [], pixels: first.pixels }
     else => {
       value = @graph.apply(operation, operands.map(at => @known[at].value))
       stable(value, operation, operands.map(at => @known[at]))
@@ -162,7 +168,8 @@ fn Builder.finish(edit self, candidates: [Known]) -> Scene {
   corner = interpolated(@graph.attribute("corner", :vec4), triangle.map(items => vector(items)))
   @inputs["corner"] = corner.corners
 
-  source = @as_vec4(@pick(candidates.filter(known => not known.corners.is_empty())))
+  at_vertex = candidates.filter(known => not known.corners.is_empty())
+  source = if at_vertex.is_empty() { corner } else { @as_vec4(@pick(at_vertex)) }
   mask = steady(@graph.vector([0.0, 0.0, 0.5, 0.0]), vector([0.0, 0.0, 0.5, 0.0]))
   position = @apply(:add, [corner, @apply(:multiply, [@apply(:sin, [source]), mask])])
 
@@ -173,21 +180,20 @@ fn Builder.finish(edit self, candidates: [Known]) -> Scene {
   }
 
   // A pixel learns its depth and 1 / w, which shows whether the position was right.
-  on_screen = position.corners.map(at => vector([
-    0.5,
-    0.5,
-    0.5 + 0.5 * at.items[2] / at.items[3],
-    1.0 / at.items[3],
-  ]))
-  pixel_position = weighted_sum(on_screen, screen_weights)
-  colors.push(Known { value: @graph.pixel_position(), corners: [], pixel: pixel_position })
-  Scene { graph: @graph, inputs: @inputs, position, colors, pixel_position }
+  on_screen = position.corners.map(at => {
+    [x, y, z, w] = at.items else panic("a position is a vec4")
+    vector([0.5 + 0.5 * x / w, 0.5 + 0.5 * y / w, 0.5 + 0.5 * z / w, 1.0 / w])
+  })
+
+  pixel_positions = screen_weights.map(shares => weighted_sum(on_screen, shares))
+  colors.push(Known { value: @graph.pixel_position(), corners: [], pixels: pixel_positions })
+  Scene { graph: @graph, inputs: @inputs, position, colors, pixel_positions }
 }
 
 // Every component has some effect on the result.
 fn Builder.as_vec4(edit self, known: Known) -> Known {
-  size = known.pixel.rows()
-  column = if known.pixel.columns == 1 {
+  size = known.pixels[0].rows()
+  column = if known.pixels[0].columns == 1 {
     known
   } else {
     scales: [F32; 4] = [1.0, -0.5, 0.25, 0.75]
@@ -207,28 +213,38 @@ fn Builder.apply(edit self, operation: Operation, operands: [Known]) -> Known {
 fn Builder.pick<T: Copy>(edit self, items: [T]) -> T { @rng.choice(items) else panic("no items") }
 
 fn steady(value: Value, numbers: Numbers) -> Known {
-  Known { value, corners: List.filled(3, numbers), pixel: numbers }
+  Known { value, corners: List.filled(3, numbers), pixels: List.filled(3, numbers) }
 }
 
 fn interpolated(value: Value, corners: [Numbers]) -> Known {
-  Known { value, corners, pixel: weighted_sum(corners, weights) }
+  Known { value, corners, pixels: weights.map(shares => weighted_sum(corners, shares)) }
 }
 
 fn derived(value: Value, operands: [Known], calculate: fn([Numbers]) -> Numbers) -> Known {
-  results = operands_at_each_point(operands).map(xs => calculate(xs))
-  Known { value, corners: results[1..], pixel: results[0] }
+  Known {
+    value,
+    corners: at_each_point(operands.map(operand => operand.corners)).map(xs => calculate(xs)),
+    pixels: at_each_point(operands.map(operand => operand.pixels)).map(xs => calculate(xs)),
+  }
 }
 
-// The pixel comes first, and then the corners if there are any.
-fn operands_at_each_point(operands: [Known]) -> List<List<Numbers>> {
-  corner_count = if operands.any(operand => operand.corners.is_empty()) { 0 } else { 3 }
-  corners = List.filled_by(corner_count, at => operands.map(operand => operand.corners[at]))
-  [operands.map(operand => operand.pixel)] + corners
+// Turns a list for each operand into a list for each point that all of them have.
+fn at_each_point(operands: [List<Numbers>]) -> List<List<Numbers>> {
+  count = operands.map(points => points.size).min() else panic("there's an operand")
+  List.filled_by(count, at => operands.map(points => points[at]))
 }
 
 // Leaves out a step that's undefined, huge or close to a jump, since rounding would decide it.
 fn stable(value: Value, operation: Operation, operands: [Known]) -> Known? {
-  for xs in operands_at_each_point(operands) {
+  if operation is :dx | :dy {
+    [here, right, above] = operands[0].pixels else return none
+    slope = evaluate(:subtract, [if operation is :dx { right } else { above }, here])
+    return Known { value, corners: [], pixels: [slope] }
+  }
+
+  points = at_each_point(operands.map(operand => operand.pixels))
+    + at_each_point(operands.map(operand => operand.corners))
+  for xs in points {
     exact = evaluate(operation, xs)
     if not exact.items.all(x => x.abs() < 20.0) { return none }
     for operand in 0..xs.size {
