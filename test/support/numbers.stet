@@ -1,20 +1,31 @@
 // What each operation works out to, written from the GLSL ES 3.00 specification. Where that leaves
 // a result undefined, this gives NaN.
-import shaderstages { Operation }
+import shaderstages { Operation, Type }
 
-// A float, a vector, or a matrix in column order. No vector has more than one column.
+// A float, a vector, a matrix in column order, or a texture. No vector has more than one column,
+// and a texture has none.
 pub data Numbers { items: List<F64>, columns: Size = 1 }
 
 pub fn vector(items: [F64]) -> Numbers { Numbers { items } }
 
 pub fn Numbers.rows(self) -> Size { @items.size / @columns }
 
+pub fn Numbers.type(self) -> Type? {
+  match (@columns, @items) {
+    (0, [_, kind, _]) if kind == 6.0 => :texture_cube
+    (0, [_, kind, _]) => if kind == 3.0 { :texture_3d } else { :texture_2d }
+    else =>
+      Type.all.first_where(type => type.columns == @columns and type.components() == @items.size)
+  }
+}
+
 pub fn Numbers.column(self, index: Int) -> Numbers {
   vector(@items[index * @rows()..(index + 1) * @rows()])
 }
 
 pub fn Numbers.swizzle(self, letters: Str) -> Numbers {
-  vector(letters.bytes.map(letter => @items["xyzw".find(letter) else panic("not a component")]))
+  set = if "rgba".has(letters[0]) { "rgba" } else { "xyzw" }
+  vector(letters.bytes.map(letter => @items[set.find(letter) else panic("not a component")]))
 }
 
 pub fn Numbers.upper_left(self, size: Size) -> Numbers {

@@ -35,7 +35,20 @@ table forms(operation: Operation) -> Text {
     "texture_2d vec2 float vec4, " + "texture_3d vec3 float vec4, texture_cube vec3 float vec4"
 }
 
+// GLSL itself lets a float stand for a vector in fewer places.
+table glsl_forms(operation: Operation) -> Text {
+  :atan2 or :pow       => "V V V"
+  :mod or :min or :max => "V V V, V float V"
+  :step                => "V V V, float V V"
+  :clamp               => "V V V V, V float float V"
+  :mix                 => "V V V V, V V float V"
+  :smoothstep          => "V V V V, float float V V"
+  else                 => forms(operation)
+}
+
 pub fn overloads(operation: Operation) -> List<Overload> { expand(forms(operation)) }
+
+pub fn glsl_overloads(operation: Operation) -> List<Overload> { expand(glsl_forms(operation)) }
 
 fn expand(written: Str) -> List<Overload> {
   var found = List<Overload>()

@@ -113,9 +113,9 @@ pub fn random_numbers(edit rng: random.Rng, type: Type) -> Numbers {
   items = List.filled_by(max(type.components(), 1), _ => F64(rng.between(-96, 96)) / 64.0)
   levels = F64(rng.between(1, 2))
   match type {
-    :texture_2d => vector(items + [2.0, levels])
-    :texture_3d => vector(items + [3.0, levels])
-    :texture_cube => vector(items + [6.0, levels])
+    :texture_2d => Numbers { items: items + [2.0, levels], columns: 0 }
+    :texture_3d => Numbers { items: items + [3.0, levels], columns: 0 }
+    :texture_cube => Numbers { items: items + [6.0, levels], columns: 0 }
     else => Numbers { items, columns: type.columns }
   }
 }
@@ -138,7 +138,8 @@ fn Builder.attempt(edit self, kind: Int, operation: Operation) -> Known? {
   first = copy @known[operands[0]]
   match kind {
     0 | 1 => {
-      letters = List.filled_by(1 + @rng.below(4), _ => @pick(["x", "y", "z", "w"])).join("")
+      set = @pick([["x", "y", "z", "w"], ["r", "g", "b", "a"]])
+      letters = List.filled_by(1 + @rng.below(4), _ => @pick(set)).join("")
       derived(@graph.swizzle(first.value, letters), [first], xs => xs[0].swizzle(letters))
     }
     2 => {
