@@ -19,6 +19,8 @@ internal fn vertex_program(
   inputs: [Input],
   position: Size,
 ) -> Text {
+  proved require placement.is_packed_in(layout, nodes)
+
   var text: Text = header
   for input in inputs {
     if input.kind is :attribute(location) {
@@ -48,6 +50,8 @@ internal fn pixel_program(
   layout: Layout,
   colors: [Size],
 ) -> Text {
+  proved require placement.is_packed_in(layout, nodes)
+
   var text: Text = header
   declare_settings(edit text, nodes, placement.in_pixel)
   declare_slots(edit text, "in", layout)

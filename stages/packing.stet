@@ -38,7 +38,7 @@ internal fn pack(sizes: [Size], max_slots: Size) -> Layout fails Problem {
 
   // Every lane is inside a slot, and one slot fewer wouldn't do.
   claim if succeeds {
-    result.lanes.size <= 4 * result.slot_count() < sizes.sum() + 4
+    sizes.sum() == result.lanes.size <= 4 * result.slot_count() < sizes.sum() + 4
   }
 
   needed = slots_for(sizes)

@@ -1,7 +1,7 @@
 // Decides which program works out each node, and which nodes are carried from one to the other.
 import ./cuts { narrowest_cut }
 import ./nodes { Node, is_well_formed }
-import ./packing { slots_for }
+import ./packing { Layout, slots_for }
 
 // The lists of Bools have an item for each node. A node may be worked out in both programs: a
 // setting is never worth a slot, and a position may share a nonlinear step with a color.
@@ -44,6 +44,19 @@ fn place_by(nodes: [Node], position: Size, colors: [Size], is_proposed: [Bool]) 
   })
 
   in_pixel = needed_by(nodes, colors, is_cut)
+  carried = list_carried(nodes, in_pixel, is_cut)
+  in_vertex = needed_by(nodes, carried + [position], List.filled(nodes.size, false))
+  Placement { in_vertex, in_pixel, carried }
+}
+
+// Lists the nodes of the cut that the pixel program uses, in the order to pack them.
+fn list_carried(nodes: [Node], in_pixel: [Bool], is_cut: [Bool]) -> List<Size> {
+  proved require in_pixel.size == nodes.size, is_cut.size == nodes.size
+  claim result.all_distinct(id => id)
+  claim every id in result { id < nodes.size and in_pixel[id] and is_cut[id] }
+  claim every id in 0..nodes.size {
+    if in_pixel[id] and is_cut[id] { result.has(id) }
+  }
 
   var carried = List<Size>()
   for id in 0..nodes.size {
@@ -51,9 +64,7 @@ fn place_by(nodes: [Node], position: Size, colors: [Size], is_proposed: [Bool]) 
   }
 
   carried.sort_by(id => packing_order(nodes[id].type.components()))
-
-  in_vertex = needed_by(nodes, carried + [position], List.filled(nodes.size, false))
-  Placement { in_vertex, in_pixel, carried }
+  carried
 }
 
 // Values that fill whole slots go first, and then those that fill half of one, so that none of
@@ -107,6 +118,10 @@ internal spec fn Placement.is_correct(self, nodes: [Node], position: Size, color
     id < nodes.size and nodes[id].rate is :vertex and @in_vertex[id]
   }
 
+  // Nothing is carried twice, or for nothing.
+  carries_once = @carried.all_distinct(id => id)
+    and every id in @carried { @in_pixel.get(id) == true }
+
   // Each program has the operands of all that it works out, and does nothing that it can't.
   vertex_is_whole = every id, node in nodes {
     if @in_vertex[id] {
@@ -120,5 +135,12 @@ internal spec fn Placement.is_correct(self, nodes: [Node], position: Size, color
     }
   }
 
-  has_outputs and carries_soundly and vertex_is_whole and pixel_is_whole
+  has_outputs and carries_soundly and carries_once and vertex_is_whole and pixel_is_whole
+}
+
+// The layout's values are the carried ones, in order, and each has the size of its type.
+internal spec fn Placement.is_packed_in(self, layout: Layout, nodes: [Node]) -> Bool {
+  layout.sizes.size == @carried.size and every value, id in @carried {
+    id < nodes.size and layout.sizes[value] == nodes[id].type.components()
+  }
 }

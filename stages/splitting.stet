@@ -25,6 +25,30 @@ pub fn Graph.split(
     every value in result.carried { value.rate is :vertex }
   }
 
+  // Each value is carried once, and the slots are just enough for them all.
+  claim if succeeds {
+    result.carried.all_distinct(value => value.id)
+      and result.slot_count == result.carried.sum(value => value.type.components()).ceil_div(4)
+  }
+
+  // Both texts are written from one correct plan for this graph, and from one layout.
+  claim if succeeds {
+    any glsl.vertex_program(nodes, plan, layout, _, id) returned text {
+      text == result.vertex
+        and nodes == @nodes
+        and id == position.id
+        and plan.is_correct(@nodes, position.id, colors.map(color => color.id))
+        and plan.carried == result.carried.map(value => value.id)
+        and any glsl.pixel_program(same_nodes, same_plan, same_layout, ids) returned other {
+          other == result.pixel
+            and same_nodes == nodes
+            and same_plan == plan
+            and same_layout == layout
+            and ids == colors.map(color => color.id)
+        }
+    }
+  }
+
   claim if fails {
     glsl.vertex_program never called and glsl.pixel_program never called
   }
@@ -37,11 +61,14 @@ pub fn Graph.split(
   placement = place(@nodes, position_id, color_ids, max_slots)
   layout = pack(placement.sizes(@nodes), max_slots)
   inputs = list_inputs(@nodes, placement)
+  carried = placement.carried.map(id => @value_at(id))
+  prove carried.map(value => value.type.components()) == layout.sizes
+  prove carried.sum(value => value.type.components()) == layout.sizes.sum()
   Programs {
     vertex: glsl.vertex_program(@nodes, placement, layout, inputs, position_id),
     pixel: glsl.pixel_program(@nodes, placement, layout, color_ids),
     inputs,
-    carried: placement.carried.map(id => @value_at(id)),
+    carried,
     slot_count: layout.slot_count(),
   }
 }

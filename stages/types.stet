@@ -16,7 +16,19 @@ pub table Type | rows: u8 | columns: u8 | glsl: Str = name {
 }
 
 // How many numbers a value of this type holds.
-pub fn Type.components(self) -> Size { Int(@rows) * @columns }
+pub fn Type.components(self) -> Size {
+  claim result == match self {
+    :float => 1
+    :vec2 => 2
+    :vec3 => 3
+    :vec4 | :mat2 => 4
+    :mat3 => 9
+    :mat4 => 16
+    :texture_2d | :texture_3d | :texture_cube => 0
+  }
+
+  Int(@rows) * @columns
+}
 
 // A float counts as a vector of one component.
 internal fn Type.is_vector(self) -> Bool { @columns == 1 }
