@@ -62,6 +62,15 @@ test "the table has the inputs that are used, and a matrix takes a location for 
   ]
 }
 
+test "the next attribute's location comes after all of a matrix's columns" {
+  var g = Graph.new()
+  (type, location) = each((Type.mat2, 2), (Type.mat3, 3), (Type.mat4, 4))
+  color = g.swizzle(g.determinant(g.attribute("frame", type)), "xxxx")
+  programs = g.split(g.attribute("position", :vec4), [color])
+  expect programs.inputs.map(input => input.kind) == [:attribute(0), :attribute(location)]
+  expect programs.vertex.contains("layout(location = {location}) in vec4 a_position;")
+}
+
 test "too many slots are reported" {
   var g = Graph.new()
   colors = List.filled_by(16, index => g.attribute("color{index}", :vec4))

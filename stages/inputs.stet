@@ -16,8 +16,32 @@ internal fn setting_identifier(name: Str) -> Text { "u_{name}" }
 
 // Lists the inputs that either program uses, in the order that they were declared.
 internal fn list_inputs(nodes: [Node], placement: Placement) -> List<Input> {
+  proved require placement.in_vertex.size == nodes.size, placement.in_pixel.size == nodes.size
+  claim is_table_of(result, nodes, placement)
+
+  // Binding one attribute can't disturb another.
+  claim every later in 0..result.size {
+    every earlier in 0..later {
+      if result[earlier].kind is :attribute(first) and result[later].kind is :attribute(second) {
+        first + locations_taken(result[earlier]) <= second
+      }
+    }
+  }
+
   var inputs = List<Input>(), location = 0
   for id, node in nodes {
+    invariant location == inputs.sum(locations_taken)
+    invariant inputs.size == used_inputs(nodes, placement, id).size
+    invariant every row, input in inputs {
+      describes(input, used_inputs(nodes, placement, id)[row])
+    }
+
+    invariant every row, input in inputs {
+      if input.kind is :attribute(first) {
+        first == inputs[..row].sum(locations_taken) and first + locations_taken(input) <= location
+      }
+    }
+
     if not (placement.in_vertex[id] or placement.in_pixel[id]) { continue }
     type = node.type
     if node.kind is :attribute(name) {
@@ -31,4 +55,53 @@ internal fn list_inputs(nodes: [Node], placement: Placement) -> List<Input> {
   }
 
   inputs
+}
+
+// There's a row for each input that's used, in order, and the locations count up from 0.
+internal spec fn is_table_of(inputs: [Input], nodes: [Node], placement: Placement) -> Bool {
+  require placement.in_vertex.size == nodes.size, placement.in_pixel.size == nodes.size
+
+  used = used_inputs(nodes, placement, nodes.size)
+  inputs.size == used.size and every row, input in inputs {
+    describes(input, used[row])
+      and if input.kind is :attribute(location) { location == inputs[..row].sum(locations_taken) }
+  }
+}
+
+// The attributes, settings and textures that either program uses, among the first `count` nodes.
+spec fn used_inputs(nodes: [Node], placement: Placement, count: Int) -> [Node] {
+  require 0 <= count <= nodes.size
+  require placement.in_vertex.size == nodes.size, placement.in_pixel.size == nodes.size
+
+  if count == 0 { return [] }
+  id = count - 1
+  is_used = placement.in_vertex[id] or placement.in_pixel[id]
+  earlier = used_inputs(nodes, placement, id)
+  if is_used and nodes[id].kind is :attribute(_) | :setting(_) {
+    earlier + [nodes[id]]
+  } else {
+    earlier
+  }
+}
+
+spec fn describes(input: Input, node: Node) -> Bool {
+  is_texture = node.type is :texture_2d | :texture_3d | :texture_cube
+  input.type == node.type and match input.kind {
+    :attribute(_) => node.kind == :attribute(input.name) and input.identifier == "a_{input.name}"
+    :setting =>
+      node.kind == :setting(input.name) and input.identifier == "u_{input.name}" and not is_texture
+    :texture =>
+      node.kind == :setting(input.name) and input.identifier == "u_{input.name}" and is_texture
+  }
+}
+
+spec fn locations_taken(input: Input) -> Int {
+  if input.kind is not :attribute(_) { return 0 }
+  match input.type {
+    :float | :vec2 | :vec3 | :vec4 => 1
+    :mat2 => 2
+    :mat3 => 3
+    :mat4 => 4
+    :texture_2d | :texture_3d | :texture_cube => 0
+  }
 }

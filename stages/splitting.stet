@@ -31,13 +31,15 @@ pub fn Graph.split(
       and result.slot_count == result.carried.sum(value => value.type.components()).ceil_div(4)
   }
 
-  // Both texts are written from one correct plan for this graph, and from one layout.
+  // Both texts and the table come from one correct plan for this graph, and from one layout.
   claim if succeeds {
-    any glsl.vertex_program(nodes, plan, layout, _, id) returned text {
+    any glsl.vertex_program(nodes, plan, layout, inputs, id) returned text {
       text == result.vertex
         and nodes == @nodes
         and id == position.id
+        and inputs == result.inputs
         and plan.is_correct(@nodes, position.id, colors.map(color => color.id))
+        and is_table_of(inputs, nodes, plan)
         and plan.carried == result.carried.map(value => value.id)
         and any glsl.pixel_program(same_nodes, same_plan, same_layout, ids) returned other {
           other == result.pixel

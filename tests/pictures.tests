@@ -66,7 +66,8 @@ test "both programs declare the same slots" (seed: Int) {
 }
 
 test "the table lists exactly what the programs declare" (seed: Int) {
-  programs = random_scene(seed, 20).split(100)
+  scene = random_scene(seed, 20)
+  programs = scene.split(100)
   declared = declared_as("in", programs.vertex)
     + declared_as("uniform", programs.vertex)
     + declared_as("uniform", programs.pixel)
@@ -86,4 +87,10 @@ test "the table lists exactly what the programs declare" (seed: Int) {
   })
 
   expect Set.of(listed) == Set.of(declared) and Set.of(listed).size == listed.size
+
+  names = programs.inputs.map(input => input.name)
+  expect names == scene.inputs.keys().filter(name => names.has(name))
+  for input in programs.inputs {
+    expect (input.kind == :texture) == input.type.name.starts_with("texture")
+  }
 }
