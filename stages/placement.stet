@@ -16,6 +16,7 @@ internal data Placement {
 internal fn place(nodes: [Node], position: Size, colors: [Size], max_slots: Size) -> Placement {
   proved require is_well_formed(nodes), are_outputs(nodes, position, colors)
   claim result.is_correct(nodes, position, colors)
+  claim result.is_lean(nodes, position, colors)
 
   wanted = place_by(nodes, position, colors, nodes.map(node => node.rate is :vertex)).carried
 
@@ -38,6 +39,7 @@ internal fn Placement.sizes(self, nodes: [Node]) -> List<Size> {
 fn place_by(nodes: [Node], position: Size, colors: [Size], is_proposed: [Bool]) -> Placement {
   proved require is_well_formed(nodes), are_outputs(nodes, position, colors)
   claim result.is_correct(nodes, position, colors)
+  claim result.is_lean(nodes, position, colors)
 
   is_cut = List.filled_by(nodes.size, id => {
     nodes[id].rate is :vertex and (is_proposed[id] or nodes[id].kind.is_vertex_only())
@@ -81,6 +83,14 @@ fn needed_by(nodes: [Node], results: [Size], is_given: [Bool]) -> List<Bool> {
   claim every id, node in nodes {
     if result[id] and not is_given[id] {
       every operand in node.operands { result[operand] }
+    }
+  }
+
+  claim every id in 0..nodes.size {
+    if result[id] {
+      results.has(id) or any user in 0..nodes.size {
+        result[user] and not is_given[user] and nodes[user].operands.has(id)
+      }
     }
   }
 
@@ -136,6 +146,29 @@ internal spec fn Placement.is_correct(self, nodes: [Node], position: Size, color
   }
 
   has_outputs and carries_soundly and carries_once and vertex_is_whole and pixel_is_whole
+}
+
+// All that a program has is one of its outputs, or an operand of something that it works out.
+internal spec fn Placement.is_lean(self, nodes: [Node], position: Size, colors: [Size]) -> Bool {
+  if @in_vertex.size != nodes.size or @in_pixel.size != nodes.size { return false }
+
+  vertex_is_lean = every id in 0..nodes.size {
+    if @in_vertex[id] {
+      id == position
+        or @carried.has(id)
+        or any user in 0..nodes.size { @in_vertex[user] and nodes[user].operands.has(id) }
+    }
+  }
+
+  pixel_is_lean = every id in 0..nodes.size {
+    if @in_pixel[id] {
+      colors.has(id) or any user in 0..nodes.size {
+        @in_pixel[user] and not @carried.has(user) and nodes[user].operands.has(id)
+      }
+    }
+  }
+
+  vertex_is_lean and pixel_is_lean
 }
 
 // The layout's values are the carried ones, in order, and each has the size of its type.

@@ -39,6 +39,7 @@ pub fn Graph.split(
         and id == position.id
         and inputs == result.inputs
         and plan.is_correct(@nodes, position.id, colors.map(color => color.id))
+        and plan.is_lean(@nodes, position.id, colors.map(color => color.id))
         and is_table_of(inputs, nodes, plan)
         and plan.carried == result.carried.map(value => value.id)
         and any glsl.pixel_program(same_nodes, same_plan, same_layout, ids) returned other {
