@@ -43,6 +43,9 @@ internal fn Node.after(
 }
 
 internal fn Kind.is_pixel_only(self) -> Bool {
+  // The other claims rely on this, so it's stated without the table of operations.
+  claim result == (self is :pixel_position | :per_pixel | :apply(:dx | :dy))
+
   self is :pixel_position | :per_pixel or (self is :apply(operation) and operation.is_pixel_only)
 }
 

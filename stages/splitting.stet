@@ -52,6 +52,16 @@ pub fn Graph.split(
     }
   }
 
+  // Good outputs are refused only if the values that were chosen don't fit.
+  claim if @has_output(position)
+      and not @nodes[position.id].is_pixel_only
+      and colors.all(color => @has_output(color)) {
+    any place(_, _, _, limit) returned plan {
+      limit == max_slots
+        and succeeds == (plan.carried.sum(id => @nodes[id].type.components()) <= 4 * max_slots)
+    }
+  }
+
   claim if fails {
     glsl.vertex_program never called and glsl.pixel_program never called
   }
@@ -74,4 +84,9 @@ pub fn Graph.split(
     carried,
     slot_count: layout.slot_count(),
   }
+}
+
+// The value is a vec4 of this graph.
+spec fn Graph.has_output(self, value: Value) -> Bool {
+  value.id < @nodes.size and @stamps[value.id] == value.stamp and value.type is :vec4
 }
