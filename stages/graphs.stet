@@ -26,6 +26,7 @@ pub type Graph {
   inputs: Map<Text, Size> = Map(),
 }
   claim is_well_formed(@nodes) and @stamps.size == @nodes.size
+  claim every node, id in @ids { @nodes.get(id) == node }
 
 pub fn Graph.new() -> Graph { Graph {} }
 
@@ -61,6 +62,13 @@ pub fn Graph.vector(edit self, numbers: [F32]) -> Value fails Problem {
 }
 
 pub fn Graph.apply(edit self, operation: Operation, operands: [Value]) -> Value fails Problem {
+  claim if fails { identical(self, old self) }
+  claim if succeeds {
+    @nodes.get(result.id) is some(node)
+      and node.kind == :apply(operation)
+      and node.operands == operands.map(operand => operand.id)
+  }
+
   ids = operands.map(operand => @id_of(operand))
   types = operands.map(operand => operand.type)
   type = operation.result_type(types) else fail Problem.wrong_types(operation.name, types)
@@ -148,6 +156,12 @@ fn Graph.declare(edit self, name: Str, take kind: Kind, type: Type) -> Value {
 // Finds the node, or adds it.
 fn Graph.intern(edit self, take kind: Kind, type: Type, take operands: List<Size>) -> Value {
   proved require can_follow(@nodes, kind, operands)
+
+  // Whether it's found or added, it's the node that was asked for, and no other one changes.
+  claim (old @nodes).is_prefix_of(@nodes)
+  claim @nodes.get(result.id) is some(found)
+    and (found.kind, found.type, found.operands) == (old kind, type, old operands)
+    and (result.type, result.rate) == (found.type, found.rate)
 
   node = Node.after(@nodes, kind, type, operands)
   if @ids.get(node) is some(id) { return @value_at(id) }

@@ -35,6 +35,7 @@ internal fn Node.after(
   take operands: List<Size>,
 ) -> Node {
   proved require is_well_formed(earlier), can_follow(earlier, kind, operands)
+  claim result.kind == old kind and result.type == type
   claim result.operands == old operands and has_sound_rate(earlier, result)
 
   rate = infer_rate(kind, operands.map(id => earlier[id].rate))
