@@ -20,7 +20,7 @@ data Case is Json {
 }
 
 fn main() -> u8 {
-  var cases: List<Case> = [derivatives(), odd_names_and_numbers()]
+  var cases: List<Case> = [derivatives(), levels(), odd_names_and_numbers()]
   for operation in Operation.all {
     cases.push(every_overload(operation))
     for seed, overload in overloads(operation) {
@@ -63,9 +63,24 @@ fn derivatives() -> Case {
   var g = Graph.new()
   corner = g.attribute("corner", :vec4)
   slopes = [g.apply(:dx, [corner]), g.apply(:dy, [corner])]
-  drawn("derivatives", g.split(corner, slopes), [[2.0, 0.0, 0.0, 0.0], [0.0, 2.0, 0.0, 0.0]], _ => {
-    [[-1.0, -1.0, 0.0, 1.0], [3.0, -1.0, 0.0, 1.0], [-1.0, 3.0, 0.0, 1.0]]
+  colors: List<List<F64>> = [[2.0, 0.0, 0.0, 0.0], [0.0, 2.0, 0.0, 0.0]]
+  drawn("derivatives", g.split(corner, slopes), colors, _ => flat_triangle())
+}
+
+// The texture is far smaller than the pixel, so that reads its second level. A vertex reads the
+// base level. See `sample` in support/numbers.stet for the texels.
+fn levels() -> Case {
+  var g = Graph.new()
+  corner = g.attribute("corner", :vec4)
+  texel = g.sample(g.texture("image"), g.swizzle(corner, "xy"))
+  colors: List<List<F64>> = [[-1.0, -1.0, -1.0, -1.0], [0.25, 0.25, 0.0, 1.0]]
+  drawn("levels", g.split(corner, [texel, g.per_vertex(texel)]), colors, name => {
+    if name == "image" { [[1.0, 2.0, 2.0]] } else { flat_triangle() }
   })
+}
+
+fn flat_triangle() -> List<List<F64>> {
+  [[-1.0, -1.0, 0.0, 1.0], [3.0, -1.0, 0.0, 1.0], [-1.0, 3.0, 0.0, 1.0]]
 }
 
 fn odd_names_and_numbers() -> Case {
