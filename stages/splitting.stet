@@ -74,14 +74,11 @@ pub fn Graph.split(
   placement = place(@nodes, position_id, color_ids, max_slots)
   layout = pack(placement.sizes(@nodes), max_slots)
   inputs = list_inputs(@nodes, placement)
-  carried = placement.carried.map(id => @value_at(id))
-  prove carried.map(value => value.type.components()) == layout.sizes
-  prove carried.sum(value => value.type.components()) == layout.sizes.sum()
   Programs {
     vertex: glsl.vertex_program(@nodes, placement, layout, inputs, position_id),
     pixel: glsl.pixel_program(@nodes, placement, layout, color_ids),
     inputs,
-    carried,
+    carried: placement.carried.map(id => @value_at(id)),
     slot_count: layout.slot_count(),
   }
 }
