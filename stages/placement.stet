@@ -141,7 +141,8 @@ internal spec fn Placement.is_correct(self, nodes: [Node], position: Size, color
 
   pixel_is_whole = every id, node in nodes {
     if @in_pixel[id] and not @carried.has(id) {
-      not node.kind.is_vertex_only() and every operand in node.operands { @in_pixel[operand] }
+      node.kind is not :attribute(_) | :per_vertex
+        and every operand in node.operands { @in_pixel[operand] }
     }
   }
 
