@@ -33,7 +33,9 @@ pub fn run(program: Str, supplies: [Variables]) -> List<Variables> {
     var variables = Variables()
     if supplied.get("gl_FragCoord") is some(place) { variables["gl_FragCoord"] = place }
     for declaration in declared {
-      if declaration.qualifier != "out" { variables[declaration.name] = supplied[declaration.name] }
+      if declaration.qualifier == "out" { continue }
+      name = declaration.name
+      variables[name] = supplied.get(name) else panic("{name} wasn't supplied")
     }
 
     variables

@@ -20,15 +20,20 @@ pub fn Numbers.type(self) -> Type? {
 }
 
 pub fn Numbers.column(self, index: Int) -> Numbers {
+  if not 0 <= index < @columns { panic("there's no column {index}") }
   vector(@items[index * @rows()..(index + 1) * @rows()])
 }
 
 pub fn Numbers.swizzle(self, letters: Str) -> Numbers {
+  if not 1 <= letters.size <= 4 { panic("a swizzle has one to four letters") }
   set = if "rgba".has(letters[0]) { "rgba" } else { "xyzw" }
-  vector(letters.bytes.map(letter => @items[set.find(letter) else panic("not a component")]))
+  vector(letters.bytes.map(letter => {
+    @items[set.first_bytes(@items.size).find(letter) else panic("{letters} aren't all components")]
+  }))
 }
 
 pub fn Numbers.upper_left(self, size: Size) -> Numbers {
+  if not 2 <= size <= @columns { panic("there's no corner of size {size}") }
   square(size, (column, row) => @entry(column, row))
 }
 
