@@ -52,7 +52,9 @@ test "each operation gives the model's picture, with every type that it accepts"
   for overload in overloads(operation) {
     for seed in 0..4 {
       scene = scene_of(operation, overload.operands, seed)
-      expect_the_models_picture(scene, scene.split(100))
+      programs = scene.split(100)
+      expect_the_models_picture(scene, programs)
+      expect_a_true_table(scene, programs)
     }
   }
 }
@@ -67,7 +69,10 @@ test "both programs declare the same slots" (seed: Int) {
 
 test "the table lists exactly what the programs declare" (seed: Int) {
   scene = random_scene(seed, 20)
-  programs = scene.split(100)
+  expect_a_true_table(scene, scene.split(100))
+}
+
+fn expect_a_true_table(scene: Scene, programs: Programs) {
   declared = declared_as("in", programs.vertex)
     + declared_as("uniform", programs.vertex)
     + declared_as("uniform", programs.pixel)
