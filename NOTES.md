@@ -25,5 +25,5 @@
 - `per_vertex` is never undone to save room, and its result is carried even if it's the same at every corner.
 - `sample` in the vertex program reads the texture's base level.
 - A constant is a finite 32-bit float. Nothing is folded, so `x * 0` still varies.
-- A value may be used with a copy of its graph that was made after it.
+- A value may be used with a copy of its graph that was made after it. Any other graph refuses it, unless that built the same expression at the same place in its order of steps.
 - `split` accepts an empty list of colors, for a pass that only writes depth.
