@@ -110,6 +110,14 @@ test "only the part of an attribute that's used is carried" {
   expect g.split(position, [color]).carried == [height]
 }
 
+test "a value that's used as both rgb and xyz is carried once" {
+  var g = Graph.new()
+  position = g.attribute("position", :vec4)
+  alpha = g.attribute("alpha", :float)
+  colors = ["rgb", "xyz"].map(letters => g.join([g.sin(g.swizzle(position, letters)), alpha]))
+  expect g.split(position, colors, max_slots: 1).carried == [g.swizzle(position, "xyz"), alpha]
+}
+
 test "a blur's offsets move to the vertex program only if they fit" {
   var g = Graph.new()
   position = g.attribute("position", :vec4)
