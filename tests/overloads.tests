@@ -1,5 +1,6 @@
 // Tries each way of building a value on every type.
 import shaderstages { Graph, Operation, Type, Value }
+import /test/support/numbers { vector }
 import /test/support/overloads { Overload, overloads }
 
 test "an operation accepts exactly the types that it should" {
@@ -53,6 +54,34 @@ test "a swizzle accepts exactly the letters that it should" {
     vectors: [Type; 4] = [:float, :vec2, :vec3, :vec4]
     expect picked == if is_valid { some(vectors[letters.size - 1]) } else { none }
   }
+}
+
+// Each value takes room of its own in the slots, so one that had two identities could be refused.
+test "two swizzles are one value exactly when they pick the same components" {
+  var g = Graph.new(), picks = List<(Text, List<F64>, Value)>()
+  type = each(Type.float, Type.vec2, Type.vec3, Type.vec4)
+  whole = g.attribute("whole", type)
+  numbers = vector(List.filled_by(type.rows, at => F64(at)))
+  for letters in spellings() {
+    value = g.swizzle(whole, letters) catch _ { continue }
+    picks.push((letters, numbers.swizzle(letters).items, value))
+  }
+
+  for (letters, items, value) in picks {
+    expect (letters, picks.filter(other => other.2 == value).map(other => other.0))
+      == (letters, picks.filter(other => other.1 == items).map(other => other.0))
+  }
+}
+
+test "a texture, a constant or a spread float is one value, whichever call makes it" {
+  var g = Graph.new()
+  type = each(Type.texture_2d, Type.texture_3d, Type.texture_cube)
+  expect g.texture("image", type) == g.setting("image", type)
+
+  size = each(1..=4)
+  parts = List.filled(size, g.number(0.5))
+  expect g.vector(List.filled(size, 0.5)) == g.join(parts)
+  expect g.swizzle(parts[0], "x".repeat(size)) == g.join(parts)
 }
 
 test "only a matrix has columns and corners, up to its own size" {
