@@ -115,7 +115,7 @@ test "a value that's used as both rgb and xyz is carried once" {
   position = g.attribute("position", :vec4)
   alpha = g.attribute("alpha", :float)
   colors = ["rgb", "xyz"].map(letters => g.join([g.sin(g.swizzle(position, letters)), alpha]))
-  expect g.split(position, colors, max_slots: 1).carried == [g.swizzle(position, "xyz"), alpha]
+  expect g.split(position, colors, max_slots: 1).carried == [alpha, g.swizzle(position, "xyz")]
 }
 
 test "a blur's offsets move to the vertex program only if they fit" {

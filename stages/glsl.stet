@@ -98,7 +98,7 @@ fn calculate(edit text: Text, nodes: [Node], id: Size) {
   expression = match node.kind {
     :number(_) | :attribute(_) | :setting(_) | :pixel_position => return
     :per_vertex | :per_pixel => names[0]
-    :swizzle(letters) => "{names[0]}.{letters}"
+    :swizzle(components) => "{names[0]}.{components.map(at => "xyzw"[at..=at]).join("")}"
     :column(index) => "{names[0]}[{index}]"
     :upper_left => call(node.type.glsl, names)
     :apply(operation) if operation.is_by_component() => {

@@ -81,14 +81,14 @@ pub fn Graph.swizzle(edit self, vector: Value, letters: Str) -> Value fails Prob
   id = @id_of(vector)
   if not vector.type.is_vector() { fail Problem.wrong_types("swizzle", [vector.type]) }
 
-  size = vector.type.rows
-  is_spelled = ["xyzw", "rgba"].any(set => letters.bytes.all(letter => set[..size].has(letter)))
-  picked = if is_spelled { vector_of(letters.size) } else { none }
+  set = (if letters.bytes.all(letter => "rgba".has(letter)) { "rgba" } else { "xyzw" }).bytes
+  components = letters.bytes.filter_map(letter => set[..vector.type.rows].find(letter))
+  picked = if components.size == letters.size { vector_of(letters.size) } else { none }
   type = picked else fail Problem.no_such_part(vector.type, "\"{letters}\"")
 
   // GLSL ES can't swizzle a float.
   if vector.type is :float { return @apply(:join, List.filled(letters.size, vector)) }
-  @intern(:swizzle(letters), type, [id])
+  @intern(:swizzle(components), type, [id])
 }
 
 // Columns are numbered from 0.

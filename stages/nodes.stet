@@ -7,7 +7,7 @@ internal type Kind =
   | attribute(name: Text)
   | setting(name: Text)  // A texture is a setting too.
   | apply(Operation)
-  | swizzle(letters: Text)
+  | swizzle(components: List<Int>)  // Not letters, since "rgb" is the same step as "xyz".
   | column(index: Int)
   | upper_left
   | pixel_position
