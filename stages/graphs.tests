@@ -116,6 +116,37 @@ test "an input of another graph is refused if its name, its kind or its type dif
   expect g.abs(foreign) fails :foreign_value
 }
 
+// Each of these graphs has a different last step, at the same place and of the same type.
+fn with_last_step(step: Str) -> (Graph, Value) {
+  var g = Graph.new()
+  uv = g.setting("uv", :vec2)
+  turn = g.setting("turn", :mat2)
+  value = match step.words().list() {
+    ["number", digits] => g.number(digits.to_f32() else panic("not a number"))
+    ["column", digit] => g.column(turn, digit.to_int() else panic("not an index"))
+    ["swizzle", letters] => g.swizzle(uv, letters)
+    ["per_vertex"] => g.per_vertex(uv)
+    ["per_pixel"] => g.per_pixel(uv)
+    else => panic("no step {step}")
+  }
+
+  (g, value)
+}
+
+test "a value of another graph is refused if only its number, its part or its stage differs" {
+  (own, other) = each(
+    ("number 1", "number 2"),
+    ("column 0", "column 1"),
+    ("swizzle xy", "swizzle yx"),
+    ("swizzle xxxx", "swizzle xxxy"),
+    ("per_vertex", "per_pixel"),
+  )
+
+  (g, value) = with_last_step(own)
+  expect g.id_of(with_last_step(own).1) == value.id
+  expect g.id_of(with_last_step(other).1) fails :foreign_value
+}
+
 test "each way of using a value refuses one from another graph" {
   var g = Graph.new(), other = Graph.new()
   own = g.setting("own", :mat2)
