@@ -28,6 +28,14 @@ pub type Graph {
   claim is_well_formed(@nodes) and @stamps.size == @nodes.size
   claim every node, id in @ids { @nodes.get(id) == node }
 
+  // A value never changes its meaning.
+  claim every pub method { (old @nodes).is_prefix_of(@nodes) }
+
+  // Only the caller can ask for a calculation to move.
+  claim every pub method except [per_vertex] {
+    every id in (old @nodes.size)..@nodes.size { @nodes[id].kind is not :per_vertex }
+  }
+
 pub fn Graph.new() -> Graph { Graph {} }
 
 // Declares a value that the caller supplies for each vertex.
@@ -117,6 +125,8 @@ pub fn Graph.pixel_position(edit self) -> Value { @intern(:pixel_position, :vec4
 // Asks for a value to be worked out at each vertex and interpolated, even if it isn't linear. That
 // changes the picture, as per-vertex lighting does.
 pub fn Graph.per_vertex(edit self, value: Value) -> Value fails Problem {
+  claim every id in (old @nodes.size)..@nodes.size { @nodes[id].operands == [value.id] }
+
   id = @vertex_id_of(value)
   if value.type.is_texture() { fail Problem.wrong_types("per_vertex", [value.type]) }
   @intern(:per_vertex, value.type, [id])
@@ -159,6 +169,7 @@ fn Graph.intern(edit self, take kind: Kind, type: Type, take operands: List<Size
 
   // Whether it's found or added, it's the node that was asked for, and no other one changes.
   claim (old @nodes).is_prefix_of(@nodes)
+  claim every id in (old @nodes.size)..@nodes.size { id == result.id }
   claim @nodes.get(result.id) is some(found)
     and (found.kind, found.type, found.operands) == (old kind, type, old operands)
     and (result.type, result.rate) == (found.type, found.rate)
