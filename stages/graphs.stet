@@ -40,16 +40,22 @@ pub fn Graph.new() -> Graph { Graph {} }
 
 // Declares a value that the caller supplies for each vertex.
 pub fn Graph.attribute(edit self, name: Str, type: Type) -> Value fails Problem {
+  claim if succeeds { @is_input(result, :attribute(name), type) }
+
   if type.is_texture() { fail Problem.wrong_types("attribute", [type]) }
   @declare(name, :attribute(name), type)
 }
 
 // Declares a value that's shared by a whole draw call, which GLSL calls a uniform.
 pub fn Graph.setting(edit self, name: Str, type: Type) -> Value fails Problem {
+  claim if succeeds { @is_input(result, :setting(name), type) }
+
   @declare(name, :setting(name), type)
 }
 
 pub fn Graph.texture(edit self, name: Str, type: Type = :texture_2d) -> Value fails Problem {
+  claim if succeeds { @is_input(result, :setting(name), type) }
+
   if not type.is_texture() { fail Problem.wrong_types("texture", [type]) }
   @setting(name, type)
 }
@@ -137,6 +143,10 @@ pub fn Graph.per_pixel(edit self, value: Value) -> Value fails Problem {
   id = @id_of(value)
   if value.type.is_texture() { fail Problem.wrong_types("per_pixel", [value.type]) }
   @intern(:per_pixel, value.type, [id])
+}
+
+spec fn Graph.is_input(self, value: Value, kind: Kind, type: Type) -> Bool {
+  @nodes.get(value.id) is some(node) and node.kind == kind and node.type == type
 }
 
 // Returns the position of a value's node, for a value that the vertex program has to work out.
