@@ -15,6 +15,29 @@ test "a name stands for one input" {
   expect g.texture("color") fails :name_in_use("color")
 }
 
+fn Graph.some_input(edit self, name: Str, is_attribute: Bool, type: Type) -> Value {
+  if is_attribute { @attribute(name, type) } else { @setting(name, type) }
+}
+
+test "a name can be declared again exactly when its kind and its type are the same" {
+  declarations = Type.all.map(type => (false, type))
+    + Type.all.filter(type => not type.is_texture()).map(type => (true, type))
+  for first in declarations {
+    for second in declarations {
+      var g = Graph.new()
+      value = g.some_input("shade", first.0, first.1)
+      if first == second {
+        expect g.some_input("shade", second.0, second.1) == value
+      } else {
+        expect g.some_input("shade", second.0, second.1) fails :name_in_use("shade")
+      }
+
+      expect g.nodes.size == 1
+      expect g.some_input("Shade", second.0, second.1) != value
+    }
+  }
+}
+
 test "a name can't break the source text" {
   var g = Graph.new()
   name = each("", "1a", "_a", "a__b", "a b", "a;", "é", "a\n", "a".repeat(1023))
