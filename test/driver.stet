@@ -20,7 +20,13 @@ data Case is Json {
 }
 
 fn main() -> u8 {
-  var cases: List<Case> = [derivatives(), levels(), odd_names_and_numbers()]
+  var cases: List<Case> = [
+    derivatives(),
+    levels(),
+    steady_texel(),
+    hard_edge(),
+    odd_names_and_numbers(),
+  ]
   for operation in Operation.all {
     cases.push(every_overload(operation))
     for seed, overload in overloads(operation) {
@@ -76,6 +82,33 @@ fn levels() -> Case {
   colors: List<List<F64>> = [[-1.0, -1.0, -1.0, -1.0], [0.25, 0.25, 0.0, 1.0]]
   drawn("levels", g.split(corner, [texel, g.per_vertex(texel)]), colors, name => {
     if name == "image" { [[1.0, 2.0, 2.0]] } else { flat_triangle() }
+  })
+}
+
+// A texel whose place doesn't vary comes from the base level, so the linear work that uses it can
+// take it along to the vertices.
+fn steady_texel() -> Case {
+  var g = Graph.new()
+  corner = g.attribute("corner", :vec4)
+  texel = g.sample(g.texture("image"), g.vector([0.5, 0.625]))
+  one = g.swizzle(corner, "w")
+  colors = [g.multiply(texel, one), g.multiply(texel, g.per_pixel(one))]
+  expected: List<F64> = [0.5, 0.75, 0.0, 1.0]
+  drawn("steady texel", g.split(corner, colors), [expected, expected], name => {
+    if name == "image" { [[1.0, 2.0, 2.0]] } else { flat_triangle() }
+  })
+}
+
+// A ramp of no width divides by zero. An infinity can't be interpolated, so the README says to keep
+// such a division at the pixel.
+fn hard_edge() -> Case {
+  var g = Graph.new()
+  corner = g.attribute("corner", :vec4)
+  offsets = g.add(corner, g.vector([0.5, -0.5, 0.5, -2.0]))
+  ramp = g.divide(g.per_pixel(offsets), g.setting("width", :float))
+  color = g.clamp(ramp, g.number(0.0), g.number(1.0))
+  drawn("hard edge", g.split(corner, [color]), [[1.0, 0.0, 1.0, 0.0]], name => {
+    if name == "width" { [[0.0]] } else { flat_triangle() }
   })
 }
 
