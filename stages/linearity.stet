@@ -118,7 +118,8 @@ spec fn Number.reciprocal(self) -> Number {
   Number { a: millionths(@a), b: millionths(@b), c: millionths(@c), pixel: millionths(@pixel) }
 }
 
-// 1 / n, scaled up to be a whole number.
+// 1 / n, scaled up to be a whole number. The 0 is only a placeholder: a card gives an infinity
+// there, which can't be interpolated, so this shows nothing about a division by zero.
 spec fn millionths(n: Int) -> Int {
   if n == 0 { 0 } else { 1_000_000 / n }
 }
