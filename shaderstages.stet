@@ -15,6 +15,7 @@ pub type Type = types.Type
 pub type Rate = nodes.Rate
 pub type Operation = operations.Operation
 pub type Problem = problems.Problem
+pub type Stage = problems.Stage
 pub type Input = inputs.Input
 pub type InputKind = inputs.InputKind
 pub type Programs = graphs.Programs

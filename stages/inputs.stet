@@ -95,7 +95,7 @@ spec fn describes(input: Input, node: Node) -> Bool {
   }
 }
 
-spec fn locations_taken(input: Input) -> Int {
+internal spec fn locations_taken(input: Input) -> Int {
   if input.kind is not :attribute(_) { return 0 }
   match input.type {
     :float | :vec2 | :vec3 | :vec4 => 1
@@ -104,4 +104,11 @@ spec fn locations_taken(input: Input) -> Int {
     :mat4 => 4
     :texture_2d | :texture_3d | :texture_cube => 0
   }
+}
+
+// How many of the marked nodes are textures.
+internal spec fn textures_among(nodes: [Node], is_used: [Bool]) -> Int {
+  range_list(0, nodes.size).count(id => {
+    is_used.get(id) == true and nodes[id].type is :texture_2d | :texture_3d | :texture_cube
+  })
 }

@@ -1,6 +1,9 @@
 // Everything that the package can refuse.
 import ./types { Type }
 
+// Which of the two programs is meant.
+pub type Stage = vertex | pixel
+
 pub type Problem =
   | invalid_name(name: Text)
   | name_in_use(name: Text)
@@ -10,6 +13,9 @@ pub type Problem =
   | foreign_value
   | pixel_only
   | too_many_slots(needed: Int, limit: Int)
+  | too_many_locations(needed: Int, limit: Int)
+  | too_many_colors(needed: Int, limit: Int)
+  | too_many_textures(stage: Stage, needed: Int, limit: Int)
 
 pub Problem is Shown {
   fn text(self) -> Text {
@@ -26,6 +32,14 @@ pub Problem is Shown {
         "a vertex can't use a value that comes from dx, dy, pixel_position or per_pixel"
       :too_many_slots(needed, limit) =>
         "the stages need {needed.with_noun("slot", "slots")} between them, but max_slots is {limit}"
+      :too_many_locations(needed, limit) =>
+        "the attributes need {needed.with_noun("location", "locations")}, "
+          + "but max_locations is {limit}"
+      :too_many_colors(needed, limit) =>
+        "the pixel program writes {needed.with_noun("color", "colors")}, but max_colors is {limit}"
+      :too_many_textures(stage, needed, limit) =>
+        "the {stage} program needs {needed.with_noun("texture", "textures")}, "
+          + "but max_textures is {limit}"
     }
   }
 }

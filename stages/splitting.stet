@@ -1,8 +1,11 @@
 // Turns a graph into programs.
 part of graphs
 
-// Every implementation of OpenGL ES 3 and WebGL 2 has at least this many slots.
+// Every implementation of OpenGL ES 3 and WebGL 2 has at least this much room.
 const default_max_slots = 15
+const default_max_locations = 16
+const default_max_colors = 4
+const default_max_textures = 16
 
 pub data Programs {
   vertex: Text,
@@ -13,16 +16,36 @@ pub data Programs {
 }
 
 // Writes the programs that put each vertex at `position`, in clip space, and give each pixel
-// `colors`, one for each render target. All of those are vec4s.
+// `colors`, one for each render target. All of those are vec4s. `max_locations` is for the
+// attributes, and `max_textures` is for each program by itself.
 pub fn Graph.split(
   self,
   position: Value,
   colors: [Value],
   max_slots: Size = default_max_slots,
+  max_locations: Size = default_max_locations,
+  max_colors: Size = default_max_colors,
+  max_textures: Size = default_max_textures,
 ) -> Programs fails Problem {
   claim if succeeds { result.slot_count <= max_slots }
   claim if succeeds {
     every value in result.carried { value.rate is :vertex }
+  }
+
+  // No attribute is bound past the device's last location.
+  claim if succeeds {
+    every input in result.inputs {
+      if input.kind is :attribute(first) { first + locations_taken(input) <= max_locations }
+    }
+  }
+
+  // No program is written that the device has no room for.
+  claim before glsl.vertex_program(nodes, plan, _, _, _) {
+    textures_among(nodes, plan.in_vertex) <= max_textures
+  }
+
+  claim before glsl.pixel_program(nodes, plan, _, ids) {
+    textures_among(nodes, plan.in_pixel) <= max_textures and ids.size <= max_colors
   }
 
   // Each value is carried once, and the slots are just enough for them all.
@@ -52,13 +75,34 @@ pub fn Graph.split(
     }
   }
 
-  // Good outputs are refused only if the values that were chosen don't fit.
+  // Good outputs are refused only for the first limit that their plan is over.
   claim if @has_output(position)
       and not @nodes[position.id].is_pixel_only
       and colors.all(color => @has_output(color)) {
     any place(_, _, _, limit) returned plan {
+      slots = plan.carried.sum(id => @nodes[id].type.components()).ceil_div(4)
+      vertex_textures = textures_among(@nodes, plan.in_vertex)
+      pixel_textures = textures_among(@nodes, plan.in_pixel)
       limit == max_slots
-        and succeeds == (plan.carried.sum(id => @nodes[id].type.components()) <= 4 * max_slots)
+        and if slots > max_slots {
+          fails :too_many_slots(slots, max_slots)
+        } else {
+          any list_inputs(_, _) returned inputs {
+            locations = inputs.sum(locations_taken)
+            is_table_of(inputs, @nodes, plan)
+              and if locations > max_locations {
+                fails :too_many_locations(locations, max_locations)
+              } else if colors.size > max_colors {
+                fails :too_many_colors(colors.size, max_colors)
+              } else if vertex_textures > max_textures {
+                fails :too_many_textures(:vertex, vertex_textures, max_textures)
+              } else if pixel_textures > max_textures {
+                fails :too_many_textures(:pixel, pixel_textures, max_textures)
+              } else {
+                succeeds
+              }
+          }
+        }
     }
   }
 

@@ -1,5 +1,7 @@
 // Checks that a graph is refused if a device has no room for its programs, and not otherwise.
-import shaderstages { Graph, Value }
+import random
+import shaderstages { Graph, Problem, Programs, Type, Value }
+import ./interpreter { declarations }
 
 // Declares four mat4 attributes, and transforms the attribute p by the first `count` of them.
 fn instanced(edit g: Graph, count: Size) -> Value {
@@ -22,19 +24,138 @@ fn texel_sum(edit g: Graph, count: Size, at: Value) -> Value {
 test "a position and four mat4 attributes are refused" {
   var g = Graph.new()
   position = instanced(edit g, 4)
-  expect g.split(position, []) fails _
+  expect g.split(position, []) fails :too_many_locations(17, 16)
 }
 
 test "nine colors are refused" {
   var g = Graph.new()
   p = g.attribute("p", :vec4)
   ink = g.setting("ink", :vec4)
-  expect g.split(p, List.filled(9, ink)) fails _
+  expect g.split(p, List.filled(9, ink)) fails :too_many_colors(9, 4)
 }
 
 test "33 textures in the pixel program are refused" {
   var g = Graph.new()
   p = g.attribute("p", :vec4)
   color = texel_sum(edit g, 33, g.attribute("uv", :vec2))
-  expect g.split(p, [color]) fails _
+  expect g.split(p, [color]) fails :too_many_textures(:pixel, 33, 16)
+}
+
+data Shader { graph: Graph, position: Value, colors: List<Value> }
+
+// Gives each of some inputs to the position, to any of the colors, to both or to neither.
+fn random_shader(edit rng: random.Rng) -> Shader {
+  var g = Graph.new()
+  p = g.attribute("p", :vec4)
+  var outputs = List.filled(1 + rng.below(7), g.setting("base", :vec4))
+  for index in 0..rng.below(16) {
+    term = random_term(edit g, edit rng, "input{index}", p)
+    for edit output in outputs {
+      if rng.chance(0.3) { output = g.add(output, term) }
+    }
+  }
+
+  Shader { graph: g, position: outputs[0], colors: outputs[1..] }
+}
+
+// A vec4 that depends on a new input of any kind and type.
+fn random_term(edit g: Graph, edit rng: random.Rng, name: Str, p: Value) -> Value {
+  type = rng.choice(Type.all) else panic("there are types")
+  if type.components() > 0 {
+    input = if rng.chance(0.7) { g.attribute(name, type) } else { g.setting(name, type) }
+    return g.swizzle(if type.columns > 1 { g.column(input, 0) } else { input }, "xxxx")
+  }
+
+  // A texel whose place doesn't vary goes to the vertices with the linear work that uses it.
+  source = if rng.chance(0.5) { p } else { g.setting("place", :vec4) }
+  at = g.swizzle(source, if type is :texture_2d { "xy" } else { "xyz" })
+  texel = g.sample(g.texture(name, type), at)
+  match rng.below(3) {
+    0 => texel
+    1 => g.per_vertex(texel)
+    else => g.multiply(texel, p)
+  }
+}
+
+data Limits { slots: Size, locations: Size, colors: Size, textures: Size }
+
+const plenty = Limits { slots: 1000, locations: 1000, colors: 1000, textures: 1000 }
+
+type Outcome = written(Programs) | refused(Problem)
+
+fn Shader.split(self, limits: Limits) -> Outcome {
+  Limits { slots, locations, colors, textures } = limits
+  programs = @graph.split(@position, @colors, slots, locations, colors, textures) catch e {
+    return :refused(e)
+  }
+
+  :written(programs)
+}
+
+data Usage { slots: Int, locations: Int, colors: Int, vertex_textures: Int, pixel_textures: Int }
+
+// Counts what a driver would, from the texts alone.
+fn usage_of(programs: Programs) -> Usage {
+  vertex = declarations(programs.vertex)
+  pixel = declarations(programs.pixel)
+  ends = vertex.filter_map(line => (try line.location) + line.type.columns)
+  Usage {
+    slots: pixel.count(line => line.qualifier == "in"),
+    locations: ends.max() else 0,
+    colors: pixel.count(line => line.qualifier == "out"),
+    vertex_textures: vertex.count(line => line.type.name.starts_with("texture")),
+    pixel_textures: pixel.count(line => line.type.name.starts_with("texture")),
+  }
+}
+
+fn first_excess(used: Usage, limits: Limits) -> Problem? {
+  checks: List<(Bool, Problem)> = [
+    (used.slots > limits.slots, :too_many_slots(used.slots, limits.slots)),
+    (used.locations > limits.locations, :too_many_locations(used.locations, limits.locations)),
+    (used.colors > limits.colors, :too_many_colors(used.colors, limits.colors)),
+    (
+      used.vertex_textures > limits.textures,
+      :too_many_textures(:vertex, used.vertex_textures, limits.textures),
+    ),
+    (
+      used.pixel_textures > limits.textures,
+      :too_many_textures(:pixel, used.pixel_textures, limits.textures),
+    ),
+  ]
+
+  checks.first_where(check => check.0)?.1
+}
+
+// The limits that are just enough, and just too little.
+fn around(needed: Int) -> List<Size> { [needed, needed - 1].filter_map(limit => Size.of(limit)) }
+
+// Tries every mix of such limits with this many slots, which decide what's carried.
+fn expect_exact_limits(shader: Shader, slots: Size, programs: Programs) {
+  used = usage_of(programs)
+  for locations in around(used.locations) {
+    for colors in around(used.colors) {
+      for textures in around(used.vertex_textures) + around(used.pixel_textures) {
+        limits = Limits { slots, locations, colors, textures }
+        expect shader.split(limits) == match first_excess(used, limits) {
+          some(problem) => Outcome.refused(problem)
+          none => Outcome.written(programs)
+        }
+      }
+    }
+  }
+}
+
+test "a graph is refused only for the first limit that its texts would be over" (seed: Int) {
+  var rng = random.new(seed)
+  shader = random_shader(edit rng)
+  :written(roomy) = shader.split(plenty) else panic("there's plenty of room")
+  expect_exact_limits(shader, plenty.slots, roomy)
+
+  fewest = match shader.split(Limits { ..plenty, slots: 0 }) {
+    :refused(:too_many_slots(needed, _)) => Size(needed)
+    else => 0
+  }
+
+  :written(tight) = shader.split(Limits { ..plenty, slots: fewest }) else panic("that many will do")
+  for slots in around(fewest) { expect_exact_limits(shader, slots, tight) }
 }
