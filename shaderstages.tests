@@ -74,9 +74,9 @@ test "the next attribute's location comes after all of a matrix's columns" {
 test "too many slots are reported" {
   var g = Graph.new()
   colors = List.filled_by(16, index => g.attribute("color{index}", :vec4))
-  expect g.split(colors[0], colors[..15]).slot_count == 15
+  expect g.split(colors[0], colors[..15], max_colors: 15).slot_count == 15
   expect g.split(colors[0], colors) fails :too_many_slots(16, 15)
-  expect g.split(colors[0], colors, max_slots: 16).slot_count == 16
+  expect g.split(colors[0], colors, max_slots: 16, max_colors: 16).slot_count == 16
   expect g.split(colors[0], [], max_slots: 0).slot_count == 0
 }
 

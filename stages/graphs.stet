@@ -4,7 +4,9 @@ part shorthands, splitting
 import fnv
 import splitmix
 import ./glsl
-import ./inputs { Input, is_table_of, list_inputs, locations_taken, textures_among }
+import ./inputs {
+  Input, count_locations, count_textures, is_table_of, list_inputs, locations_taken, textures_among,
+}
 import ./nodes { Kind, Node, Rate, can_follow, is_well_formed }
 import ./operations { Operation }
 import ./packing { pack }

@@ -57,6 +57,25 @@ internal fn list_inputs(nodes: [Node], placement: Placement) -> List<Input> {
   inputs
 }
 
+internal fn count_locations(inputs: [Input]) -> Int {
+  claim result == inputs.sum(locations_taken)
+
+  inputs.sum(input => if input.kind is :attribute(_) { Int(input.type.columns) } else { 0 })
+}
+
+// How many textures a program declares, given the nodes that it uses.
+internal fn count_textures(nodes: [Node], is_used: [Bool]) -> Int {
+  proved require is_used.size == nodes.size
+  claim result == textures_among(nodes, is_used)
+
+  var count = 0
+  for id, node in nodes {
+    if is_used[id] and node.type.is_texture() { count += 1 }
+  }
+
+  count
+}
+
 // There's a row for each input that's used, in order, and the locations count up from 0.
 internal spec fn is_table_of(inputs: [Input], nodes: [Node], placement: Placement) -> Bool {
   require placement.in_vertex.size == nodes.size, placement.in_pixel.size == nodes.size

@@ -118,6 +118,15 @@ pub fn Graph.split(
   placement = place(@nodes, position_id, color_ids, max_slots)
   layout = pack(placement.sizes(@nodes), max_slots)
   inputs = list_inputs(@nodes, placement)
+
+  locations = count_locations(inputs)
+  if locations > max_locations { fail :too_many_locations(locations, max_locations) }
+  if colors.size > max_colors { fail :too_many_colors(colors.size, max_colors) }
+  vertex_count = count_textures(@nodes, placement.in_vertex)
+  if vertex_count > max_textures { fail :too_many_textures(:vertex, vertex_count, max_textures) }
+  pixel_count = count_textures(@nodes, placement.in_pixel)
+  if pixel_count > max_textures { fail :too_many_textures(:pixel, pixel_count, max_textures) }
+
   Programs {
     vertex: glsl.vertex_program(@nodes, placement, layout, inputs, position_id),
     pixel: glsl.pixel_program(@nodes, placement, layout, color_ids),

@@ -41,7 +41,8 @@ fn wide() {
 
   _ = g.split(total, [total]) catch e {
     if e != :too_many_slots(steps / 4, 15) { fail e }
-    if g.split(total, [total], steps / 4).inputs.size != steps { panic("an input is missing") }
+    programs = g.split(total, [total], max_slots: steps / 4, max_locations: steps)
+    if programs.inputs.size != steps { panic("an input is missing") }
     return
   }
 

@@ -47,7 +47,7 @@ fn Sketch.show(edit self, value: Value) {
 
 fn Sketch.carried(self, max_slots: Size) -> List<Value> {
   var g = copy @graph
-  g.split(g.setting("position", :vec4), @colors, max_slots).carried
+  g.split(g.setting("position", :vec4), @colors, max_slots, max_colors: @colors.size).carried
 }
 
 // What's carried, and how many steps that leaves to the pixel program.
