@@ -187,6 +187,14 @@ test "a problem says what was wrong" {
   expect "{Problem.no_such_part(:mat3, "column 3")}" == "a mat3 has no column 3"
   expect "{Problem.too_many_slots(16, 15)}"
     == "the stages need 16 slots between them, but max_slots is 15"
+  expect "{Problem.too_many_locations(17, 16)}"
+    == "the attributes need 17 locations, but max_locations is 16"
+  expect "{Problem.too_many_colors(5, 4)}"
+    == "the pixel program writes 5 colors, but max_colors is 4"
+  expect "{Problem.too_many_textures(:vertex, 1, 0)}"
+    == "the vertex program needs 1 texture, but max_textures is 0"
+  expect "{Problem.too_many_textures(:pixel, 17, 16)}"
+    == "the pixel program needs 17 textures, but max_textures is 16"
 }
 
 // Applies an operation to floats that have these rates.

@@ -26,6 +26,9 @@ fn main() -> u8 {
     steady_texel(),
     hard_edge(),
     odd_names_and_numbers(),
+    sixteen_locations(),
+    eight_colors(),
+    sixteen_textures_each(),
   ]
   for operation in Operation.all {
     cases.push(every_overload(operation))
@@ -128,6 +131,31 @@ fn odd_names_and_numbers() -> Case {
 
   total = sum(edit g, values)
   linked("odd names and numbers", g.split(total, [total]))
+}
+
+fn sixteen_locations() -> Case {
+  var g = Graph.new()
+  var t = g.attribute("p", :vec4)
+  matrices = List.filled_by(4, index => g.attribute("m{index}", :mat4))
+  for matrix in matrices[..3] { t = g.multiply(matrix, t) }
+  position = g.join([g.multiply(g.attribute("n", :mat3), g.swizzle(t, "xyz")), g.number(1.0)])
+  linked("16 locations", g.split(position, []))
+}
+
+// This is more than every device has, but Mesa has it.
+fn eight_colors() -> Case {
+  var g = Graph.new()
+  colors = List.filled(8, g.setting("ink", :vec4))
+  linked("8 colors", g.split(g.attribute("p", :vec4), colors, max_colors: 8))
+}
+
+fn sixteen_textures_each() -> Case {
+  var g = Graph.new()
+  uv = g.attribute("uv", :vec2)
+  texels = List.filled_by(32, index => g.sample(g.texture("image{index}"), uv))
+  position = sum(edit g, texels[..16])
+  color = sum(edit g, texels[16..])
+  linked("16 textures in each program", g.split(position, [color]))
 }
 
 // Uses an operation on every list of types that the graph accepts for it.

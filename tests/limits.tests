@@ -27,6 +27,39 @@ test "a position and four mat4 attributes are refused" {
   expect g.split(position, []) fails :too_many_locations(17, 16)
 }
 
+test "a position and four mat4 attributes are accepted with a limit of 17" {
+  var g = Graph.new()
+  position = instanced(edit g, 4)
+  programs = g.split(position, [], max_locations: 17)
+  expect programs.vertex == """
+    #version 300 es
+    precision highp float;
+
+    layout(location = 0) in vec4 a_p;
+    layout(location = 1) in mat4 a_m0;
+    layout(location = 5) in mat4 a_m1;
+    layout(location = 9) in mat4 a_m2;
+    layout(location = 13) in mat4 a_m3;
+
+    void main() \{
+      vec4 t5 = a_m0 * a_p;
+      vec4 t6 = a_m1 * t5;
+      vec4 t7 = a_m2 * t6;
+      vec4 t8 = a_m3 * t7;
+      gl_Position = t8;
+    }
+
+    """
+  expect programs.pixel == "#version 300 es\nprecision highp float;\n\n\nvoid main() \{\n}\n"
+}
+
+test "16 locations are accepted, and an unused attribute takes none" {
+  var g = Graph.new()
+  t = instanced(edit g, 3)
+  position = g.join([g.multiply(g.attribute("n", :mat3), g.swizzle(t, "xyz")), g.number(1.0)])
+  expect usage_of(g.split(position, [])).locations == 16
+}
+
 test "nine colors are refused" {
   var g = Graph.new()
   p = g.attribute("p", :vec4)
@@ -34,11 +67,67 @@ test "nine colors are refused" {
   expect g.split(p, List.filled(9, ink)) fails :too_many_colors(9, 4)
 }
 
+test "each entry counts as a color, even if they're all one value" {
+  var g = Graph.new()
+  p = g.attribute("p", :vec4)
+  inks = List.filled(9, g.setting("ink", :vec4))
+  expect usage_of(g.split(p, inks[..4])).colors == 4
+  expect g.split(p, inks[..5]) fails :too_many_colors(5, 4)
+  expect usage_of(g.split(p, inks[..8], max_colors: 8)).colors == 8
+  expect g.split(p, inks, max_colors: 8) fails :too_many_colors(9, 8)
+}
+
 test "33 textures in the pixel program are refused" {
   var g = Graph.new()
   p = g.attribute("p", :vec4)
   color = texel_sum(edit g, 33, g.attribute("uv", :vec2))
   expect g.split(p, [color]) fails :too_many_textures(:pixel, 33, 16)
+}
+
+test "each program may have 16 textures, however often it samples them" {
+  var g = Graph.new()
+  p = g.attribute("p", :vec4)
+  uv = g.attribute("uv", :vec2)
+  seventeen = texel_sum(edit g, 17, uv)
+  expect g.split(p, [seventeen]) fails :too_many_textures(:pixel, 17, 16)
+
+  color = g.add(texel_sum(edit g, 16, uv), g.sample(g.texture("image0"), g.swizzle(uv, "yx")))
+  position = g.add(p, g.sample(g.texture("image16"), uv))
+  used = usage_of(g.split(position, [color]))
+  expect (used.vertex_textures, used.pixel_textures) == (1, 16)
+}
+
+test "a texture that both programs declare counts in both, and the vertex program's come first" {
+  var g = Graph.new()
+  uv = g.attribute("uv", :vec2)
+  sixteen = texel_sum(edit g, 16, uv)
+  seventeen = texel_sum(edit g, 17, uv)
+  eighteen = texel_sum(edit g, 18, uv)
+  expect g.split(sixteen, [sixteen]) succeeds
+  expect g.split(sixteen, [seventeen]) fails :too_many_textures(:pixel, 17, 16)
+  expect g.split(seventeen, [eighteen]) fails :too_many_textures(:vertex, 17, 16)
+}
+
+test "linear work takes its textures to the vertex program, even if that puts it over the limit" {
+  var g = Graph.new()
+  p = g.attribute("p", :vec4)
+  position = g.add(p, texel_sum(edit g, 16, g.swizzle(p, "xy")))
+  tint = g.sample(g.texture("palette"), g.setting("choice", :vec2))
+  moved = g.multiply(p, tint)
+  kept = g.multiply(p, g.per_pixel(tint))
+  expect g.split(position, [moved]) fails :too_many_textures(:vertex, 17, 16)
+  expect g.split(position, [kept]) succeeds
+}
+
+test "a bad output is reported first, and then slots, locations and colors" {
+  var g = Graph.new()
+  position = instanced(edit g, 4)
+  colors = List.filled(5, g.attribute("p", :vec4))
+  number = g.number(1.0)
+  expect g.split(position, colors + [number], max_slots: 0) fails :wrong_types("split", _)
+  expect g.split(position, colors, max_slots: 0) fails :too_many_slots(1, 0)
+  expect g.split(position, colors) fails :too_many_locations(17, 16)
+  expect g.split(position, colors, max_locations: 17) fails :too_many_colors(5, 4)
 }
 
 data Shader { graph: Graph, position: Value, colors: List<Value> }
