@@ -31,17 +31,20 @@ internal type Layout {
 
 internal fn Layout.slot_count(self) -> Size { @lanes.size.ceil_div(lanes_per_slot) }
 
-// `sizes` has the number of components in each value.
-internal fn pack(sizes: [Size], max_slots: Size) -> Layout fails Problem {
-  claim fails == (sizes.sum() > 4 * max_slots)
-  claim if succeeds { result.sizes == sizes and result.slot_count() <= max_slots }
+// `sizes` has the number of components in each value. The reserved slots count toward the limit,
+// but aren't part of the layout.
+internal fn pack(sizes: [Size], max_slots: Size, reserved: Size = 0) -> Layout fails Problem {
+  claim fails == (sizes.sum() > 4 * (max_slots - reserved))
+  claim if succeeds {
+    result.sizes == sizes and result.slot_count() + reserved <= max_slots
+  }
 
   // Every lane is inside a slot, and one slot fewer wouldn't do.
   claim if succeeds {
     sizes.sum() == result.lanes.size <= 4 * result.slot_count() < sizes.sum() + 4
   }
 
-  needed = slots_for(sizes)
+  needed = slots_for(sizes) + reserved
   if needed > max_slots { fail :too_many_slots(needed, max_slots) }
 
   var starts = List<Size>(), lanes = List<Component>()

@@ -24,7 +24,7 @@ internal fn place(nodes: [Node], position: Size, colors: [Size], max_slots: Size
   // room. Nothing is gained by interpolating the 1 of vec4(color, 1).
   eager_cut = narrowest_cut(nodes, wanted, node => node.kind.only_rearranges())
   eager = place_by(nodes, position, colors, eager_cut)
-  if slots_for(eager.sizes(nodes)) <= max_slots { return eager }
+  if slots_for(eager.sizes(nodes)) + eager.reserved_slots(nodes) <= max_slots { return eager }
 
   thrifty_cut = narrowest_cut(nodes, wanted, node => not node.kind.is_vertex_only())
   place_by(nodes, position, colors, thrifty_cut)
@@ -33,6 +33,15 @@ internal fn place(nodes: [Node], position: Size, colors: [Size], max_slots: Size
 // The number of components in each carried value.
 internal fn Placement.sizes(self, nodes: [Node]) -> List<Size> {
   @carried.map(id => nodes[id].type.components())
+}
+
+// Some drivers count gl_FragCoord as a slot, so one is left free if the pixel program reads it.
+internal fn Placement.reserved_slots(self, nodes: [Node]) -> Size {
+  for id, node in nodes {
+    if @in_pixel[id] and node.kind is :pixel_position { return 1 }
+  }
+
+  0
 }
 
 // Any proposal gives a correct placement, so a mistake in choosing one can only cost slots.
@@ -170,6 +179,18 @@ internal spec fn Placement.is_lean(self, nodes: [Node], position: Size, colors: 
   }
 
   vertex_is_lean and pixel_is_lean
+}
+
+// The slots that the carried values fill, and one more if the pixel program has pixel_position.
+internal spec fn Placement.slots_taken(self, nodes: [Node]) -> Int {
+  require every id in @carried { id < nodes.size }
+
+  has_pixel_position = any id, node in nodes {
+    @in_pixel.get(id) == true and node.kind is :pixel_position
+  }
+
+  @carried.sum(id => nodes[id].type.components()).ceil_div(4)
+    + if has_pixel_position { 1 } else { 0 }
 }
 
 // The layout's values are the carried ones, in order, and each has the size of its type.

@@ -12,12 +12,13 @@ pub data Programs {
   pixel: Text,
   inputs: List<Input>,
   carried: List<Value>,  // The values that pass between the programs, in the order they're packed.
-  slot_count: Size,
+  slot_count: Size,      // The slots that the texts declare, so not the one for pixel_position.
 }
 
 // Writes the programs that put each vertex at `position`, in clip space, and give each pixel
 // `colors`, one for each render target. All of those are vec4s. `max_locations` is for the
-// attributes, and `max_textures` is for each program by itself.
+// attributes, and `max_textures` is for each program by itself. If the colors use
+// `pixel_position`, that takes one of `max_slots`.
 pub fn Graph.split(
   self,
   position: Value,
@@ -45,7 +46,9 @@ pub fn Graph.split(
   }
 
   claim before glsl.pixel_program(nodes, plan, _, ids) {
-    textures_among(nodes, plan.in_pixel) <= max_textures and ids.size <= max_colors
+    textures_among(nodes, plan.in_pixel) <= max_textures
+      and ids.size <= max_colors
+      and plan.slots_taken(nodes) <= max_slots
   }
 
   // Each value is carried once, and the slots are just enough for them all.
@@ -80,7 +83,7 @@ pub fn Graph.split(
       and not @nodes[position.id].is_pixel_only
       and colors.all(color => @has_output(color)) {
     any place(_, _, _, limit) returned plan {
-      slots = plan.carried.sum(id => @nodes[id].type.components()).ceil_div(4)
+      slots = plan.slots_taken(@nodes)
       vertex_textures = textures_among(@nodes, plan.in_vertex)
       pixel_textures = textures_among(@nodes, plan.in_pixel)
       limit == max_slots
@@ -116,7 +119,7 @@ pub fn Graph.split(
   if types.any(type => type != :vec4) { fail :wrong_types("split", types) }
 
   placement = place(@nodes, position_id, color_ids, max_slots)
-  layout = pack(placement.sizes(@nodes), max_slots)
+  layout = pack(placement.sizes(@nodes), max_slots, placement.reserved_slots(@nodes))
   inputs = list_inputs(@nodes, placement)
 
   locations = count_locations(inputs)

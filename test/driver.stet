@@ -25,6 +25,8 @@ fn main() -> u8 {
     levels(),
     steady_texel(),
     hard_edge(),
+    two_waves(max_slots: 3),
+    two_waves(max_slots: 2),
     odd_names_and_numbers(),
     sixteen_locations(),
     eight_colors(),
@@ -113,6 +115,28 @@ fn hard_edge() -> Case {
   drawn("hard edge", g.split(corner, [color]), [[1.0, 0.0, 1.0, 0.0]], name => {
     if name == "width" { [[0.0]] } else { flat_triangle() }
   })
+}
+
+// The products are carried in three slots and not in two, since pixel_position takes one.
+fn two_waves(max_slots: Size) -> Case {
+  var g = Graph.new()
+  p = g.attribute("p", :vec4)
+  a = g.attribute("a", :vec4)
+  waves = ["s", "t"].map(name => g.sin(g.multiply(a, g.setting(name, :float))))
+  color = g.add(g.add(waves[0], waves[1]), g.pixel_position())
+
+  // At the pixel, a is (0, 0, 0, 1) and pixel_position is (0.5, 0.5, 0.5, 1).
+  expected: List<F64> = [0.5, 0.5, 0.5, (2.0).sin() + (0.5).sin() + 1.0]
+  drawn(
+    "two waves in {max_slots} slots",
+    g.split(p, [color], max_slots),
+    [expected],
+    name => match name {
+      "s" => [[2.0]]
+      "t" => [[0.5]]
+      else => flat_triangle()
+    },
+  )
 }
 
 fn flat_triangle() -> List<List<F64>> {

@@ -130,6 +130,39 @@ test "a bad output is reported first, and then slots, locations and colors" {
   expect g.split(position, colors, max_locations: 17) fails :too_many_colors(5, 4)
 }
 
+test "pixel_position takes a slot only if the colors use it" {
+  var g = Graph.new()
+  p = g.attribute("p", :vec4)
+  wave = g.sin(g.attribute("a", :vec4))
+  color = g.add(wave, g.pixel_position())
+  expect g.split(p, [color], max_slots: 2).slot_count == 1
+  expect g.split(p, [color], max_slots: 1) fails :too_many_slots(2, 1)
+  expect g.split(p, [wave], max_slots: 1).slot_count == 1
+}
+
+test "pixel_position takes one slot even if nothing is carried, however often it's used" {
+  var g = Graph.new()
+  p = g.attribute("p", :vec4)
+  window = g.pixel_position()
+  colors = [window, g.multiply(window, window), g.swizzle(window, "yxyx")]
+  count = each(1, 3)
+  expect g.split(p, colors[..count], max_slots: 1).slot_count == 0
+  expect g.split(p, colors[..count], max_slots: 0) fails :too_many_slots(1, 0)
+}
+
+test "linear work moves only if it fits in the slots that pixel_position leaves" {
+  var g = Graph.new()
+  p = g.attribute("p", :vec4)
+  a = g.attribute("a", :vec4)
+  products = ["s", "t"].map(name => g.multiply(a, g.setting(name, :float)))
+  color = g.add(g.add(g.sin(products[0]), g.sin(products[1])), g.pixel_position())
+  roomy = g.split(p, [color], max_slots: 3)
+  expect roomy.carried == products and roomy.slot_count == 2
+  tight = g.split(p, [color], max_slots: 2)
+  expect tight.carried == [a] and tight.slot_count == 1
+  expect g.split(p, [color], max_slots: 1) fails :too_many_slots(2, 1)
+}
+
 data Shader { graph: Graph, position: Value, colors: List<Value> }
 
 // Gives each of some inputs to the position, to any of the colors, to both or to neither.
@@ -142,6 +175,10 @@ fn random_shader(edit rng: random.Rng) -> Shader {
     for edit output in outputs {
       if rng.chance(0.3) { output = g.add(output, term) }
     }
+  }
+
+  for edit color in outputs[1..] {
+    if rng.chance(0.2) { color = g.add(color, g.pixel_position()) }
   }
 
   Shader { graph: g, position: outputs[0], colors: outputs[1..] }
@@ -188,8 +225,9 @@ fn usage_of(programs: Programs) -> Usage {
   vertex = declarations(programs.vertex)
   pixel = declarations(programs.pixel)
   ends = vertex.filter_map(line => (try line.location) + line.type.columns)
+  built_in = if programs.pixel.contains("gl_FragCoord") { 1 } else { 0 }
   Usage {
-    slots: pixel.count(line => line.qualifier == "in"),
+    slots: pixel.count(line => line.qualifier == "in") + built_in,
     locations: ends.max() else 0,
     colors: pixel.count(line => line.qualifier == "out"),
     vertex_textures: vertex.count(line => line.type.name.starts_with("texture")),

@@ -84,13 +84,16 @@ fn expect_carried(sketch: Sketch, max_slots: Int, expected: [Value]) {
 
 // Tries the limits on both sides of each point where the answer should change.
 fn expect_the_best_choices(sketch: Sketch) {
+  var g = copy sketch.graph
+  extra = if sketch.colors.has(g.pixel_position()) { 1 } else { 0 }
+
   eager = best_choice(sketch.steps, sketch.colors, [:rearranging])
-  roomy = eager.width().ceil_div(4)
+  roomy = eager.width().ceil_div(4) + extra
   expect_carried(sketch, roomy, eager.carried)
   expect_carried(sketch, roomy + 100, eager.carried)
 
   narrowest = best_choice(sketch.steps, sketch.colors, [:rearranging, :calculating])
-  fewest = narrowest.width().ceil_div(4)
+  fewest = narrowest.width().ceil_div(4) + extra
   if fewest < roomy {
     expect_carried(sketch, roomy - 1, narrowest.carried)
     expect_carried(sketch, fewest, narrowest.carried)
@@ -153,7 +156,12 @@ fn random_sketch(edit rng: random.Rng) -> Sketch {
 
 test "the best choice of values is carried, and a refusal means that none would fit" (seed: Int) {
   var rng = random.new(seed)
-  for _ in 0..10 { expect_the_best_choices(random_sketch(edit rng)) }
+  for _ in 0..10 {
+    var sketch = random_sketch(edit rng)
+    expect_the_best_choices(sketch)
+    sketch.colors.push(sketch.graph.pixel_position())
+    expect_the_best_choices(sketch)
+  }
 }
 
 // Random graphs seldom come within one component of a tie.
