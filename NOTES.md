@@ -8,7 +8,7 @@ None.
 2. The pixel program reads each value from the very place where the vertex program wrote it, and both declare the same slots.
 3. No two packed values overlap.
 4. If my graph is over my limit on slots, attribute locations, colors or textures, I'm told which and by how much, and no text is written. If it's within them all, I'm not refused.
-5. A mistake in an expression is refused as I build it, so the programs that I get compile and link on a device that has the room that I allowed, if it has room for their settings too. Room for settings stays with the driver, since drivers pack them differently.
+5. A mistake in an expression is refused as I build it, so the programs that I get compile and link as GLSL ES 3.00 on a device that has the room that I allowed, if it has room for their settings too. Room for settings stays with the driver, since drivers pack them differently.
 6. The table lists exactly the inputs that the programs declare.
 7. The programs that I get never use more slots, attribute locations, colors or textures than I allowed, with `pixel_position` counted as a slot.
 
@@ -16,10 +16,6 @@ None.
 - A name has up to 1022 ASCII letters, digits and single underscores, and starts with a letter. Words that GLSL reserves are allowed, since the texts add a prefix.
 - Attributes, settings and textures share one set of names. Declaring a name again gives the same value if it's declared alike, and is refused otherwise.
 - The table and the attributes' locations follow the order of declaration. Locations start at 0 and have no gaps, so they change when an earlier attribute falls out of use.
-- The limits are 15 slots, 16 attribute locations, 4 colors and 16 textures in each program, unless I give others. A graph that's exactly at a limit is accepted.
-- Locations are those in the table, colors are the list's entries, and a program's textures are those that it declares. The choice of what to carry doesn't change to meet the limit on textures.
-- If several things are wrong, the first of these is reported: a bad position or color, slots, locations, colors, the vertex program's textures, and the pixel program's.
-- Where the colors use `pixel_position`, it takes one of `max_slots`, however often it's used. A refusal's `needed` includes that slot, and `slot_count` doesn't.
 - "Linear" includes adding a value that doesn't vary, as in `uv * scale + offset`.
 - Linear work moves whenever it fits in the slots that are left, even if a setting could make it infinite.
 - Room in the slots is counted by whole values of the graph. Using `v.xy` and `v.yz` of a vec4 costs four components, and not three, and `v` and `per_vertex(v)` are both carried. `v.xy` and `v.rg` are one value.
