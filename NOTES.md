@@ -1,7 +1,7 @@
 # Notes
 
 ## Open questions
-None.
+- May the message of `pixel_only` name `front_facing` too? A vertex that uses the front face is refused with that problem, whose message lists only `dx`, `dy`, `pixel_position` and `per_pixel`. It's unchanged, since a graph without conditions has to get exactly the refusals that it did.
 
 ## Rules that must always hold
 1. Splitting never changes my picture, apart from rounding, as long as the linear work has finite results. A calculation moves ahead of interpolation only if it's linear in the interpolated values, or I asked for it.
@@ -10,7 +10,10 @@ None.
 4. If my graph is over my limit on slots, attribute locations, colors or textures, I'm told which and by how much, and no text is written. If it's within them all, I'm not refused.
 5. A mistake in an expression is refused as I build it, so the programs that I get compile and link as GLSL ES 3.00 on a device that has the room that I allowed, if it has room for their settings too. Room for settings stays with the driver, since drivers pack them differently.
 6. The table lists exactly the inputs that the programs declare.
-7. The programs that I get never use more slots, attribute locations, colors or textures than I allowed, with `pixel_position` counted as a slot.
+7. The programs that I get never use more slots, attribute locations, colors or textures than I allowed, with `pixel_position` and `front_facing` each counted as a slot.
+8. A choice gives exactly the value that its condition picks, even if the other is infinite or NaN.
+9. A pixel is dropped exactly where my condition is true. Every other pixel is as it would be with no cut-out, apart from rounding. So dropping one doesn't disturb its neighbors' derivatives, or the texture levels that they read.
+10. A condition is never interpolated, so an edge between true and false stays sharp.
 
 ## Other rules
 - A name has up to 1022 ASCII letters, digits and single underscores, and starts with a letter. Words that GLSL reserves are allowed, since the texts add a prefix.
@@ -27,3 +30,6 @@ None.
 - A constant is a finite 32-bit float. Nothing is folded, so `x * 0` still varies.
 - A value may be used with a copy of its graph that was made after it. Any other graph refuses it, unless that built the same expression at the same place in its order of steps.
 - `split` accepts an empty list of colors, for a pass that only writes depth.
+- A choice may be between two conditions. `equal` and `unequal` don't accept conditions, and a float doesn't stand for a vector in them.
+- A choice whose condition doesn't vary is linear work, and so are the linear steps that lead to a comparison or a cut-out. Rule 1's need for finite results covers them, apart from the side of a choice that isn't picked.
+- A cut-out of the wrong type is refused as `wrong_types("split", types)`, with its type after those of the position and the colors.
