@@ -96,7 +96,7 @@ fn calculate(edit text: Text, nodes: [Node], id: Size) {
   node = nodes[id]
   names = node.operands.map(operand => name_of(nodes, operand))
   expression = match node.kind {
-    :number(_) | :attribute(_) | :setting(_) | :pixel_position => return
+    :number(_) | :truth(_) | :attribute(_) | :setting(_) | :pixel_position => return
     :per_vertex | :per_pixel => names[0]
     :swizzle(components) => "{names[0]}.{components.map(at => "xyzw"[at..=at]).join("")}"
     :column(index) => "{names[0]}[{index}]"
@@ -125,6 +125,9 @@ fn application(operation: Operation, result: Type, operands: [Text]) -> Text {
     :sample_level => call("textureLod", operands)
     :dx => call("dFdx", operands)
     :dy => call("dFdy", operands)
+
+    // Both sides are already worked out, so no derivative or texture level is taken in a branch.
+    :choose => "{operands[0]} ? {operands[1]} : {operands[2]}"
     else => call(operation.name, operands)
   }
 }
@@ -134,6 +137,7 @@ fn call(function: Str, arguments: [Text]) -> Text { "{function}({arguments.join(
 fn name_of(nodes: [Node], id: Size) -> Text {
   match nodes[id].kind {
     :number(bits) => literal(F32.from_bits(bits))
+    :truth(is_true) => "{is_true}"
     :attribute(name) => attribute_identifier(name)
     :setting(name) => setting_identifier(name)
     :pixel_position => "gl_FragCoord"

@@ -44,7 +44,7 @@ pub fn Graph.new() -> Graph { Graph {} }
 pub fn Graph.attribute(edit self, name: Str, type: Type) -> Value fails Problem {
   claim if succeeds { @is_input(result, :attribute(name), type) }
 
-  if type.is_texture() { fail Problem.wrong_types("attribute", [type]) }
+  if not type.is_numeric() { fail Problem.wrong_types("attribute", [type]) }
   @declare(name, :attribute(name), type)
 }
 
@@ -61,6 +61,16 @@ pub fn Graph.texture(edit self, name: Str, type: Type = :texture_2d) -> Value fa
   if not type.is_texture() { fail Problem.wrong_types("texture", [type]) }
   @setting(name, type)
 }
+
+// Declares a setting that's a condition.
+pub fn Graph.switch(edit self, name: Str) -> Value fails Problem {
+  claim if succeeds { @is_input(result, :setting(name), :condition) }
+
+  @setting(name, :condition)
+}
+
+// A condition that's always true, or always false.
+pub fn Graph.truth(edit self, is_true: Bool) -> Value { @intern(:truth(is_true), :condition, []) }
 
 pub fn Graph.number(edit self, number: F32) -> Value fails Problem {
   if not number.is_finite() { fail Problem.not_finite }
@@ -131,12 +141,12 @@ pub fn Graph.upper_left(edit self, matrix: Value, size: Int) -> Value fails Prob
 pub fn Graph.pixel_position(edit self) -> Value { @intern(:pixel_position, :vec4, []) }
 
 // Asks for a value to be worked out at each vertex and interpolated, even if it isn't linear. That
-// changes the picture, as per-vertex lighting does.
+// changes the picture, as per-vertex lighting does. A condition can't be interpolated.
 pub fn Graph.per_vertex(edit self, value: Value) -> Value fails Problem {
   claim every id in (old @nodes.size)..@nodes.size { @nodes[id].operands == [value.id] }
 
   id = @vertex_id_of(value)
-  if value.type.is_texture() { fail Problem.wrong_types("per_vertex", [value.type]) }
+  if not value.type.is_numeric() { fail Problem.wrong_types("per_vertex", [value.type]) }
   @intern(:per_vertex, value.type, [id])
 }
 

@@ -21,7 +21,7 @@ fn Graph.some_input(edit self, name: Str, is_attribute: Bool, type: Type) -> Val
 
 test "a name can be declared again exactly when its kind and its type are the same" {
   declarations = Type.all.map(type => (false, type))
-    + Type.all.filter(type => not type.is_texture()).map(type => (true, type))
+    + Type.all.filter(type => type.is_numeric()).map(type => (true, type))
   for first in declarations {
     for second in declarations {
       var g = Graph.new()

@@ -121,7 +121,7 @@ internal spec fn locations_taken(input: Input) -> Int {
     :mat2 => 2
     :mat3 => 3
     :mat4 => 4
-    :texture_2d | :texture_3d | :texture_cube => 0
+    :texture_2d | :texture_3d | :texture_cube | :condition => 0
   }
 }
 

@@ -43,6 +43,7 @@ spec fn evaluate(operation: Operation, p: Vector, q: Vector, r: Vector) -> Vecto
     :dot => p.dot(q)
     :cross => p.times(q.turned()).plus(p.turned().times(q).negated()).turned()
     :reflect => p.plus(q.plus(q).times(q.dot(p)).negated())
+    :choose => Vector { x: p.x.choose(q.x, r.x), y: p.x.choose(q.y, r.y), z: p.x.choose(q.z, r.z) }
     // These only pick components.
     :join | :matrix | :transpose => Vector { x: p.x, y: q.x, z: r.x }
     else => none
@@ -110,6 +111,16 @@ spec fn Number.times(self, other: Number) -> Number {
   }
 
   Number { a: @a * other.a, b: @b * other.b, c: @c * other.c, pixel: @pixel * other.pixel }
+}
+
+// As a condition, a number is true wherever it isn't 0.
+spec fn Number.choose(self, first: Number, second: Number) -> Number {
+  Number {
+    a: if @a != 0 { first.a } else { second.a },
+    b: if @b != 0 { first.b } else { second.b },
+    c: if @c != 0 { first.c } else { second.c },
+    pixel: if @pixel != 0 { first.pixel } else { second.pixel },
+  }
 }
 
 spec fn Number.negated(self) -> Number { @times(Number { a: -1, b: -1, c: -1, pixel: -1 }) }

@@ -4,8 +4,9 @@ import ./types { Type }
 
 internal type Kind =
   | number(bits: u32)  // A float can't be a Map's key, and 0.0 has to stay apart from -0.0.
+  | truth(Bool)
   | attribute(name: Text)
-  | setting(name: Text)  // A texture is a setting too.
+  | setting(name: Text)  // So is a texture or a switch.
   | apply(Operation)
   | swizzle(components: List<Int>)  // Not letters, since "rgb" is the same step as "xyz".
   | column(index: Int)
@@ -59,7 +60,7 @@ internal fn Kind.only_rearranges(self) -> Bool {
 
 fn infer_rate(kind: Kind, operands: [Rate]) -> Rate {
   match kind {
-    :number(_) => :constant
+    :number(_) | :truth(_) => :constant
     :setting(_) => :draw
     :attribute(_) | :per_vertex => :vertex
     :pixel_position | :per_pixel => :pixel
@@ -116,7 +117,7 @@ internal spec fn may_be_interpolated(nodes: [Node], node: Node) -> Bool {
 // What a node of this kind needs of its operands.
 internal spec fn can_follow(earlier: [Node], kind: Kind, operands: [Size]) -> Bool {
   (every operand in operands { operand < earlier.size }) and match kind {
-    :number(_) | :attribute(_) | :setting(_) => operands.is_empty()
+    :number(_) | :truth(_) | :attribute(_) | :setting(_) => operands.is_empty()
     :per_vertex => every operand in operands { not earlier[operand].is_pixel_only }
     else => true
   }

@@ -17,12 +17,13 @@ type Signature =
   | matrix_to_float
   | sample
   | sample_level
+  | choice
 
 // Which operands may vary across a triangle while the result stays linear in them. As is usual in
 // graphics, "linear" allows for adding something that doesn't vary.
-type Linearity = in_all | in_any_one | in_first | in_ends_or_weight | in_none
+type Linearity = in_all | in_any_one | in_first | in_ends_or_weight | in_sides | in_none
 
-// Each means what it does in GLSL, where dx and dy are dFdx and dFdy.
+// Each means what it does in GLSL, where dx and dy are dFdx and dFdy, and choose is `?:`.
 pub table Operation | signature: Signature | linearity: Linearity = :in_none
     | is_pixel_only: Bool = false {
   add          | :arithmetic       | :in_all
@@ -68,6 +69,7 @@ pub table Operation | signature: Signature | linearity: Linearity = :in_none
   sample_level | :sample_level
   dx           | :each(1)          | _ | true
   dy           | :each(1)          | _ | true
+  choose       | :choice           | :in_sides
 }
 
 internal fn Operation.is_by_component(self) -> Bool { @signature is :each(_) }
@@ -80,6 +82,7 @@ internal fn Operation.is_linear(self, varies: [Bool]) -> Bool {
     (:in_any_one, [first, second]) => not (first and second)
     (:in_first, [_, second]) => not second
     (:in_ends_or_weight, [from, to, weight]) => not (weight and (from or to))
+    (:in_sides, [condition, _, _]) => not condition
     else => false
   }
 }
@@ -94,7 +97,7 @@ internal fn Operation.result_type(self, operands: [Type]) -> Type? {
     (:measure(count), _) if operands.size == count and are_vectors and are_alike => :float
     (:arithmetic, [_, _]) => common_type(operands)
     (:product, [a, b]) => product_type(a, b)
-    (:negation, [a]) if not a.is_texture() => a
+    (:negation, [a]) if a.is_numeric() => a
     (:cross, [:vec3, :vec3]) => :vec3
     (:refraction, [a, b, :float]) if are_vectors and a == b => a
     (:join, _) if are_vectors => vector_of(operands.sum(type => type.components()))
@@ -103,6 +106,7 @@ internal fn Operation.result_type(self, operands: [Type]) -> Type? {
     (:matrix_to_float, [a]) if a.is_matrix() => :float
     (:sample, [texture, at]) if coordinate_type(texture) == at => :vec4
     (:sample_level, [texture, at, :float]) if coordinate_type(texture) == at => :vec4
+    (:choice, [:condition, a, b]) if a == b and not a.is_texture() => a
     else => none
   }
 }
@@ -110,7 +114,8 @@ internal fn Operation.result_type(self, operands: [Type]) -> Type? {
 // The one type that all the operands have, apart from any that are floats.
 fn common_type(operands: [Type]) -> Type? {
   widest = operands.first_where(type => type != :float) else Type.float
-  if widest.is_texture() or operands.any(type => type != :float and type != widest) { return none }
+  if not widest.is_numeric() { return none }
+  if operands.any(type => type != :float and type != widest) { return none }
   widest
 }
 

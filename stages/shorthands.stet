@@ -117,3 +117,12 @@ pub fn Graph.sample_level(edit self, texture: Value, at: Value, level: Value) ->
     fails Problem {
   @apply(:sample_level, [texture, at, level])
 }
+
+// Conditions.
+
+// Gives `first` where the condition is true, and `second` elsewhere. Those have one type, which can
+// be any but a texture. The other one has no effect, even if it's infinite or NaN.
+pub fn Graph.choose(edit self, condition: Value, first: Value, second: Value) -> Value
+    fails Problem {
+  @apply(:choose, [condition, first, second])
+}

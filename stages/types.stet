@@ -1,7 +1,8 @@
 // The types that a value can have.
 
-// Each is named as it is in GLSL, apart from the textures. A float or a vector is one column, and a
-// texture has none, since it can only be sampled.
+// Each is named as it is in GLSL, apart from the textures and the condition, which is a single true
+// or false. A float or a vector is one column. A texture or a condition has none, since there's no
+// arithmetic on those.
 pub table Type | rows: u8 | columns: u8 | glsl: Str = name {
   float        | 1        | 1
   vec2         | 2        | 1
@@ -13,6 +14,7 @@ pub table Type | rows: u8 | columns: u8 | glsl: Str = name {
   texture_2d   | 0        | 0           | "sampler2D"
   texture_3d   | 0        | 0           | "sampler3D"
   texture_cube | 0        | 0           | "samplerCube"
+  condition    | 0        | 0           | "bool"
 }
 
 // How many numbers a value of this type holds.
@@ -24,7 +26,7 @@ pub fn Type.components(self) -> Size {
     :vec4 | :mat2 => 4
     :mat3 => 9
     :mat4 => 16
-    :texture_2d | :texture_3d | :texture_cube => 0
+    :texture_2d | :texture_3d | :texture_cube | :condition => 0
   }
 
   Int(@rows) * @columns
@@ -35,10 +37,12 @@ internal fn Type.is_vector(self) -> Bool { @columns == 1 }
 
 internal fn Type.is_matrix(self) -> Bool { @columns > 1 }
 
-internal fn Type.is_texture(self) -> Bool { @columns == 0 }
+internal fn Type.is_numeric(self) -> Bool { @columns > 0 }
+
+internal fn Type.is_texture(self) -> Bool { self is :texture_2d | :texture_3d | :texture_cube }
 
 internal fn Type.column_type(self) -> Type {
-  vector_of(@rows) else panic("a texture has no columns")
+  vector_of(@rows) else panic("a texture or a condition has no columns")
 }
 
 internal table vector_of(size: Int) -> Type? {

@@ -203,7 +203,12 @@ fn every_overload(operation: Operation) -> Case {
 fn sum(edit g: Graph, values: [Value]) -> Value {
   var total = g.number(0.0)
   for value in values {
-    vector = if value.type.columns > 1 { g.column(value, 0) } else { value }
+    vector = match value.type {
+      :condition => g.choose(value, g.number(1.0), g.number(0.0))
+      :mat2 | :mat3 | :mat4 => g.column(value, 0)
+      else => value
+    }
+
     total = g.apply(:add, [total, g.swizzle(vector, "xxxx")])
   }
 

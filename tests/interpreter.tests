@@ -2,7 +2,7 @@
 // a driver would refuse, such as a name that wasn't declared or an operand of the wrong type.
 import scan
 import shaderstages { Operation, Type }
-import /test/support/numbers { Numbers, evaluate, vector }
+import /test/support/numbers { Numbers, evaluate, truth, vector }
 import /test/support/overloads { Overload, glsl_overloads }
 
 pub data Declaration { qualifier: Text, type: Type, name: Text, location: Int? }
@@ -77,6 +77,12 @@ fn read_expression(edit input: scan.Scanner, points: [Variables], at: Size) -> N
   if input.eat_token("-") { return apply(:negate, [read_term(edit input, points, at)]) }
 
   left = read_term(edit input, points, at)
+  if input.eat_token("?") {
+    first = read_term(edit input, points, at)
+    input.expect_token(":")
+    return apply(:choose, [left, first, read_term(edit input, points, at)])
+  }
+
   for (symbol, operation) in operators {
     if input.eat_token(symbol) {
       return apply(operation, [left, read_term(edit input, points, at)])
@@ -100,6 +106,7 @@ fn read_term(edit input: scan.Scanner, points: [Variables], at: Size) -> Numbers
   }
 
   name = input.eat_word(name_bytes)
+  if name is "true" | "false" { return truth(name == "true") }
   if name is "dFdx" | "dFdy" {
     var again = copy input
     neighbor = read_term(edit again, points, if name == "dFdx" { 1 } else { 2 })
@@ -156,6 +163,7 @@ fn apply(operation: Operation, operands: [Numbers]) -> Numbers {
 }
 
 fn construct(type: Type, arguments: [Numbers]) -> Numbers {
+  if arguments.any(argument => argument.columns == 0) { panic("a {type} is made of numbers") }
   if arguments is [matrix] and matrix.columns > 1 { return matrix.upper_left(type.columns) }
   items = arguments.flat_map(argument => argument.items)
   if items is [only] and type.columns == 1 { return vector(List.filled(type.rows, only)) }
@@ -169,5 +177,6 @@ table type_named(name: Str) -> Type? {
   "sampler2D"                           => :texture_2d
   "sampler3D"                           => :texture_3d
   "samplerCube"                         => :texture_cube
+  "bool"                                => :condition
   else                                  => none
 }

@@ -187,6 +187,7 @@ fn random_shader(edit rng: random.Rng) -> Shader {
 // A vec4 that depends on a new input of any kind and type.
 fn random_term(edit g: Graph, edit rng: random.Rng, name: Str, p: Value) -> Value {
   type = rng.choice(Type.all) else panic("there are types")
+  if type is :condition { return g.choose(g.switch(name), p, g.negate(p)) }
   if type.components() > 0 {
     input = if rng.chance(0.7) { g.attribute(name, type) } else { g.setting(name, type) }
     return g.swizzle(if type.columns > 1 { g.column(input, 0) } else { input }, "xxxx")

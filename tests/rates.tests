@@ -42,6 +42,7 @@ fn expected_rate(operation: Operation, types: [Type], rates: [Rate]) -> Rate {
 
 fn value_of(edit g: Graph, type: Type, rate: Rate) -> Value {
   match rate {
+    :constant if type is :condition => g.truth(true)
     :constant => {
       column = g.vector(List.filled(type.rows, 0.0))
       if type.columns == 1 { column } else { g.matrix(List.filled(type.columns, column)) }
@@ -52,11 +53,17 @@ fn value_of(edit g: Graph, type: Type, rate: Rate) -> Value {
   }
 }
 
-// Every way to give rates to operands of these types. A texture is always a setting.
+// Every way to give rates to operands of these types. A texture is always a setting, and a
+// condition is never interpolated.
 fn rate_lists(types: [Type]) -> List<List<Rate>> {
   var lists: List<List<Rate>> = [[]]
   for type in types {
-    rates = Rate.all.filter(rate => type.components() > 0 or rate == :draw)
+    rates = Rate.all.filter(rate => match type {
+      :texture_2d | :texture_3d | :texture_cube => rate == :draw
+      :condition => rate != :vertex
+      else => true
+    })
+
     lists = lists.flat_map(list => rates.map(rate => list + [rate]))
   }
 

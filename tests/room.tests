@@ -112,7 +112,7 @@ fn expect_the_best_choices(sketch: Sketch) {
 // Picks a step, and looks for operands that the graph accepts. Most steps can be linear.
 fn Sketch.add_random_step(edit self, edit rng: random.Rng, settings: [Value]) {
   names = "swizzle swizzle column upper_left join matrix transpose per_vertex "
-    + "add subtract multiply divide negate mix dot cross reflect sin"
+    + "add subtract multiply divide negate mix dot cross reflect sin choose"
   name = rng.choice(names.words().list()) else panic("there are names")
 
   for _ in 0..100 {
@@ -135,6 +135,7 @@ fn Sketch.attempt(edit self, edit rng: random.Rng, name: Str, operands: [Value])
     "column" => @record(@graph.column(first, part), :rearranging, [first])
     "upper_left" => @record(@graph.upper_left(first, part + 1), :rearranging, [first])
     "per_vertex" => @record(@graph.per_vertex(first), :source, [first])
+    "choose" => @apply(:choose, [@graph.switch("on")] + operands)
     else => @apply(Operation.from_name(name) else panic("no operation {name}"), operands)
   }
 }

@@ -8,6 +8,7 @@ test "each shorthand applies its own operation, to its operands in order" {
   x = g.setting("x", :float)
   m = g.setting("m", :mat3)
   sky = g.texture("sky", :texture_cube)
+  on = g.switch("on")
 
   operation = each(Operation.all)
   call: (Value, List<Value>) = match operation {
@@ -54,6 +55,7 @@ test "each shorthand applies its own operation, to its operands in order" {
     :determinant => (g.determinant(m), [m])
     :sample => (g.sample(sky, a), [sky, a])
     :sample_level => (g.sample_level(sky, a, x), [sky, a, x])
+    :choose => (g.choose(on, a, b), [on, a, b])
   }
 
   expect g.apply(operation, call.1) == call.0

@@ -2,16 +2,27 @@
 // a result undefined, this gives NaN.
 import shaderstages { Operation, Type }
 
-// A float, a vector, a matrix in column order, or a texture. No vector has more than one column,
-// and a texture has none.
+// A float, a vector, a matrix in column order, a texture or a condition. No vector has more than
+// one column, and the last two have none.
 pub data Numbers { items: List<F64>, columns: Size = 1 }
 
 pub fn vector(items: [F64]) -> Numbers { Numbers { items } }
+
+pub fn truth(is_true: Bool) -> Numbers {
+  Numbers { items: [if is_true { 1.0 } else { 0.0 }], columns: 0 }
+}
+
+pub fn Numbers.is_true(self) -> Bool {
+  require @type() == :condition
+
+  self == truth(true)
+}
 
 pub fn Numbers.rows(self) -> Size { @items.size / @columns }
 
 pub fn Numbers.type(self) -> Type? {
   match (@columns, @items) {
+    (0, [_]) => :condition
     (0, [_, kind, _]) if kind == 6.0 => :texture_cube
     (0, [_, kind, _]) => if kind == 3.0 { :texture_3d } else { :texture_2d }
     else =>
@@ -75,6 +86,7 @@ pub fn evaluate(operation: Operation, operands: [Numbers]) -> Numbers {
     :determinant => vector([determinant(a)])
     :sample => sample(a, b.items)
     :sample_level => sample_level(a, b.items, operands[2].items[0])
+    :choose => if a.is_true() { b } else { operands[2] }
     else => by_component(operands, xs => evaluate_component(operation, xs))
   }
 }

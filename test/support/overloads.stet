@@ -33,6 +33,7 @@ table forms(operation: Operation) -> Text {
   :sample                                    => "texture_2d vec2 vec4, " + "texture_3d vec3 vec4, texture_cube vec3 vec4"
   :sample_level                              =>
     "texture_2d vec2 float vec4, " + "texture_3d vec3 float vec4, texture_cube vec3 float vec4"
+  :choose                                    => "condition V V V, condition M M M, " + "condition condition condition condition"
 }
 
 // GLSL itself lets a float stand for a vector in fewer places.

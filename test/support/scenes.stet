@@ -4,7 +4,7 @@
 // caller asked for by per_vertex, and works out all the rest at the pixel.
 import random
 import shaderstages { Graph, Operation, Programs, Type, Value }
-import ./numbers { Numbers, evaluate, vector, weighted_sum }
+import ./numbers { Numbers, evaluate, truth, vector, weighted_sum }
 
 // The triangle covers a window of one pixel, and its corners are at different depths.
 const triangle: [[F64; 4]; 3] = [
@@ -57,7 +57,7 @@ pub fn random_scene(seed: Int, steps: Size) -> Scene {
   var builder = Builder { rng: random.new(seed) }
   builder.add_inputs()
   for _ in 0..steps { builder.add_step() }
-  builder.finish(builder.known.filter(known => known.value.type.components() > 0))
+  builder.finish(builder.known.filter(known => not known.value.type.name.starts_with("texture")))
 }
 
 // A scene whose colors come from one use of the operation, on random inputs of these types.
@@ -89,6 +89,8 @@ fn Builder.add_inputs(edit self) {
 
   constant = random_numbers(edit @rng, :float)
   @known.push(steady(@graph.number(F32(constant.items[0])), constant))
+  is_true = @rng.chance(0.5)
+  @known.push(steady(@graph.truth(is_true), truth(is_true)))
   window = @graph.swizzle(@graph.pixel_position(), "xy")
   centers: List<Numbers> = [vector([0.5, 0.5]), vector([1.5, 0.5]), vector([0.5, 1.5])]
   @known.push(Known { value: window, corners: [], pixels: centers })
@@ -116,12 +118,23 @@ pub fn random_numbers(edit rng: random.Rng, type: Type) -> Numbers {
     :texture_2d => Numbers { items: items + [2.0, levels], columns: 0 }
     :texture_3d => Numbers { items: items + [3.0, levels], columns: 0 }
     :texture_cube => Numbers { items: items + [6.0, levels], columns: 0 }
+    :condition => truth(rng.chance(0.5))
     else => Numbers { items, columns: type.columns }
   }
 }
 
 // These are drawn more often, or few steps would get the chance to move.
-const often: [Operation; 8] = [:add, :subtract, :multiply, :multiply, :divide, :mix, :dot, :join]
+const often: [Operation; 9] = [
+  :add,
+  :subtract,
+  :multiply,
+  :multiply,
+  :divide,
+  :mix,
+  :dot,
+  :join,
+  :choose,
+]
 
 // Picks a step, and looks for operands that the graph accepts and that give a stable result.
 fn Builder.add_step(edit self) {
@@ -193,6 +206,11 @@ fn Builder.finish(edit self, candidates: [Known]) -> Scene {
 
 // Every component has some effect on the result.
 fn Builder.as_vec4(edit self, known: Known) -> Known {
+  if known.value.type is :condition {
+    sides = [F32(1.0), -1.0].map(x => steady(@graph.vector([x; 4]), vector([F64(x); 4])))
+    return @apply(:choose, [known] + sides)
+  }
+
   size = known.pixels[0].rows()
   column = if known.pixels[0].columns == 1 {
     known
