@@ -119,6 +119,15 @@ fn application(operation: Operation, result: Type, operands: [Text]) -> Text {
     :multiply => operands.join(" * ")
     :divide => operands.join(" / ")
     :negate => "-{operands[0]}"
+    :less => operands.join(" < ")
+    :less_or_equal => operands.join(" <= ")
+    :greater => operands.join(" > ")
+    :greater_or_equal => operands.join(" >= ")
+    :equal => operands.join(" == ")
+    :unequal => operands.join(" != ")
+    :and => operands.join(" && ")
+    :or => operands.join(" || ")
+    :not => "!{operands[0]}"
     :join | :matrix => call(result.glsl, operands)
     :atan2 => call("atan", operands)
     :sample => call("texture", operands)

@@ -18,58 +18,71 @@ type Signature =
   | sample
   | sample_level
   | choice
+  | ordering
+  | equality
+  | logic(count: Int)
 
 // Which operands may vary across a triangle while the result stays linear in them. As is usual in
 // graphics, "linear" allows for adding something that doesn't vary.
 type Linearity = in_all | in_any_one | in_first | in_ends_or_weight | in_sides | in_none
 
-// Each means what it does in GLSL, where dx and dy are dFdx and dFdy, and choose is `?:`.
+// Each means what it does in GLSL, where dx and dy are dFdx and dFdy, and those from choose on are
+// its operators, such as `?:`, `<` and `&&`.
 pub table Operation | signature: Signature | linearity: Linearity = :in_none
     | is_pixel_only: Bool = false {
-  add          | :arithmetic       | :in_all
-  subtract     | :arithmetic       | :in_all
-  multiply     | :product          | :in_any_one
-  divide       | :arithmetic       | :in_first
-  negate       | :negation         | :in_all
-  abs          | :each(1)
-  sign         | :each(1)
-  floor        | :each(1)
-  ceil         | :each(1)
-  fract        | :each(1)
-  sqrt         | :each(1)
-  exp          | :each(1)
-  log          | :each(1)
-  sin          | :each(1)
-  cos          | :each(1)
-  tan          | :each(1)
-  asin         | :each(1)
-  acos         | :each(1)
-  atan2        | :each(2)
-  pow          | :each(2)
-  mod          | :each(2)
-  min          | :each(2)
-  max          | :each(2)
-  step         | :each(2)
-  clamp        | :each(3)
-  mix          | :each(3)          | :in_ends_or_weight
-  smoothstep   | :each(3)
-  length       | :measure(1)
-  distance     | :measure(2)
-  dot          | :measure(2)       | :in_any_one
-  cross        | :cross            | :in_any_one
-  normalize    | :same(1)
-  reflect      | :same(2)          | :in_first
-  refract      | :refraction
-  join         | :join             | :in_all
-  matrix       | :matrix           | :in_all
-  transpose    | :matrix_to_matrix | :in_all
-  inverse      | :matrix_to_matrix
-  determinant  | :matrix_to_float
-  sample       | :sample
-  sample_level | :sample_level
-  dx           | :each(1)          | _ | true
-  dy           | :each(1)          | _ | true
-  choose       | :choice           | :in_sides
+  add              | :arithmetic       | :in_all
+  subtract         | :arithmetic       | :in_all
+  multiply         | :product          | :in_any_one
+  divide           | :arithmetic       | :in_first
+  negate           | :negation         | :in_all
+  abs              | :each(1)
+  sign             | :each(1)
+  floor            | :each(1)
+  ceil             | :each(1)
+  fract            | :each(1)
+  sqrt             | :each(1)
+  exp              | :each(1)
+  log              | :each(1)
+  sin              | :each(1)
+  cos              | :each(1)
+  tan              | :each(1)
+  asin             | :each(1)
+  acos             | :each(1)
+  atan2            | :each(2)
+  pow              | :each(2)
+  mod              | :each(2)
+  min              | :each(2)
+  max              | :each(2)
+  step             | :each(2)
+  clamp            | :each(3)
+  mix              | :each(3)          | :in_ends_or_weight
+  smoothstep       | :each(3)
+  length           | :measure(1)
+  distance         | :measure(2)
+  dot              | :measure(2)       | :in_any_one
+  cross            | :cross            | :in_any_one
+  normalize        | :same(1)
+  reflect          | :same(2)          | :in_first
+  refract          | :refraction
+  join             | :join             | :in_all
+  matrix           | :matrix           | :in_all
+  transpose        | :matrix_to_matrix | :in_all
+  inverse          | :matrix_to_matrix
+  determinant      | :matrix_to_float
+  sample           | :sample
+  sample_level     | :sample_level
+  dx               | :each(1)          | _ | true
+  dy               | :each(1)          | _ | true
+  choose           | :choice           | :in_sides
+  less             | :ordering
+  less_or_equal    | :ordering
+  greater          | :ordering
+  greater_or_equal | :ordering
+  equal            | :equality
+  unequal          | :equality
+  and              | :logic(2)
+  or               | :logic(2)
+  not              | :logic(1)
 }
 
 internal fn Operation.is_by_component(self) -> Bool { @signature is :each(_) }
@@ -107,6 +120,9 @@ internal fn Operation.result_type(self, operands: [Type]) -> Type? {
     (:sample, [texture, at]) if coordinate_type(texture) == at => :vec4
     (:sample_level, [texture, at, :float]) if coordinate_type(texture) == at => :vec4
     (:choice, [:condition, a, b]) if a == b and not a.is_texture() => a
+    (:ordering, [:float, :float]) => :condition
+    (:equality, [_, _]) if are_vectors and are_alike => :condition
+    (:logic(count), [:condition, ..]) if operands.size == count and are_alike => :condition
     else => none
   }
 }

@@ -118,7 +118,36 @@ pub fn Graph.sample_level(edit self, texture: Value, at: Value, level: Value) ->
   @apply(:sample_level, [texture, at, level])
 }
 
+// Comparisons of two floats. How a NaN compares is left to the device.
+
+pub fn Graph.less(edit self, a: Value, b: Value) -> Value fails Problem { @apply(:less, [a, b]) }
+
+pub fn Graph.less_or_equal(edit self, a: Value, b: Value) -> Value fails Problem {
+  @apply(:less_or_equal, [a, b])
+}
+
+pub fn Graph.greater(edit self, a: Value, b: Value) -> Value fails Problem {
+  @apply(:greater, [a, b])
+}
+
+pub fn Graph.greater_or_equal(edit self, a: Value, b: Value) -> Value fails Problem {
+  @apply(:greater_or_equal, [a, b])
+}
+
+// Two floats, or two vectors of one size, are equal when all their components are. Rounding makes
+// that unreliable on interpolated values.
+
+pub fn Graph.equal(edit self, a: Value, b: Value) -> Value fails Problem { @apply(:equal, [a, b]) }
+
+pub fn Graph.unequal(edit self, a: Value, b: Value) -> Value fails Problem {
+  @apply(:unequal, [a, b])
+}
+
 // Conditions.
+
+pub fn Graph.and(edit self, a: Value, b: Value) -> Value fails Problem { @apply(:and, [a, b]) }
+pub fn Graph.or(edit self, a: Value, b: Value) -> Value fails Problem { @apply(:or, [a, b]) }
+pub fn Graph.not(edit self, a: Value) -> Value fails Problem { @apply(:not, [a]) }
 
 // Gives `first` where the condition is true, and `second` elsewhere. Those have one type, which can
 // be any but a texture. The other one has no effect, even if it's infinite or NaN.

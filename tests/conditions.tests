@@ -76,3 +76,37 @@ test "both sides' inputs are in the table, even if the condition is a constant" 
   expect always.rate == :constant and g.truth(true) != g.truth(false)
   expect g.split(choice, []).inputs.map(input => input.name) == ["a", "ink"]
 }
+
+test "a condition's rate is pixel if anything in it varies" {
+  var g = Graph.new()
+  s = g.setting("s", :float)
+  expect g.less(g.number(1.0), g.number(2.0)).rate == :constant
+  expect g.and(g.switch("on"), g.less(s, g.setting("t", :float))).rate == :draw
+  expect g.less(g.attribute("x", :float), s).rate == :pixel
+  expect g.less(g.per_vertex(s), s).rate == :pixel
+}
+
+test "mistakes in comparisons are refused" {
+  var g = Graph.new()
+  a = g.attribute("a", :vec4)
+  x = g.attribute("x", :float)
+  m = g.setting("m", :mat2)
+  expect g.less(a, g.attribute("b", :vec4)) fails :wrong_types("less", [:vec4, :vec4])
+  expect g.equal(a, x) fails :wrong_types("equal", [:vec4, :float])
+  expect g.equal(m, m) fails :wrong_types("equal", [:mat2, :mat2])
+  expect g.not(x) fails :wrong_types("not", [:float])
+  expect g.per_vertex(g.less(x, g.setting("s", :float))) fails :wrong_types("per_vertex", _)
+}
+
+test "a condition that varies isn't carried, but what goes into it is" {
+  var g = Graph.new()
+  p = g.attribute("p", :vec4)
+  a = g.attribute("a", :vec4)
+  b = g.attribute("b", :vec4)
+  x = g.attribute("x", :float)
+  choice = g.choose(g.less(x, g.number(2.0)), a, b)
+  color = g.sin(choice)
+  programs = g.split(p, [color])
+  expect choice.rate == :pixel and programs.carried == [a, b, x] and programs.slot_count == 3
+  expect g.split(p, [color], max_slots: 2) fails :too_many_slots(3, 2)
+}

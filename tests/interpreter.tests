@@ -66,15 +66,24 @@ pub fn run(program: Str, supplies: [Variables]) -> List<Variables> {
 const name_bytes = ascii_set_where(c => c is 'a'..='z' | 'A'..='Z' | '0'..='9' | '_')
 const digits = ascii_set("0123456789.")
 
-const operators: [(Str, Operation); 4] = [
+const operators: [(Str, Operation); 12] = [
   ("+", :add),
   ("-", :subtract),
   ("*", :multiply),
   ("/", :divide),
+  ("<=", :less_or_equal),
+  ("<", :less),
+  (">=", :greater_or_equal),
+  (">", :greater),
+  ("==", :equal),
+  ("!=", :unequal),
+  ("&&", :and),
+  ("||", :or),
 ]
 
 fn read_expression(edit input: scan.Scanner, points: [Variables], at: Size) -> Numbers {
   if input.eat_token("-") { return apply(:negate, [read_term(edit input, points, at)]) }
+  if input.eat_token("!") { return apply(:not, [read_term(edit input, points, at)]) }
 
   left = read_term(edit input, points, at)
   if input.eat_token("?") {

@@ -37,6 +37,8 @@ fn expected_rate(operation: Operation, types: [Type], rates: [Rate]) -> Rate {
     return if rates.has(:draw) { :draw } else { :constant }
   }
 
+  // A condition is never interpolated, even if it's almost always the same, as `equal` is.
+  if overloads(operation).all(overload => overload.result is :condition) { return :pixel }
   if can_move(operation, types, rates.map(rate => rate == :vertex)) { :vertex } else { :pixel }
 }
 

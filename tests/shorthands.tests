@@ -6,9 +6,11 @@ test "each shorthand applies its own operation, to its operands in order" {
   b = g.setting("b", :vec3)
   c = g.setting("c", :vec3)
   x = g.setting("x", :float)
+  y = g.setting("y", :float)
   m = g.setting("m", :mat3)
   sky = g.texture("sky", :texture_cube)
   on = g.switch("on")
+  off = g.switch("off")
 
   operation = each(Operation.all)
   call: (Value, List<Value>) = match operation {
@@ -56,6 +58,15 @@ test "each shorthand applies its own operation, to its operands in order" {
     :sample => (g.sample(sky, a), [sky, a])
     :sample_level => (g.sample_level(sky, a, x), [sky, a, x])
     :choose => (g.choose(on, a, b), [on, a, b])
+    :less => (g.less(x, y), [x, y])
+    :less_or_equal => (g.less_or_equal(x, y), [x, y])
+    :greater => (g.greater(x, y), [x, y])
+    :greater_or_equal => (g.greater_or_equal(x, y), [x, y])
+    :equal => (g.equal(a, b), [a, b])
+    :unequal => (g.unequal(a, b), [a, b])
+    :and => (g.and(on, off), [on, off])
+    :or => (g.or(on, off), [on, off])
+    :not => (g.not(on), [on])
   }
 
   expect g.apply(operation, call.1) == call.0

@@ -87,6 +87,15 @@ pub fn evaluate(operation: Operation, operands: [Numbers]) -> Numbers {
     :sample => sample(a, b.items)
     :sample_level => sample_level(a, b.items, operands[2].items[0])
     :choose => if a.is_true() { b } else { operands[2] }
+    :less => truth(a.items[0] < b.items[0])
+    :less_or_equal => truth(a.items[0] <= b.items[0])
+    :greater => truth(a.items[0] > b.items[0])
+    :greater_or_equal => truth(a.items[0] >= b.items[0])
+    :equal => truth(a.gap_to(b) == 0.0)
+    :unequal => truth(a.gap_to(b) > 0.0)
+    :and => truth(a.is_true() and b.is_true())
+    :or => truth(a.is_true() or b.is_true())
+    :not => truth(not a.is_true())
     else => by_component(operands, xs => evaluate_component(operation, xs))
   }
 }

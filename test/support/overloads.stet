@@ -4,8 +4,8 @@ import shaderstages { Operation, Type }
 
 pub data Overload { operands: List<Type>, result: Type }
 
-// In a form, V is a float or a vector, and M is a matrix. Those in one form are all of one size,
-// and the last word is the result.
+// In a form, V is a float or a vector, M is a matrix, and C is a condition. Those in one form are
+// all of one size, and the last word is the result.
 const arithmetic = "V V V, V float V, float V V, M M M, M float M, float M M"
 
 table forms(operation: Operation) -> Text {
@@ -33,7 +33,12 @@ table forms(operation: Operation) -> Text {
   :sample                                    => "texture_2d vec2 vec4, " + "texture_3d vec3 vec4, texture_cube vec3 vec4"
   :sample_level                              =>
     "texture_2d vec2 float vec4, " + "texture_3d vec3 float vec4, texture_cube vec3 float vec4"
-  :choose                                    => "condition V V V, condition M M M, " + "condition condition condition condition"
+  :choose                                    => "C V V V, C M M M, C C C C"
+  :less or :less_or_equal                    => "float float C"
+  :greater or :greater_or_equal              => "float float C"
+  :equal or :unequal                         => "V V C"
+  :and or :or                                => "C C C"
+  :not                                       => "C C"
 }
 
 // GLSL itself lets a float stand for a vector in fewer places.
@@ -56,7 +61,7 @@ fn expand(written: Str) -> List<Overload> {
   for form in written.split(',') {
     for size in (if form.has('M') { 2 } else { 1 })..=4 {
       vector = if size == 1 { "float" } else { "vec{size}" }
-      names = form.replace("V", vector).replace("M", "mat{size}")
+      names = form.replace("V", vector).replace("M", "mat{size}").replace("C", "condition")
       var types = names.words().map(name => Type.from_name(name) else panic("no type {name}"))
       result = types.pop() else panic("a form has a result")
       found.push_unique(Overload { operands: types, result })

@@ -264,6 +264,7 @@ fn stable(value: Value, operation: Operation, operands: [Known]) -> Known? {
   points = at_each_point(operands.map(operand => operand.pixels))
     + at_each_point(operands.map(operand => operand.corners))
   for xs in points {
+    if operation is :equal | :unequal and xs[0].gap_to(xs[1]) < 0.01 { return none }
     exact = evaluate(operation, xs)
     if not exact.items.all(x => x.abs() < 20.0) { return none }
     for operand in 0..xs.size {
