@@ -7,16 +7,17 @@ import shaderstages { Graph, Operation, Programs, Type, Value }
 import system
 import ./support/overloads { overloads }
 import ./support/scenes { Scene, random_scene, scene_of }
+import ./support/windows { Pixel, windows }
 
 data Supply { identifier: Text, type: Text, location: Int?, corners: List<List<F64>> }
 
-// A case with no colors is only compiled and linked.
+// The pixels fill a square window. A case with none is only compiled and linked.
 data Case is Json {
   title: Text,
   vertex: Text,
   pixel: Text,
   inputs: List<Supply>,
-  colors: List<List<F64>>,
+  pixels: List<Pixel>,
 }
 
 fn main() -> u8 {
@@ -32,6 +33,12 @@ fn main() -> u8 {
     eight_colors(),
     sixteen_textures_each(),
   ]
+  for window in windows() {
+    cases.push(case_of(window.title, window.programs, window.pixels, name => {
+      window.inputs[name].map(corner => corner.items)
+    }))
+  }
+
   for operation in Operation.all {
     cases.push(every_overload(operation))
     for seed, overload in overloads(operation) {
@@ -215,12 +222,22 @@ fn sum(edit g: Graph, values: [Value]) -> Value {
   total
 }
 
-fn linked(title: Str, programs: Programs) -> Case { drawn(title, programs, [], _ => []) }
+fn linked(title: Str, programs: Programs) -> Case { case_of(title, programs, [], _ => []) }
 
+// A window of one pixel.
 fn drawn(
   title: Str,
   programs: Programs,
   colors: [List<F64>],
+  corners_of: fn(Str) -> List<List<F64>>,
+) -> Case {
+  case_of(title, programs, [colors], corners_of)
+}
+
+fn case_of(
+  title: Str,
+  programs: Programs,
+  pixels: [Pixel],
   corners_of: fn(Str) -> List<List<F64>>,
 ) -> Case {
   inputs = programs.inputs.map(input => Supply {
@@ -230,5 +247,5 @@ fn drawn(
     corners: corners_of(input.name),
   })
 
-  Case { title, vertex: programs.vertex, pixel: programs.pixel, inputs, colors }
+  Case { title, vertex: programs.vertex, pixel: programs.pixel, inputs, pixels }
 }

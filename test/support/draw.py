@@ -4,6 +4,7 @@ Exits with 77 if this machine has no such driver.
 """
 import ctypes
 import json
+import math
 import sys
 from ctypes import byref, c_char_p, c_float, c_int, c_uint, c_void_p
 
@@ -15,7 +16,7 @@ TEXTURE_UNIT, CUBE_FACE, NEAREST, LINEAR, CLAMP_TO_EDGE = 0x84C0, 0x8515, 0x2600
 NEAREST_MIPMAP_LINEAR, LINEAR_MIPMAP_LINEAR = 0x2702, 0x2703
 MAG_FILTER, MIN_FILTER, MAX_LEVEL, WRAPS = 0x2800, 0x2801, 0x813D, (0x2802, 0x2803, 0x8072)
 TEXTURES = {"texture_2d": 0x0DE1, "texture_3d": 0x806F, "texture_cube": 0x8513}
-TARGET_COUNT = 4
+TARGET_COUNT, LARGEST_WINDOW = 4, 4
 
 # The model works in 64 bits, and GLSL lets a driver approximate functions such as asin.
 TOLERANCE = 0.01
@@ -58,7 +59,6 @@ def make_window(size):
         gl.glFramebufferRenderbuffer(FRAMEBUFFER, COLOR_ATTACHMENT + target, RENDERBUFFER, buffer)
     attachments = range(COLOR_ATTACHMENT, COLOR_ATTACHMENT + TARGET_COUNT)
     gl.glDrawBuffers(TARGET_COUNT, (c_uint * TARGET_COUNT)(*attachments))
-    gl.glViewport(0, 0, size, size)
 
 
 def link(vertex, pixel):
@@ -135,24 +135,32 @@ def supply(program, inputs):
             getattr(gl, f"glUniform{len(items)}fv")(uniform, 1, floats(items))
 
 
+def read_color(target, x, y):
+    color = floats([0] * 4)
+    gl.glReadBuffer(COLOR_ATTACHMENT + target)
+    gl.glReadPixels(x, y, 1, 1, RGBA, FLOAT, color)
+    assert gl.glGetError() == 0, "the driver reported an error"
+    return list(color)
+
+
 def check(case):
     program = link(case["vertex"], case["pixel"])
-    if not case["colors"]:
+    if not case["pixels"]:
         return
     supply(program, case["inputs"])
+    size = math.isqrt(len(case["pixels"]))
+    gl.glViewport(0, 0, size, size)
     gl.glClear(COLOR_BUFFER_BIT)
     gl.glDrawArrays(TRIANGLES, 0, 3)
-    for target, expected in enumerate(case["colors"]):
-        color = floats([0] * 4)
-        gl.glReadBuffer(COLOR_ATTACHMENT + target)
-        gl.glReadPixels(0, 0, 1, 1, RGBA, FLOAT, color)
-        assert gl.glGetError() == 0, "the driver reported an error"
-        is_close = all(abs(x - y) < TOLERANCE for x, y in zip(color, expected))
-        assert is_close, f"color {target} is {list(color)}, and should be {expected}"
+    for at, colors in enumerate(case["pixels"]):
+        for target, expected in enumerate(colors):
+            color = read_color(target, at % size, at // size)
+            is_close = all(abs(x - y) < TOLERANCE for x, y in zip(color, expected))
+            assert is_close, f"color {target} of pixel {at} is {color}, and should be {expected}"
 
 
 def main():
-    make_window(1)
+    make_window(LARGEST_WINDOW)
     with open(sys.argv[1]) as file:
         cases = json.load(file)
     for case in cases:

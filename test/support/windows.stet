@@ -1,0 +1,206 @@
+// Pictures of 4 by 4 pixels, worked out by hand, for both the interpreter and the driver to draw.
+import shaderstages { Graph, Operation, Programs, Type, Value }
+import ./numbers { Numbers, truth, vector }
+
+pub const window_size = 4
+
+// A color for each render target.
+pub type Pixel = List<List<F64>>
+
+pub data Window {
+  title: Text,
+  programs: Programs,
+  inputs: Map<Text, List<Numbers>>,  // What each input is at each corner.
+  pixels: List<Pixel>,               // In rows, from the bottom.
+}
+
+pub fn windows() -> List<Window> {
+  comparisons() + equalities() + logic() + unused_sides() + two_choices() + edges()
+}
+
+// One triangle, which covers the window and shows its front.
+data Triangle { g: Graph = Graph.new(), inputs: Map<Text, List<Numbers>> = Map() }
+
+fn Triangle.attribute(edit self, name: Str, type: Type, corners: [List<F64>]) -> Value {
+  @inputs[name] = corners.map(items => vector(items))
+  @g.attribute(name, type)
+}
+
+fn Triangle.setting(edit self, name: Str, numbers: Numbers) -> Value {
+  @inputs[name] = List.filled(3, numbers)
+  @g.setting(name, numbers.type() else panic("{name} has no type"))
+}
+
+fn Triangle.p(edit self) -> Value {
+  @attribute("p", :vec4, [[-1.0, -1.0, 0.0, 1.0], [3.0, -1.0, 0.0, 1.0], [-1.0, 3.0, 0.0, 1.0]])
+}
+
+// This is 0.5, 1.5, 2.5 and 3.5 along each row.
+fn Triangle.x(edit self) -> Value { @attribute("x", :float, [[0.0], [8.0], [0.0]]) }
+
+// This is (x, 1, 2, 3).
+fn Triangle.a(edit self) -> Value {
+  @attribute("a", :vec4, [[0.0, 1.0, 2.0, 3.0], [8.0, 1.0, 2.0, 3.0], [0.0, 1.0, 2.0, 3.0]])
+}
+
+fn a_at(x: F64) -> List<F64> { [x, 1.0, 2.0, 3.0] }
+
+// `pixel_at` takes the pixel's center.
+fn Triangle.window(
+  self,
+  title: Str,
+  programs: Programs,
+  pixel_at: fn(F64, F64) -> Pixel,
+) -> Window {
+  pixels = List.filled_by(window_size * window_size, at => {
+    pixel_at(F64(at % window_size) + 0.5, F64(at / window_size) + 0.5)
+  })
+
+  Window { title, programs, inputs: @inputs, pixels }
+}
+
+// The float fills all of the one color, and is the same in every row.
+fn Triangle.stripes(edit self, title: Str, float: Value, row: [F64]) -> Window {
+  position = @p()
+  color = @g.swizzle(float, "xxxx")
+  @window(title, @g.split(position, [color]), (x, _) => grays(row, x))
+}
+
+fn grays(row: [F64], x: F64) -> Pixel { [List.filled(4, row[x.to_int() else panic("no column")])] }
+
+fn Triangle.verdict(edit self, title: Str, condition: Value, is_true: Bool) -> Window {
+  shown = @g.choose(condition, @g.number(1.0), @g.number(-1.0))
+  @stripes(title, shown, List.filled(window_size, if is_true { 1.0 } else { -1.0 }))
+}
+
+// What each comparison gives for an `s` that's less than `t`, equal to it, and greater.
+const orders: [(Operation, [Bool; 3]); 6] = [
+  (:less, [true, false, false]),
+  (:less_or_equal, [true, true, false]),
+  (:greater, [false, false, true]),
+  (:greater_or_equal, [false, true, true]),
+  (:equal, [false, true, false]),
+  (:unequal, [true, false, true]),
+]
+
+fn comparisons() -> List<Window> {
+  var triangle = Triangle {}, all = List<Window>()
+  t = triangle.setting("t", vector([1.0]))
+  for (operation, answers) in orders {
+    for number, is_true in answers {
+      s = triangle.setting("s", vector([F64(number)]))
+      condition = triangle.g.apply(operation, [s, t])
+      all.push(triangle.verdict("{number} {operation} 1", condition, is_true))
+    }
+  }
+
+  all
+}
+
+// Vectors of each size that differ in just one component, or in none.
+fn equalities() -> List<Window> {
+  var all = List<Window>()
+  for size in 2..=4 {
+    for odd in 0..=size {
+      var triangle = Triangle {}
+      u = triangle.setting("u", vector(List.filled_by(size, at => F64(at + 1))))
+      v = triangle.setting("v", vector(List.filled_by(size, at => {
+        F64(if at == odd { at + 2 } else { at + 1 })
+      })))
+
+      title = "of size {size}, apart from component {odd}"
+      all.push(triangle.verdict("equal {title}", triangle.g.equal(u, v), odd == size))
+      all.push(triangle.verdict("unequal {title}", triangle.g.unequal(u, v), odd < size))
+    }
+  }
+
+  all
+}
+
+fn logic() -> List<Window> {
+  var triangle = Triangle {}, all = List<Window>()
+  for first in [false, true] {
+    on = triangle.setting("on", truth(first))
+    all.push(triangle.verdict("not {first}", triangle.g.not(on), not first))
+    for second in [false, true] {
+      fixed = triangle.g.truth(second)
+      all.push(
+        triangle.verdict("{first} and {second}", triangle.g.and(on, fixed), first and second)
+      )
+      all.push(triangle.verdict("{first} or {second}", triangle.g.or(on, fixed), first or second))
+    }
+  }
+
+  all
+}
+
+// The side that isn't picked is infinite or NaN, whichever stage chooses.
+fn unused_sides() -> List<Window> {
+  var triangle = Triangle {}, all = List<Window>()
+  x = triangle.x()
+  s = triangle.setting("s", vector([0.0]))
+  off = triangle.setting("on", truth(false))
+  two = triangle.g.number(2.0)
+  seven = triangle.g.number(7.0)
+
+  root = triangle.g.sqrt(triangle.g.subtract(x, two))
+  safe_root = triangle.g.choose(triangle.g.greater(x, two), root, seven)
+  all.push(triangle.stripes("a root", safe_root, [7.0, 7.0, (0.5).sqrt(), (1.5).sqrt()]))
+
+  for kind, bad in [triangle.g.divide(x, s), triangle.g.divide(s, s), root] {
+    for stage, never_true in [off, triangle.g.per_pixel(off), triangle.g.less(x, s)] {
+      second = triangle.g.choose(never_true, bad, seven)
+      first = triangle.g.choose(triangle.g.not(never_true), seven, bad)
+      all.push(triangle.stripes("bad side {kind} first, by condition {stage}", second, [7.0; 4]))
+      all.push(triangle.stripes("bad side {kind} second, by condition {stage}", first, [7.0; 4]))
+    }
+  }
+
+  bad_matrix = triangle.g.divide(triangle.setting("m", Numbers { items: [7.0; 4], columns: 2 }), s)
+  matrix = triangle.g.choose(off, bad_matrix, triangle.g.setting("m", :mat2))
+  entry = triangle.g.swizzle(triangle.g.column(matrix, 1), "y")
+  all + [triangle.stripes("a bad matrix", entry, [7.0; 4])]
+}
+
+// Both choices are carried in two slots, and neither is in one.
+fn two_choices() -> List<Window> {
+  var triangle = Triangle {}, all = List<Window>()
+  p = triangle.p()
+  a = triangle.a()
+  doubled = triangle.g.multiply(a, triangle.setting("s", vector([2.0])))
+  halved = triangle.g.multiply(a, triangle.setting("t", vector([0.5])))
+  for (is_on, scale) in [(true, 2.0), (false, 0.5)] {
+    on = triangle.setting("on", truth(is_on))
+    first = triangle.g.sin(triangle.g.choose(on, doubled, a))
+    color = triangle.g.add(first, triangle.g.sin(triangle.g.choose(on, a, halved)))
+    for max_slots in [2, 1] {
+      programs = triangle.g.split(p, [color], max_slots)
+      all.push(triangle.window("two choices by {is_on} in {max_slots} slots", programs, (x, _) => {
+        [a_at(x).map(part => part.sin() + (part * scale).sin())]
+      }))
+    }
+  }
+
+  all
+}
+
+fn edges() -> List<Window> {
+  var triangle = Triangle {}
+  x = triangle.x()
+  is_left = triangle.g.less(x, triangle.g.number(2.0))
+  step = triangle.g.choose(is_left, triangle.g.number(0.0), triangle.g.number(1.0))
+  sharp = triangle.stripes("each pixel decides", step, [0.0, 0.0, 1.0, 1.0])
+  ramp = triangle.g.per_vertex(step)
+  smooth = triangle.stripes("each corner decides", ramp, [0.0625, 0.1875, 0.3125, 0.4375])
+
+  // Taking the second corner alone from this makes the triangle twice as wide, which halves x.
+  a = triangle.attribute("a", :vec4, List.filled(3, [7.0, -1.0, 0.0, 1.0]))
+  p = triangle.p()
+  position = triangle.g.choose(is_left, p, a)
+  color = triangle.g.swizzle(x, "xxxx")
+  stretched = triangle.window("a chosen position", triangle.g.split(position, [color]), (at, _) => {
+    grays([0.25, 0.75, 1.25, 1.75], at)
+  })
+
+  [sharp, smooth, stretched]
+}
