@@ -96,7 +96,8 @@ fn calculate(edit text: Text, nodes: [Node], id: Size) {
   node = nodes[id]
   names = node.operands.map(operand => name_of(nodes, operand))
   expression = match node.kind {
-    :number(_) | :truth(_) | :attribute(_) | :setting(_) | :pixel_position => return
+    :number(_) | :truth(_) | :attribute(_) | :setting(_) => return
+    :pixel_position | :front_facing => return
     :per_vertex | :per_pixel => names[0]
     :swizzle(components) => "{names[0]}.{components.map(at => "xyzw"[at..=at]).join("")}"
     :column(index) => "{names[0]}[{index}]"
@@ -150,6 +151,7 @@ fn name_of(nodes: [Node], id: Size) -> Text {
     :attribute(name) => attribute_identifier(name)
     :setting(name) => setting_identifier(name)
     :pixel_position => "gl_FragCoord"
+    :front_facing => "gl_FrontFacing"
     else => "t{id}"
   }
 }

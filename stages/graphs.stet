@@ -140,6 +140,9 @@ pub fn Graph.upper_left(edit self, matrix: Value, size: Int) -> Value fails Prob
 // The pixel's place in the window, which is GLSL's gl_FragCoord.
 pub fn Graph.pixel_position(edit self) -> Value { @intern(:pixel_position, :vec4, []) }
 
+// Whether the pixel is on its triangle's front face, which is GLSL's gl_FrontFacing.
+pub fn Graph.front_facing(edit self) -> Value { @intern(:front_facing, :condition, []) }
+
 // Asks for a value to be worked out at each vertex and interpolated, even if it isn't linear. That
 // changes the picture, as per-vertex lighting does. A condition can't be interpolated.
 pub fn Graph.per_vertex(edit self, value: Value) -> Value fails Problem {

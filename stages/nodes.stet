@@ -12,6 +12,7 @@ internal type Kind =
   | column(index: Int)
   | upper_left
   | pixel_position
+  | front_facing
   | per_vertex
   | per_pixel
 
@@ -46,9 +47,10 @@ internal fn Node.after(
 
 internal fn Kind.is_pixel_only(self) -> Bool {
   // The other claims rely on this, so it's stated without the table of operations.
-  claim result == (self is :pixel_position | :per_pixel | :apply(:dx | :dy))
+  claim result == (self is :pixel_position | :front_facing | :per_pixel | :apply(:dx | :dy))
 
-  self is :pixel_position | :per_pixel or (self is :apply(operation) and operation.is_pixel_only)
+  self is :pixel_position | :front_facing | :per_pixel
+    or (self is :apply(operation) and operation.is_pixel_only)
 }
 
 internal fn Kind.is_vertex_only(self) -> Bool { self is :attribute(_) | :per_vertex }
@@ -63,7 +65,7 @@ fn infer_rate(kind: Kind, operands: [Rate]) -> Rate {
     :number(_) | :truth(_) => :constant
     :setting(_) => :draw
     :attribute(_) | :per_vertex => :vertex
-    :pixel_position | :per_pixel => :pixel
+    :pixel_position | :front_facing | :per_pixel => :pixel
     :swizzle(_) | :column(_) | :upper_left => fastest(operands)
     :apply(operation) => {
       rate = fastest(operands)

@@ -1,6 +1,6 @@
 // Decides which program works out each node, and which nodes are carried from one to the other.
 import ./cuts { narrowest_cut }
-import ./nodes { Node, is_well_formed }
+import ./nodes { Kind, Node, is_well_formed }
 import ./packing { Layout, slots_for }
 
 // The lists of Bools have an item for each node. A node may be worked out in both programs: a
@@ -35,10 +35,15 @@ internal fn Placement.sizes(self, nodes: [Node]) -> List<Size> {
   @carried.map(id => nodes[id].type.components())
 }
 
-// Some drivers count gl_FragCoord as a slot, so one is left free if the pixel program reads it.
+// Some drivers count gl_FragCoord or gl_FrontFacing as a slot, so one is left free for each of
+// those that the pixel program reads.
 internal fn Placement.reserved_slots(self, nodes: [Node]) -> Size {
+  @slot_for(nodes, :pixel_position) + @slot_for(nodes, :front_facing)
+}
+
+fn Placement.slot_for(self, nodes: [Node], built_in: Kind) -> Size {
   for id, node in nodes {
-    if @in_pixel[id] and node.kind is :pixel_position { return 1 }
+    if @in_pixel[id] and node.kind == built_in { return 1 }
   }
 
   0
@@ -181,7 +186,8 @@ internal spec fn Placement.is_lean(self, nodes: [Node], position: Size, colors: 
   vertex_is_lean and pixel_is_lean
 }
 
-// The slots that the carried values fill, and one more if the pixel program has pixel_position.
+// The slots that the carried values fill, one more if the pixel program has pixel_position, and
+// another if it has front_facing.
 internal spec fn Placement.slots_taken(self, nodes: [Node]) -> Int {
   require every id in @carried { id < nodes.size }
 
@@ -189,8 +195,13 @@ internal spec fn Placement.slots_taken(self, nodes: [Node]) -> Int {
     @in_pixel.get(id) == true and node.kind is :pixel_position
   }
 
+  has_front_facing = any id, node in nodes {
+    @in_pixel.get(id) == true and node.kind is :front_facing
+  }
+
   @carried.sum(id => nodes[id].type.components()).ceil_div(4)
-    + if has_pixel_position { 1 } else { 0 }
+    + (if has_pixel_position { 1 } else { 0 })
+    + (if has_front_facing { 1 } else { 0 })
 }
 
 // The layout's values are the carried ones, in order, and each has the size of its type.

@@ -12,13 +12,13 @@ pub data Programs {
   pixel: Text,
   inputs: List<Input>,
   carried: List<Value>,  // The values that pass between the programs, in the order they're packed.
-  slot_count: Size,      // The slots that the texts declare, so not the one for pixel_position.
+  slot_count: Size,  // The slots that the texts declare, so not pixel_position's or front_facing's.
 }
 
 // Writes the programs that put each vertex at `position`, in clip space, and give each pixel
 // `colors`, one for each render target. All of those are vec4s. `max_locations` is for the
 // attributes, and `max_textures` is for each program by itself. If the colors use
-// `pixel_position`, that takes one of `max_slots`.
+// `pixel_position`, that takes one of `max_slots`, and `front_facing` takes another.
 pub fn Graph.split(
   self,
   position: Value,

@@ -110,3 +110,14 @@ test "a condition that varies isn't carried, but what goes into it is" {
   expect choice.rate == :pixel and programs.carried == [a, b, x] and programs.slot_count == 3
   expect g.split(p, [color], max_slots: 2) fails :too_many_slots(3, 2)
 }
+
+test "no vertex can use the front face, or anything that comes from it" {
+  var g = Graph.new()
+  front = g.front_facing()
+  expect (front.type, front.rate) == (:condition, :pixel)
+
+  condition = each(front, g.not(front), g.or(g.truth(true), front))
+  choice = g.choose(condition, g.attribute("p", :vec4), g.attribute("a", :vec4))
+  expect g.split(choice, []) fails :pixel_only
+  expect g.per_vertex(choice) fails :pixel_only
+}

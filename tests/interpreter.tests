@@ -31,7 +31,10 @@ pub fn run(program: Str, supplies: [Variables]) -> List<Variables> {
   declared = declarations(program)
   var points = supplies.map(supplied => {
     var variables = Variables()
-    if supplied.get("gl_FragCoord") is some(place) { variables["gl_FragCoord"] = place }
+    for name in ["gl_FragCoord", "gl_FrontFacing"] {
+      if supplied.get(name) is some(built_in) { variables[name] = built_in }
+    }
+
     for declaration in declared {
       if declaration.qualifier == "out" { continue }
       name = declaration.name

@@ -163,6 +163,31 @@ test "linear work moves only if it fits in the slots that pixel_position leaves"
   expect g.split(p, [color], max_slots: 1) fails :too_many_slots(2, 1)
 }
 
+test "front_facing takes one slot if the colors use it, however often" {
+  var g = Graph.new()
+  p = g.attribute("p", :vec4)
+  inks = ["front", "back"].map(name => g.setting(name, :vec4))
+  front = g.front_facing()
+  colors = [g.choose(front, inks[0], inks[1]), g.choose(g.not(front), inks[0], inks[1])]
+  count = each(1, 2)
+  expect g.split(p, colors[..count], max_slots: 1).slot_count == 0
+  expect g.split(p, colors[..count], max_slots: 0) fails :too_many_slots(1, 0)
+  expect g.split(p, inks, max_slots: 0).slot_count == 0
+}
+
+test "linear work moves only if it fits in the slots that front_facing and pixel_position leave" {
+  var g = Graph.new()
+  p = g.attribute("p", :vec4)
+  a = g.attribute("a", :vec4)
+  opposite = g.negate(a)
+  color = g.add(g.choose(g.front_facing(), a, opposite), g.pixel_position())
+  roomy = g.split(p, [color], max_slots: 4)
+  expect roomy.carried == [a, opposite] and roomy.slot_count == 2
+  tight = g.split(p, [color], max_slots: 3)
+  expect tight.carried == [a] and tight.slot_count == 1
+  expect g.split(p, [color], max_slots: 2) fails :too_many_slots(3, 2)
+}
+
 data Shader { graph: Graph, position: Value, colors: List<Value> }
 
 // Gives each of some inputs to the position, to any of the colors, to both or to neither.
@@ -179,6 +204,7 @@ fn random_shader(edit rng: random.Rng) -> Shader {
 
   for edit color in outputs[1..] {
     if rng.chance(0.2) { color = g.add(color, g.pixel_position()) }
+    if rng.chance(0.2) { color = g.choose(g.front_facing(), color, g.negate(color)) }
   }
 
   Shader { graph: g, position: outputs[0], colors: outputs[1..] }
@@ -226,7 +252,7 @@ fn usage_of(programs: Programs) -> Usage {
   vertex = declarations(programs.vertex)
   pixel = declarations(programs.pixel)
   ends = vertex.filter_map(line => (try line.location) + line.type.columns)
-  built_in = if programs.pixel.contains("gl_FragCoord") { 1 } else { 0 }
+  built_in = ["gl_FragCoord", "gl_FrontFacing"].count(name => programs.pixel.contains(name))
   Usage {
     slots: pixel.count(line => line.qualifier == "in") + built_in,
     locations: ends.max() else 0,

@@ -1,6 +1,6 @@
 // Runs the programs of random graphs as a graphics card would, and compares them with the model.
 import shaderstages { Operation, Programs }
-import /test/support/numbers { Numbers, weighted_sum }
+import /test/support/numbers { Numbers, truth, weighted_sum }
 import /test/support/overloads { overloads }
 import /test/support/scenes { Scene, random_scene, scene_of, weights }
 import ./interpreter { Declaration, declarations, run }
@@ -21,6 +21,7 @@ fn expect_the_models_picture(scene: Scene, programs: Programs) {
     var supplied = supplies(scene, programs, 0)
     supplied.retain((name, _) => name.starts_with("u_"))
     supplied["gl_FragCoord"] = scene.pixel_positions[at]
+    supplied["gl_FrontFacing"] = truth(true)
     for slot in slots {
       supplied[slot.name] = weighted_sum(corners.map(corner => corner[slot.name]), weights[at])
     }

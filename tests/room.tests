@@ -82,10 +82,16 @@ fn expect_carried(sketch: Sketch, max_slots: Int, expected: [Value]) {
   expect carried.size == expected.size and expected.all(value => carried.has(value))
 }
 
+// A color that uses front_facing and nothing that could be carried.
+fn facing_color(edit g: Graph) -> Value {
+  g.choose(g.front_facing(), g.vector([1.0; 4]), g.vector([0.0; 4]))
+}
+
 // Tries the limits on both sides of each point where the answer should change.
 fn expect_the_best_choices(sketch: Sketch) {
   var g = copy sketch.graph
-  extra = if sketch.colors.has(g.pixel_position()) { 1 } else { 0 }
+  built_ins = [g.pixel_position(), facing_color(edit g)]
+  extra = built_ins.count(color => sketch.colors.has(color))
 
   eager = best_choice(sketch.steps, sketch.colors, [:rearranging])
   roomy = eager.width().ceil_div(4) + extra
@@ -161,6 +167,9 @@ test "the best choice of values is carried, and a refusal means that none would 
     var sketch = random_sketch(edit rng)
     expect_the_best_choices(sketch)
     sketch.colors.push(sketch.graph.pixel_position())
+    expect_the_best_choices(sketch)
+    color = facing_color(edit sketch.graph)
+    sketch.colors.push(color)
     expect_the_best_choices(sketch)
   }
 }

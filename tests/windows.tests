@@ -1,5 +1,5 @@
 // Draws the pictures that were worked out by hand, as a graphics card would.
-import /test/support/numbers { Numbers, vector, weighted_sum }
+import /test/support/numbers { Numbers, truth, vector, weighted_sum }
 import /test/support/windows { Pixel, Window, window_size, windows }
 import ./interpreter { Variables, declarations, run }
 
@@ -31,6 +31,7 @@ fn pixel_supplies(window: Window, corners: [Variables], center: Point) -> Variab
   var supplied = supplies(window, 0)
   supplied.retain((name, _) => name.starts_with("u_"))
   supplied["gl_FragCoord"] = vector([center.x, center.y, 0.5, 1.0])
+  supplied["gl_FrontFacing"] = truth(area(a, b, c) > 0.0)
   for slot in declarations(window.programs.pixel).filter(line => line.qualifier == "in") {
     supplied[slot.name] = weighted_sum(corners.map(corner => corner[slot.name]), weights)
   }

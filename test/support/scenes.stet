@@ -6,7 +6,8 @@ import random
 import shaderstages { Graph, Operation, Programs, Type, Value }
 import ./numbers { Numbers, evaluate, truth, vector, weighted_sum }
 
-// The triangle covers a window of one pixel, and its corners are at different depths.
+// The triangle covers a window of one pixel and shows its front. Its corners are at different
+// depths.
 const triangle: [[F64; 4]; 3] = [
   [-1.0, -1.0, 0.0, 1.0],
   [6.0, -2.0, 0.0, 2.0],
@@ -91,6 +92,7 @@ fn Builder.add_inputs(edit self) {
   @known.push(steady(@graph.number(F32(constant.items[0])), constant))
   is_true = @rng.chance(0.5)
   @known.push(steady(@graph.truth(is_true), truth(is_true)))
+  @known.push(Known { value: @graph.front_facing(), corners: [], pixels: [truth(true); 3] })
   window = @graph.swizzle(@graph.pixel_position(), "xy")
   centers: List<Numbers> = [vector([0.5, 0.5]), vector([1.5, 0.5]), vector([0.5, 1.5])]
   @known.push(Known { value: window, corners: [], pixels: centers })

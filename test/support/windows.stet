@@ -15,7 +15,7 @@ pub data Window {
 }
 
 pub fn windows() -> List<Window> {
-  comparisons() + equalities() + logic() + unused_sides() + two_choices() + edges()
+  comparisons() + equalities() + logic() + unused_sides() + two_choices() + edges() + faces()
 }
 
 // One triangle, which covers the window and shows its front.
@@ -203,4 +203,26 @@ fn edges() -> List<Window> {
   })
 
   [sharp, smooth, stretched]
+}
+
+// Both sides are carried in four slots, and only `a` is in three.
+fn faces() -> List<Window> {
+  var triangle = Triangle {}, all = List<Window>()
+  p = triangle.p()
+  a = triangle.a()
+  side = triangle.g.choose(triangle.g.front_facing(), a, triangle.g.negate(a))
+  color = triangle.g.add(side, triangle.g.pixel_position())
+  for sign in [1.0, -1.0] {
+    for max_slots in [4, 3] {
+      programs = triangle.g.split(p, [color], max_slots)
+      all.push(triangle.window("side {sign} in {max_slots} slots", programs, (x, y) => {
+        place = [x, y, 0.5, 1.0]
+        [List.filled_by(4, at => sign * a_at(x)[at] + place[at])]
+      }))
+    }
+
+    for _, edit corners in triangle.inputs { corners.reverse() }
+  }
+
+  all
 }
