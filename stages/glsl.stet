@@ -49,6 +49,7 @@ internal fn pixel_program(
   placement: Placement,
   layout: Layout,
   colors: [Size],
+  cut_out: Size?,
 ) -> Text {
   proved require placement.is_packed_in(layout, nodes)
 
@@ -69,6 +70,9 @@ internal fn pixel_program(
     if placement.in_pixel[id] and not carried.has(id) { calculate(edit text, nodes, id) }
   }
 
+  // This follows every calculation, since once a pixel is dropped, GLSL leaves its neighbors'
+  // derivatives and texture levels undefined.
+  if cut_out is some(id) { text.add("  if ({name_of(nodes, id)}) discard;\n") }
   for target, id in colors { text.add("  color{target} = {name_of(nodes, id)};\n") }
   text + "}\n"
 }

@@ -12,22 +12,28 @@ internal data Placement {
 }
 
 // All the linear arithmetic moves to the vertex program, unless its results wouldn't fit in the
-// slots. Then as little as possible is carried, and that may still be too much.
-internal fn place(nodes: [Node], position: Size, colors: [Size], max_slots: Size) -> Placement {
-  proved require is_well_formed(nodes), are_outputs(nodes, position, colors)
-  claim result.is_correct(nodes, position, colors)
-  claim result.is_lean(nodes, position, colors)
+// slots. Then as little as possible is carried, and that may still be too much. The pixel
+// program's outputs are the colors and any cut-out.
+internal fn place(
+  nodes: [Node],
+  position: Size,
+  pixel_outputs: [Size],
+  max_slots: Size,
+) -> Placement {
+  proved require is_well_formed(nodes), are_outputs(nodes, position, pixel_outputs)
+  claim result.is_correct(nodes, position, pixel_outputs)
+  claim result.is_lean(nodes, position, pixel_outputs)
 
-  wanted = place_by(nodes, position, colors, nodes.map(node => node.rate is :vertex)).carried
+  wanted = place_by(nodes, position, pixel_outputs, nodes.map(node => node.rate is :vertex)).carried
 
   // Picking components apart or putting them together is free, so it's done wherever that saves
   // room. Nothing is gained by interpolating the 1 of vec4(color, 1).
   eager_cut = narrowest_cut(nodes, wanted, node => node.kind.only_rearranges())
-  eager = place_by(nodes, position, colors, eager_cut)
+  eager = place_by(nodes, position, pixel_outputs, eager_cut)
   if slots_for(eager.sizes(nodes)) + eager.reserved_slots(nodes) <= max_slots { return eager }
 
   thrifty_cut = narrowest_cut(nodes, wanted, node => not node.kind.is_vertex_only())
-  place_by(nodes, position, colors, thrifty_cut)
+  place_by(nodes, position, pixel_outputs, thrifty_cut)
 }
 
 // The number of components in each carried value.
@@ -50,16 +56,21 @@ fn Placement.slot_for(self, nodes: [Node], built_in: Kind) -> Size {
 }
 
 // Any proposal gives a correct placement, so a mistake in choosing one can only cost slots.
-fn place_by(nodes: [Node], position: Size, colors: [Size], is_proposed: [Bool]) -> Placement {
-  proved require is_well_formed(nodes), are_outputs(nodes, position, colors)
-  claim result.is_correct(nodes, position, colors)
-  claim result.is_lean(nodes, position, colors)
+fn place_by(
+  nodes: [Node],
+  position: Size,
+  pixel_outputs: [Size],
+  is_proposed: [Bool],
+) -> Placement {
+  proved require is_well_formed(nodes), are_outputs(nodes, position, pixel_outputs)
+  claim result.is_correct(nodes, position, pixel_outputs)
+  claim result.is_lean(nodes, position, pixel_outputs)
 
   is_cut = List.filled_by(nodes.size, id => {
     nodes[id].rate is :vertex and (is_proposed[id] or nodes[id].kind.is_vertex_only())
   })
 
-  in_pixel = needed_by(nodes, colors, is_cut)
+  in_pixel = needed_by(nodes, pixel_outputs, is_cut)
   carried = list_carried(nodes, in_pixel, is_cut)
   in_vertex = needed_by(nodes, carried + [position], List.filled(nodes.size, false))
   Placement { in_vertex, in_pixel, carried }
@@ -125,17 +136,22 @@ fn needed_by(nodes: [Node], results: [Size], is_given: [Bool]) -> List<Bool> {
   is_needed
 }
 
-internal spec fn are_outputs(nodes: [Node], position: Size, colors: [Size]) -> Bool {
+internal spec fn are_outputs(nodes: [Node], position: Size, pixel_outputs: [Size]) -> Bool {
   position < nodes.size
     and not nodes[position].is_pixel_only
-    and every id in colors { id < nodes.size }
+    and every id in pixel_outputs { id < nodes.size }
 }
 
-internal spec fn Placement.is_correct(self, nodes: [Node], position: Size, colors: [Size]) -> Bool {
-  require is_well_formed(nodes), are_outputs(nodes, position, colors)
+internal spec fn Placement.is_correct(
+  self,
+  nodes: [Node],
+  position: Size,
+  pixel_outputs: [Size],
+) -> Bool {
+  require is_well_formed(nodes), are_outputs(nodes, position, pixel_outputs)
 
   if @in_vertex.size != nodes.size or @in_pixel.size != nodes.size { return false }
-  has_outputs = @in_vertex[position] and every id in colors { @in_pixel[id] }
+  has_outputs = @in_vertex[position] and every id in pixel_outputs { @in_pixel[id] }
 
   // Only what may be interpolated is, and the vertex program has it to give.
   carries_soundly = every id in @carried {
@@ -164,7 +180,12 @@ internal spec fn Placement.is_correct(self, nodes: [Node], position: Size, color
 }
 
 // All that a program has is one of its outputs, or an operand of something that it works out.
-internal spec fn Placement.is_lean(self, nodes: [Node], position: Size, colors: [Size]) -> Bool {
+internal spec fn Placement.is_lean(
+  self,
+  nodes: [Node],
+  position: Size,
+  pixel_outputs: [Size],
+) -> Bool {
   if @in_vertex.size != nodes.size or @in_pixel.size != nodes.size { return false }
 
   vertex_is_lean = every id in 0..nodes.size {
@@ -177,7 +198,7 @@ internal spec fn Placement.is_lean(self, nodes: [Node], position: Size, colors: 
 
   pixel_is_lean = every id in 0..nodes.size {
     if @in_pixel[id] {
-      colors.has(id) or any user in 0..nodes.size {
+      pixel_outputs.has(id) or any user in 0..nodes.size {
         @in_pixel[user] and not @carried.has(user) and nodes[user].operands.has(id)
       }
     }

@@ -17,7 +17,8 @@ pub data Programs {
 
 // Writes the programs that put each vertex at `position`, in clip space, and give each pixel
 // `colors`, one for each render target. All of those are vec4s. `max_locations` is for the
-// attributes, and `max_textures` is for each program by itself. If the colors use
+// attributes, and `max_textures` is for each program by itself. Where the condition `cut_out` is
+// true, a pixel is dropped, and writes no color and no depth. If it or the colors use
 // `pixel_position`, that takes one of `max_slots`, and `front_facing` takes another.
 pub fn Graph.split(
   self,
@@ -27,6 +28,7 @@ pub fn Graph.split(
   max_locations: Size = default_max_locations,
   max_colors: Size = default_max_colors,
   max_textures: Size = default_max_textures,
+  cut_out: Value? = none,
 ) -> Programs fails Problem {
   claim if succeeds { result.slot_count <= max_slots }
   claim if succeeds {
@@ -45,7 +47,7 @@ pub fn Graph.split(
     textures_among(nodes, plan.in_vertex) <= max_textures
   }
 
-  claim before glsl.pixel_program(nodes, plan, _, ids) {
+  claim before glsl.pixel_program(nodes, plan, _, ids, _) {
     textures_among(nodes, plan.in_pixel) <= max_textures
       and ids.size <= max_colors
       and plan.slots_taken(nodes) <= max_slots
@@ -64,24 +66,26 @@ pub fn Graph.split(
         and nodes == @nodes
         and id == position.id
         and inputs == result.inputs
-        and plan.is_correct(@nodes, position.id, colors.map(color => color.id))
-        and plan.is_lean(@nodes, position.id, colors.map(color => color.id))
+        and plan.is_correct(@nodes, position.id, pixel_outputs(colors, cut_out))
+        and plan.is_lean(@nodes, position.id, pixel_outputs(colors, cut_out))
         and is_table_of(inputs, nodes, plan)
         and plan.carried == result.carried.map(value => value.id)
-        and any glsl.pixel_program(same_nodes, same_plan, same_layout, ids) returned other {
+        and any glsl.pixel_program(same_nodes, same_plan, same_layout, ids, cut) returned other {
           other == result.pixel
             and same_nodes == nodes
             and same_plan == plan
             and same_layout == layout
             and ids == colors.map(color => color.id)
+            and cut == cut_out?.id
         }
     }
   }
 
   // Good outputs are refused only for the first limit that their plan is over.
-  claim if @has_output(position)
+  claim if @has_output(position, :vec4)
       and not @nodes[position.id].is_pixel_only
-      and colors.all(color => @has_output(color)) {
+      and colors.all(color => @has_output(color, :vec4))
+      and (if cut_out is some(condition) { @has_output(condition, :condition) } else { true }) {
     any place(_, _, _, limit) returned plan {
       slots = plan.slots_taken(@nodes)
       vertex_textures = textures_among(@nodes, plan.in_vertex)
@@ -115,10 +119,17 @@ pub fn Graph.split(
 
   position_id = @vertex_id_of(position)
   color_ids = colors.map(color => @id_of(color))
-  types = [position.type] + colors.map(color => color.type)
-  if types.any(type => type != :vec4) { fail :wrong_types("split", types) }
+  var types = [position.type] + colors.map(color => color.type), output_ids = copy color_ids
+  var are_types_right = types.all(type => type == :vec4)
+  if cut_out is some(condition) {
+    output_ids.push(@id_of(condition))
+    types.push(condition.type)
+    are_types_right = are_types_right and condition.type is :condition
+  }
 
-  placement = place(@nodes, position_id, color_ids, max_slots)
+  if not are_types_right { fail :wrong_types("split", types) }
+
+  placement = place(@nodes, position_id, output_ids, max_slots)
   layout = pack(placement.sizes(@nodes), max_slots, placement.reserved_slots(@nodes))
   inputs = list_inputs(@nodes, placement)
 
@@ -132,14 +143,19 @@ pub fn Graph.split(
 
   Programs {
     vertex: glsl.vertex_program(@nodes, placement, layout, inputs, position_id),
-    pixel: glsl.pixel_program(@nodes, placement, layout, color_ids),
+    pixel: glsl.pixel_program(@nodes, placement, layout, color_ids, cut_out?.id),
     inputs,
     carried: placement.carried.map(id => @value_at(id)),
     slot_count: layout.slot_count(),
   }
 }
 
-// The value is a vec4 of this graph.
-spec fn Graph.has_output(self, value: Value) -> Bool {
-  value.id < @nodes.size and @stamps[value.id] == value.stamp and value.type is :vec4
+// The value is of this graph, and has this type.
+spec fn Graph.has_output(self, value: Value, type: Type) -> Bool {
+  value.id < @nodes.size and @stamps[value.id] == value.stamp and value.type == type
+}
+
+spec fn pixel_outputs(colors: [Value], cut_out: Value?) -> [Size] {
+  color_ids = colors.map(color => color.id)
+  if cut_out is some(condition) { color_ids + [condition.id] } else { color_ids }
 }

@@ -24,8 +24,11 @@ pub fn declarations(program: Str) -> List<Declaration> {
 
 pub type Variables = Map<Text, Numbers>
 
+pub fn is_dropped(variables: Variables) -> Bool { variables.get("discard") == truth(true) }
+
 // Runs the program at several points in step, as dFdx and dFdy need, and returns the variables of
-// each as they are when it ends. Pixels come in the order of the model's.
+// each as they are when it ends. Pixels come in the order of the model's. One that's dropped runs
+// on.
 pub fn run(program: Str, supplies: [Variables]) -> List<Variables> {
   if not program.starts_with("#version 300 es\nprecision highp float;\n") { panic("no header") }
   declared = declarations(program)
@@ -46,6 +49,22 @@ pub fn run(program: Str, supplies: [Variables]) -> List<Variables> {
 
   for line in program.lines() {
     statement = line.strip_prefix("  ") else continue
+    if statement.strip_prefix("if ")?.strip_suffix(" discard;") is some(condition) {
+      for at in 0..points.size {
+        var input = scan.new(condition)
+        verdict = read_term(edit input, points, at).is_true()
+        input.expect_end()
+        points[at]["discard"] = truth(verdict or is_dropped(points[at]))
+      }
+
+      continue
+    }
+
+    if points[0].has("discard")
+        and ["dFdx(", "dFdy(", "texture("].any(call => line.contains(call)) {
+      panic("{line} is undefined once a neighbor may have been dropped")
+    }
+
     (target, expression) = statement.cut_text(" = ")
     (type, name) = match target.words().list() {
       ["gl_Position"] => (some(Type.vec4), target)

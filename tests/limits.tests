@@ -188,13 +188,14 @@ test "linear work moves only if it fits in the slots that front_facing and pixel
   expect g.split(p, [color], max_slots: 2) fails :too_many_slots(3, 2)
 }
 
-data Shader { graph: Graph, position: Value, colors: List<Value> }
+data Shader { graph: Graph, position: Value, colors: List<Value>, cut_out: Value? }
 
-// Gives each of some inputs to the position, to any of the colors, to both or to neither.
+// Gives each of some inputs to the position, to any of the colors or the cut-out, to both or to
+// neither.
 fn random_shader(edit rng: random.Rng) -> Shader {
   var g = Graph.new()
   p = g.attribute("p", :vec4)
-  var outputs = List.filled(1 + rng.below(7), g.setting("base", :vec4))
+  var outputs = List.filled(2 + rng.below(7), g.setting("base", :vec4))
   for index in 0..rng.below(16) {
     term = random_term(edit g, edit rng, "input{index}", p)
     for edit output in outputs {
@@ -207,7 +208,8 @@ fn random_shader(edit rng: random.Rng) -> Shader {
     if rng.chance(0.2) { color = g.choose(g.front_facing(), color, g.negate(color)) }
   }
 
-  Shader { graph: g, position: outputs[0], colors: outputs[1..] }
+  cut_out = if rng.chance(0.5) { some(g.unequal(outputs[1], p)) } else { none }
+  Shader { graph: g, position: outputs[0], colors: outputs[2..], cut_out }
 }
 
 // A vec4 that depends on a new input of any kind and type.
@@ -238,7 +240,9 @@ type Outcome = written(Programs) | refused(Problem)
 
 fn Shader.split(self, limits: Limits) -> Outcome {
   Limits { slots, locations, colors, textures } = limits
-  programs = @graph.split(@position, @colors, slots, locations, colors, textures) catch e {
+  programs = @graph.split(
+    @position, @colors, slots, locations, colors, textures, @cut_out,
+  ) catch e {
     return :refused(e)
   }
 

@@ -2,8 +2,8 @@
 import shaderstages { Operation, Programs }
 import /test/support/numbers { Numbers, truth, weighted_sum }
 import /test/support/overloads { overloads }
-import /test/support/scenes { Scene, random_scene, scene_of, weights }
-import ./interpreter { Declaration, declarations, run }
+import /test/support/scenes { Scene, cut_out_scene, random_scene, scene_of, weights }
+import ./interpreter { Declaration, declarations, is_dropped, run }
 
 // Only what the table lists is supplied.
 fn supplies(scene: Scene, programs: Programs, corner: Int) -> Map<Text, Numbers> {
@@ -29,6 +29,7 @@ fn expect_the_models_picture(scene: Scene, programs: Programs) {
     supplied
   }))
 
+  expect is_dropped(pixels[0]) == scene.is_dropped()
   for output in declared_as("out", programs.pixel) {
     target = output.location else panic("a color has no location")
     expect pixels[0][output.name].gap_to(scene.colors[target].pixels[0]) < 1e-9
@@ -45,6 +46,15 @@ test "splitting doesn't change the picture, with room to spare or with none" (se
   scene = random_scene(seed, 40)
   expect_the_models_picture(scene, scene.split(100))
   expect_the_models_picture(scene, scene.split(scene.fewest_slots()))
+}
+
+test "a cut-out drops a pixel exactly where it's true, and changes no color" (seed: Int) {
+  scene = cut_out_scene(seed, 30)
+  for max_slots in [100, scene.fewest_slots()] {
+    programs = scene.split(max_slots)
+    expect_the_models_picture(scene, programs)
+    expect_a_true_table(scene, programs)
+  }
 }
 
 // Random graphs may go a long time without showing a given operation.

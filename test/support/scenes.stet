@@ -34,11 +34,19 @@ pub data Scene {
   position: Known,
   colors: List<Known>,
   pixel_positions: List<Numbers>,
+  cut_out: Known? = none,
 }
 
 pub fn Scene.split(self, max_slots: Size) -> Programs {
-  @graph.split(@position.value, @colors.map(color => color.value), max_slots)
+  @graph.split(
+    @position.value,
+    @colors.map(color => color.value),
+    max_slots,
+    cut_out: @cut_out?.value,
+  )
 }
+
+pub fn Scene.is_dropped(self) -> Bool { @cut_out is some(known) and known.pixels[0].is_true() }
 
 pub fn Scene.fewest_slots(self) -> Size {
   (@split(0).slot_count) catch e {
@@ -56,9 +64,25 @@ type Builder {
 
 pub fn random_scene(seed: Int, steps: Size) -> Scene {
   var builder = Builder { rng: random.new(seed) }
-  builder.add_inputs()
-  for _ in 0..steps { builder.add_step() }
-  builder.finish(builder.known.filter(known => not known.value.type.name.starts_with("texture")))
+  builder.add_scene(steps)
+}
+
+// The same scene, with a cut-out that may need values that its colors don't.
+pub fn cut_out_scene(seed: Int, steps: Size) -> Scene {
+  var builder = Builder { rng: random.new(seed) }
+  scene = builder.add_scene(steps)
+  for _ in 0..3 {
+    builder.look_for_step(6, builder.pick([Operation.less, :greater, :and, :or]))
+  }
+
+  cut_out = builder.known.last_where(known => known.value.type is :condition)
+  Scene { ..scene, graph: builder.graph, cut_out }
+}
+
+fn Builder.add_scene(edit self, steps: Size) -> Scene {
+  @add_inputs()
+  for _ in 0..steps { @add_step() }
+  @finish(@known.filter(known => not known.value.type.name.starts_with("texture")))
 }
 
 // A scene whose colors come from one use of the operation, on random inputs of these types.
@@ -138,10 +162,13 @@ const often: [Operation; 9] = [
   :choose,
 ]
 
-// Picks a step, and looks for operands that the graph accepts and that give a stable result.
 fn Builder.add_step(edit self) {
   kind = @rng.below(14)
-  operation = @pick(if @rng.chance(0.4) { often[..] } else { Operation.all[..] })
+  @look_for_step(kind, @pick(if @rng.chance(0.4) { often[..] } else { Operation.all[..] }))
+}
+
+// Looks for operands that the graph accepts and that give a stable result.
+fn Builder.look_for_step(edit self, kind: Int, operation: Operation) {
   for _ in 0..200 {
     step = @attempt(kind, operation) catch _ { continue }
     if step is some(known) { return @known.push(known) }
