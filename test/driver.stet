@@ -6,8 +6,8 @@ import json { Json }
 import shaderstages { Graph, Operation, Programs, Type, Value }
 import system
 import ./support/overloads { overloads }
-import ./support/scenes { Scene, random_scene, scene_of }
-import ./support/windows { Pixel, windows }
+import ./support/scenes { Scene, cut_out_scene, random_scene, scene_of }
+import ./support/windows { Pixel, levels_beside_a_cut_out, windows }
 
 data Supply { identifier: Text, type: Text, location: Int?, corners: List<List<F64>> }
 
@@ -33,7 +33,7 @@ fn main() -> u8 {
     eight_colors(),
     sixteen_textures_each(),
   ]
-  for window in windows() {
+  for window in windows() + [levels_beside_a_cut_out()] {
     cases.push(case_of(window.title, window.programs, window.pixels, name => {
       window.inputs[name].map(corner => corner.items)
     }))
@@ -55,6 +55,11 @@ fn main() -> u8 {
     }
   }
 
+  for seed in 150..200 {
+    scene = cut_out_scene(seed, 30)
+    cases.push(drawn_scene("seed {seed} with a cut-out", scene, scene.fewest_slots()))
+  }
+
   io.make_folders("tmp")
   io.save("tmp/driver-cases.json", json.encode(cases))
   result = exec.run("python3 test/support/draw.py tmp/driver-cases.json", timeout: 5m)
@@ -68,10 +73,16 @@ fn main() -> u8 {
 }
 
 fn drawn_scene(title: Str, scene: Scene, max_slots: Size) -> Case {
-  drawn(
+  case_of(
     "{title} in {max_slots} slots",
     scene.split(max_slots),
-    scene.colors.map(color => color.pixels[0].items),
+    [
+      if scene.is_dropped() {
+        none
+      } else {
+        some(scene.colors.map(color => color.pixels[0].items))
+      },
+    ],
     name => scene.inputs[name].map(corner => corner.items),
   )
 }
@@ -231,7 +242,7 @@ fn drawn(
   colors: [List<F64>],
   corners_of: fn(Str) -> List<List<F64>>,
 ) -> Case {
-  case_of(title, programs, [colors], corners_of)
+  case_of(title, programs, [some(copy colors)], corners_of)
 }
 
 fn case_of(

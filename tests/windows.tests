@@ -1,7 +1,7 @@
 // Draws the pictures that were worked out by hand, as a graphics card would.
 import /test/support/numbers { Numbers, truth, vector, weighted_sum }
 import /test/support/windows { Pixel, Window, window_size, windows }
-import ./interpreter { Variables, declarations, run }
+import ./interpreter { Variables, declarations, is_dropped, run }
 
 data Point { x: F64, y: F64 }
 
@@ -48,21 +48,25 @@ fn pixel_at(window: Window, corners: [Variables], column: Int, row: Int) -> Pixe
   }))
 
   variables = block[2 * (row % 2) + column % 2]
+  if is_dropped(variables) { return none }
   outputs = declarations(window.programs.pixel).filter(line => line.qualifier == "out")
   outputs.map(output => variables[output.name].items)
 }
 
 fn are_close(drawn: Pixel, expected: Pixel) -> Bool {
-  drawn.size == expected.size and vector(drawn.join([])).gap_to(vector(expected.join([]))) < 1e-9
+  (some(colors), some(others)) = (drawn, expected) else return drawn == expected
+  colors.size == others.size and vector(colors.join([])).gap_to(vector(others.join([]))) < 1e-9
 }
 
-test "conditions and choices give the pictures that were worked out by hand" {
+fn describe(pixel: Pixel) -> Text { pixel.map(colors => "{colors}") else "dropped" }
+
+test "conditions, choices and cut-outs give the pictures that were worked out by hand" {
   for window in windows() {
     corners = run(window.programs.vertex, List.filled_by(3, corner => supplies(window, corner)))
     for at, expected in window.pixels {
       drawn = pixel_at(window, corners, at % window_size, at / window_size)
       if not are_close(drawn, expected) {
-        panic("{window.title}: pixel {at} is {drawn}, and should be {expected}")
+        panic("{window.title}: pixel {at} is {describe(drawn)}, and not {describe(expected)}")
       }
     }
   }

@@ -12,6 +12,8 @@ EGL_PLATFORM_SURFACELESS, EGL_CLIENT_VERSION, EGL_NONE = 0x31DD, 0x3098, 0x3038
 VERTEX_SHADER, FRAGMENT_SHADER, LINK_STATUS = 0x8B31, 0x8B30, 0x8B82
 TRIANGLES, FLOAT, RGBA, RGBA32F, ARRAY_BUFFER, STATIC_DRAW = 4, 0x1406, 0x1908, 0x8814, 0x8892, 0x88E4
 FRAMEBUFFER, RENDERBUFFER, COLOR_ATTACHMENT, COLOR_BUFFER_BIT = 0x8D40, 0x8D41, 0x8CE0, 0x4000
+DEPTH_TEST, DEPTH_COMPONENT24, DEPTH_ATTACHMENT, DEPTH_BUFFER_BIT = 0x0B71, 0x81A6, 0x8D00, 0x100
+LEQUAL = 0x0203
 TEXTURE_UNIT, CUBE_FACE, NEAREST, LINEAR, CLAMP_TO_EDGE = 0x84C0, 0x8515, 0x2600, 0x2601, 0x812F
 NEAREST_MIPMAP_LINEAR, LINEAR_MIPMAP_LINEAR = 0x2702, 0x2703
 MAG_FILTER, MIN_FILTER, MAX_LEVEL, WRAPS = 0x2800, 0x2801, 0x813D, (0x2802, 0x2803, 0x8072)
@@ -20,6 +22,16 @@ TARGET_COUNT, LARGEST_WINDOW = 4, 4
 
 # The model works in 64 bits, and GLSL lets a driver approximate functions such as asin.
 TOLERANCE = 0.01
+
+BACKGROUND, MARK = [-64.0] * 4, [64.0] * 4
+
+# OpenGL ES can't read depths back. This covers the window at the far plane, so it marks just the
+# pixels where no nearer depth was written.
+FAR_VERTEX = """#version 300 es
+void main() { gl_Position = vec4(gl_VertexID == 1 ? 3 : -1, gl_VertexID == 2 ? 3 : -1, 1, 1); }"""
+FAR_PIXEL = f"""#version 300 es
+out highp vec4 color;
+void main() {{ color = vec4({MARK[0]}); }}"""
 
 
 def open_driver():
@@ -59,6 +71,13 @@ def make_window(size):
         gl.glFramebufferRenderbuffer(FRAMEBUFFER, COLOR_ATTACHMENT + target, RENDERBUFFER, buffer)
     attachments = range(COLOR_ATTACHMENT, COLOR_ATTACHMENT + TARGET_COUNT)
     gl.glDrawBuffers(TARGET_COUNT, (c_uint * TARGET_COUNT)(*attachments))
+    gl.glClearColor(*map(c_float, BACKGROUND))
+    depths = generate(gl.glGenRenderbuffers)
+    gl.glBindRenderbuffer(RENDERBUFFER, depths)
+    gl.glRenderbufferStorage(RENDERBUFFER, DEPTH_COMPONENT24, size, size)
+    gl.glFramebufferRenderbuffer(FRAMEBUFFER, DEPTH_ATTACHMENT, RENDERBUFFER, depths)
+    gl.glEnable(DEPTH_TEST)
+    gl.glDepthFunc(LEQUAL)
 
 
 def link(vertex, pixel):
@@ -100,7 +119,7 @@ def set_level(type, level, size, color_of):
             gl.glTexImage2D(target, level, RGBA32F, size, size, 0, RGBA, FLOAT, texels)
 
 
-def bind_texture(unit, type, alpha, levels):
+def bind_texture(unit, type, alpha, levels, right_alpha):
     """Makes the texture that `sample` in numbers.stet describes."""
     target, is_cube = TEXTURES[type], type == "texture_cube"
     gl.glActiveTexture(TEXTURE_UNIT + unit)
@@ -108,7 +127,7 @@ def bind_texture(unit, type, alpha, levels):
     if is_cube:
         set_level(type, 0, 2, lambda face, _: (face, 0, 0, alpha))
     else:
-        set_level(type, 0, 2, lambda _, at: (at & 1, at >> 1 & 1, at >> 2, alpha))
+        set_level(type, 0, 2, lambda _, at: (at & 1, at >> 1 & 1, at >> 2, right_alpha if at & 1 else alpha))
     set_level(type, 1, 1, lambda *_: (-1, -1, -1, -1))
     gl.glTexParameteri(target, MAX_LEVEL, levels - 1)
     gl.glTexParameteri(target, MAG_FILTER, NEAREST if is_cube else LINEAR)
@@ -127,7 +146,7 @@ def supply(program, inputs):
             columns = int(type[3]) if type.startswith("mat") else 1
             bind_attribute(input["location"], columns, input["corners"])
         elif type in TEXTURES:
-            bind_texture(unit, type, items[0], int(items[2]))
+            bind_texture(unit, type, items[0], int(items[2]), items[3] if len(items) > 3 else items[0])
             gl.glUniform1i(uniform, unit)
         elif type.startswith("mat"):
             getattr(gl, f"glUniformMatrix{type[3]}fv")(uniform, 1, 0, floats(items))
@@ -143,29 +162,36 @@ def read_color(target, x, y):
     return list(color)
 
 
-def check(case):
+def check(case, far_program):
     program = link(case["vertex"], case["pixel"])
     if not case["pixels"]:
         return
     supply(program, case["inputs"])
     size = math.isqrt(len(case["pixels"]))
     gl.glViewport(0, 0, size, size)
-    gl.glClear(COLOR_BUFFER_BIT)
+    gl.glClear(COLOR_BUFFER_BIT | DEPTH_BUFFER_BIT)
     gl.glDrawArrays(TRIANGLES, 0, 3)
     for at, colors in enumerate(case["pixels"]):
-        for target, expected in enumerate(colors):
+        for target, expected in enumerate([BACKGROUND] * TARGET_COUNT if colors is None else colors):
             color = read_color(target, at % size, at // size)
             is_close = all(abs(x - y) < TOLERANCE for x, y in zip(color, expected))
             assert is_close, f"color {target} of pixel {at} is {color}, and should be {expected}"
 
+    supply(far_program, [])
+    gl.glDrawArrays(TRIANGLES, 0, 3)
+    for at, colors in enumerate(case["pixels"]):
+        has_depth = read_color(0, at % size, at // size) != MARK
+        assert has_depth == (colors is not None), f"pixel {at} has {'a' if has_depth else 'no'} depth"
+
 
 def main():
     make_window(LARGEST_WINDOW)
+    far_program = link(FAR_VERTEX, FAR_PIXEL)
     with open(sys.argv[1]) as file:
         cases = json.load(file)
     for case in cases:
         try:
-            check(case)
+            check(case, far_program)
         except AssertionError as error:
             sys.exit(f"{case['vertex']}\n{case['pixel']}\n{case['title']}: {error}")
     print(f"The driver agreed on all {len(cases)} cases.")

@@ -23,8 +23,8 @@ pub fn Numbers.rows(self) -> Size { @items.size / @columns }
 pub fn Numbers.type(self) -> Type? {
   match (@columns, @items) {
     (0, [_]) => :condition
-    (0, [_, kind, _]) if kind == 6.0 => :texture_cube
-    (0, [_, kind, _]) => if kind == 3.0 { :texture_3d } else { :texture_2d }
+    (0, [_, kind, _, ..]) if kind == 6.0 => :texture_cube
+    (0, [_, kind, _, ..]) => if kind == 3.0 { :texture_3d } else { :texture_2d }
     else =>
       Type.all.first_where(type => type.columns == @columns and type.components() == @items.size)
   }
@@ -137,7 +137,8 @@ fn evaluate_component(operation: Operation, operands: [F64]) -> F64 {
 }
 
 // A texture is modeled as its alpha, then a 2 for a 2D one, a 3 for 3D or a 6 for a cube, and then
-// how many levels it has. Given two, each driver has its own way to choose between them.
+// how many levels it has. Given two, each driver has its own way to choose between them. A fourth
+// item gives the right-hand texels an alpha of their own.
 fn sample(texture: Numbers, at: [F64]) -> Numbers {
   if texture.items[2] == 1.0 { base_level(texture, at) } else { vector([F64.nan(); 4]) }
 }
@@ -157,7 +158,9 @@ fn base_level(texture: Numbers, at: [F64]) -> Numbers {
     return vector([F64(2 * axis) + (if at[axis] < 0.0 { 1.0 } else { 0.0 }), 0.0, 0.0, alpha])
   }
 
-  vector(List.filled_by(3, axis => (2.0 * (at.get(axis) else 0.0) - 0.5).clamp(0.0, 1.0)) + [alpha])
+  color = List.filled_by(3, axis => (2.0 * (at.get(axis) else 0.0) - 0.5).clamp(0.0, 1.0))
+  right_alpha = texture.items.get(3) else alpha
+  vector(color + [alpha + (right_alpha - alpha) * color[0]])
 }
 
 fn length(a: Numbers) -> Numbers { vector([dot(a.items, a.items).sqrt()]) }

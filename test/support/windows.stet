@@ -4,8 +4,8 @@ import ./numbers { Numbers, truth, vector }
 
 pub const window_size = 4
 
-// A color for each render target.
-pub type Pixel = List<List<F64>>
+// A color for each render target, or none if the pixel is dropped.
+pub type Pixel = List<List<F64>>?
 
 pub data Window {
   title: Text,
@@ -15,7 +15,14 @@ pub data Window {
 }
 
 pub fn windows() -> List<Window> {
-  comparisons() + equalities() + logic() + unused_sides() + two_choices() + edges() + faces()
+  comparisons()
+    + equalities()
+    + logic()
+    + unused_sides()
+    + two_choices()
+    + edges()
+    + faces()
+    + cut_outs()
 }
 
 // One triangle, which covers the window and shows its front.
@@ -225,4 +232,61 @@ fn faces() -> List<Window> {
   }
 
   all
+}
+
+fn cut_outs() -> List<Window> {
+  var triangle = Triangle {}, all = List<Window>()
+  p = triangle.p()
+  x = triangle.x()
+
+  // The pixels read the left texels in the left half of the window, and the right ones in the
+  // right.
+  uv = triangle.attribute("uv", :vec2, [[-1.5, 0.0], [6.5, 0.0], [-1.5, 1.0]])
+  leaf = triangle.setting("leaf", Numbers { items: [0.0, 2.0, 1.0, 1.0], columns: 0 })
+  alpha = triangle.g.swizzle(triangle.g.sample(leaf, uv), "a")
+  is_hole = triangle.g.less(alpha, triangle.setting("s", vector([0.5])))
+  all.push(triangle.window("a shadow", triangle.g.split(p, [], cut_out: is_hole), (at, _) => {
+    if at < 2.0 { none } else { some([]) }
+  }))
+
+  // The cut-out is built first, so that the order of the graph's steps can't put it last.
+  is_first = triangle.g.less(x, triangle.g.number(1.0))
+  slope = triangle.g.dx(triangle.g.multiply(x, x))
+  slopes = [2.0, 2.0, 6.0, 6.0]
+  all.push(triangle.stripes("slopes", slope, slopes))
+
+  color = triangle.g.swizzle(slope, "xxxx")
+  conditions: List<(Value, F64)> = [
+    (is_first, 1.0),
+    (triangle.g.less(slope, triangle.g.number(4.0)), 2.0),
+    (triangle.g.truth(false), 0.0),
+    (triangle.g.truth(true), 4.0),
+    (triangle.setting("off", truth(false)), 0.0),
+    (triangle.setting("on", truth(true)), 4.0),
+    (triangle.g.front_facing(), 4.0),
+  ]
+
+  for index, (cut_out, edge) in conditions {
+    programs = triangle.g.split(p, [color], cut_out: cut_out)
+    all.push(triangle.window("slopes with cut-out {index}", programs, (at, _) => {
+      if at < edge { none } else { grays(slopes, at) }
+    }))
+  }
+
+  all
+}
+
+// Only a driver can draw this, since the model doesn't choose levels. From one column to the next,
+// the place moves by at least two texels, so each pixel that's left reads the second level.
+pub fn levels_beside_a_cut_out() -> Window {
+  var triangle = Triangle {}
+  p = triangle.p()
+  x = triangle.x()
+  is_first = triangle.g.less(x, triangle.g.number(1.0))
+  image = triangle.setting("image", Numbers { items: [1.0, 2.0, 2.0], columns: 0 })
+  texel = triangle.g.sample(image, triangle.g.swizzle(triangle.g.multiply(x, x), "xx"))
+  programs = triangle.g.split(p, [texel], cut_out: is_first)
+  triangle.window("levels beside a cut-out", programs, (at, _) => {
+    if at < 1.0 { none } else { grays([-1.0; 4], at) }
+  })
 }
