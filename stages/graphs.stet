@@ -96,7 +96,7 @@ pub fn Graph.apply(edit self, operation: Operation, operands: [Value]) -> Value 
   }
 
   ids = operands.map(operand => @id_of(operand))
-  types = operands.map(operand => operand.type)
+  types = ids.map(id => @nodes[id].type)
   type = operation.result_type(types) else fail Problem.wrong_types(operation.name, types)
   @intern(:apply(operation), type, ids)
 }
@@ -178,6 +178,8 @@ internal fn Graph.id_of(self, value: Value) -> Size {
 }
 
 fn Graph.declare(edit self, name: Str, take kind: Kind, type: Type) -> Value {
+  proved require can_follow(@nodes, kind, type, [])
+
   if not is_name(name) { fail Problem.invalid_name(name) }
   if @inputs.get(name) is some(id) and (@nodes[id].kind != kind or @nodes[id].type != type) {
     fail Problem.name_in_use(name)
@@ -190,7 +192,7 @@ fn Graph.declare(edit self, name: Str, take kind: Kind, type: Type) -> Value {
 
 // Finds the node, or adds it.
 fn Graph.intern(edit self, take kind: Kind, type: Type, take operands: List<Size>) -> Value {
-  proved require can_follow(@nodes, kind, operands)
+  proved require can_follow(@nodes, kind, type, operands)
 
   // Whether it's found or added, it's the node that was asked for, and no other one changes.
   claim (old @nodes).is_prefix_of(@nodes)

@@ -36,7 +36,7 @@ internal fn Node.after(
   type: Type,
   take operands: List<Size>,
 ) -> Node {
-  proved require is_well_formed(earlier), can_follow(earlier, kind, operands)
+  proved require is_well_formed(earlier), can_follow(earlier, kind, type, operands)
   claim result.kind == old kind and result.type == type
   claim result.operands == old operands and has_sound_rate(earlier, result)
 
@@ -97,7 +97,8 @@ internal spec fn has_sound_rate(nodes: [Node], node: Node) -> Bool {
     :constant | :draw => not node.is_pixel_only
       and not node.kind.is_vertex_only()
       and every operand in node.operands { nodes[operand].rate is :constant | :draw }
-    :vertex => not node.is_pixel_only and may_be_interpolated(nodes, node)
+    :vertex =>
+      not node.is_pixel_only and node.type is not :condition and may_be_interpolated(nodes, node)
     :pixel => not node.kind.is_vertex_only()
   }
 }
@@ -116,9 +117,18 @@ internal spec fn may_be_interpolated(nodes: [Node], node: Node) -> Bool {
   node.kind is :swizzle(_) | :column(_) | :upper_left
 }
 
-// What a node of this kind needs of its operands.
-internal spec fn can_follow(earlier: [Node], kind: Kind, operands: [Size]) -> Bool {
-  (every operand in operands { operand < earlier.size }) and match kind {
+// What a node of this kind and type needs of its operands.
+internal spec fn can_follow(earlier: [Node], kind: Kind, type: Type, operands: [Size]) -> Bool {
+  if any operand in operands { operand >= earlier.size } { return false }
+
+  may_be_a_condition = match kind {
+    :truth(_) | :setting(_) | :front_facing | :per_pixel => true
+    :apply(operation) => operation.compares()
+      or every operand in operands { earlier[operand].type is :condition }
+    else => false
+  }
+
+  (may_be_a_condition or type is not :condition) and match kind {
     :number(_) | :truth(_) | :attribute(_) | :setting(_) => operands.is_empty()
     :per_vertex => every operand in operands { not earlier[operand].is_pixel_only }
     else => true

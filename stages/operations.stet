@@ -100,8 +100,16 @@ internal fn Operation.is_linear(self, varies: [Bool]) -> Bool {
   }
 }
 
+internal spec fn Operation.compares(self) -> Bool {
+  self is :less | :less_or_equal | :greater | :greater_or_equal | :equal | :unequal
+}
+
 // Returns the type of the result, or none if the operation doesn't accept these operands.
 internal fn Operation.result_type(self, operands: [Type]) -> Type? {
+  claim if result == :condition {
+    @compares() or every type in operands { type is :condition }
+  }
+
   are_vectors = operands.all(type => type.is_vector())
   are_alike = operands.all(type => type == operands[0])
   match (@signature, operands) {

@@ -48,6 +48,9 @@ internal fn Placement.reserved_slots(self, nodes: [Node]) -> Size {
 }
 
 fn Placement.slot_for(self, nodes: [Node], built_in: Kind) -> Size {
+  spec is_read = any id, node in nodes { @in_pixel.get(id) == true and node.kind == built_in }
+  claim result == if is_read { 1 } else { 0 }
+
   for id, node in nodes {
     if @in_pixel[id] and node.kind == built_in { return 1 }
   }

@@ -35,6 +35,11 @@ pub fn Graph.split(
     every value in result.carried { value.rate is :vertex }
   }
 
+  // An edge between true and false is never blurred.
+  claim if succeeds {
+    every value in result.carried { value.type is not :condition }
+  }
+
   // No attribute is bound past the device's last location.
   claim if succeeds {
     every input in result.inputs {
@@ -111,6 +116,11 @@ pub fn Graph.split(
           }
         }
     }
+  }
+
+  // A bad cut-out is refused before any limit is looked at.
+  claim if cut_out is some(condition) and not @has_output(condition, :condition) {
+    fails and place never called
   }
 
   claim if fails {

@@ -75,7 +75,7 @@ pub fn cut_out_scene(seed: Int, steps: Size) -> Scene {
     builder.look_for_step(6, builder.pick([Operation.less, :greater, :and, :or]))
   }
 
-  cut_out = builder.known.last_where(known => known.value.type is :condition)
+  cut_out = copy builder.known.last_where(known => known.value.type is :condition)
   Scene { ..scene, graph: builder.graph, cut_out }
 }
 
