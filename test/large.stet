@@ -7,6 +7,7 @@ const steps = 100_000
 fn main() {
   timed("a deep graph", deep)
   timed("a wide graph", wide)
+  timed("a chain of choices", choices)
 }
 
 fn timed(title: Str, run: fn() fails Problem) {
@@ -47,4 +48,24 @@ fn wide() {
   }
 
   panic("15 slots can't hold all that")
+}
+
+// Each step has a switch of its own, which both the choices and the cut-out use.
+fn choices() {
+  var g = Graph.new()
+  position = g.attribute("position", :vec4)
+  var value = position, cut_out = g.front_facing()
+  for step in 0..steps {
+    on = g.switch("on{step}")
+    value = g.choose(on, value, g.negate(value))
+    cut_out = g.or(cut_out, g.and(on, cut_out))
+  }
+
+  colors = [g.sin(value), g.sin(position)]
+  roomy = g.split(position, colors, cut_out: cut_out)
+  if roomy.carried != [position, value] { panic("both ends should be carried") }
+
+  tight = g.split(position, colors, max_slots: 2, cut_out: cut_out)
+  if tight.carried != [position] { panic("only the attribute should be carried") }
+  if tight.inputs.size != steps + 1 { panic("a switch is missing") }
 }
