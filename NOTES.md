@@ -30,6 +30,5 @@
 - A constant is a finite 32-bit float. Nothing is folded, so `x * 0` still varies.
 - A value may be used with a copy of its graph that was made after it. Any other graph refuses it, unless that built the same expression at the same place in its order of steps.
 - `split` accepts an empty list of colors, for a pass that only writes depth.
-- A choice may be between two conditions. `equal` and `unequal` don't accept conditions, and a float doesn't stand for a vector in them.
 - A choice whose condition doesn't vary is linear work, and so are the linear steps that lead to a comparison or a cut-out. Rule 1's need for finite results covers them, apart from the side of a choice that isn't picked.
 - A cut-out of the wrong type is refused as `wrong_types("split", types)`, with its type after those of the position and the colors.

@@ -67,3 +67,18 @@ test "a cut-out shares the slots of front_facing and pixel_position with the col
   expect g.split(p, [], max_slots: 1, cut_out: both) fails :too_many_slots(2, 1)
   expect g.split(p, [color], max_slots: 2, cut_out: both).slot_count == 0
 }
+
+test "the README's leaf and its shadow come from one graph" {
+  var g = Graph.new()
+  point = g.attribute("position", :vec4)
+  texel = g.sample(g.texture("leaf"), g.attribute("uv", :vec2))
+  is_hole = g.less(g.swizzle(texel, "a"), g.number(0.5))
+  color = g.choose(g.front_facing(), texel, g.multiply(texel, g.vector([0.6, 0.6, 0.6, 1.0])))
+
+  leaf = g.split(g.multiply(g.setting("camera", :mat4), point), [color], cut_out: is_hole)
+  shadow = g.split(g.multiply(g.setting("sun", :mat4), point), [], cut_out: is_hole)
+  expect leaf.inputs.map(input => input.name) == ["position", "leaf", "uv", "camera"]
+  expect shadow.inputs.map(input => input.name) == ["position", "leaf", "uv", "sun"]
+  expect leaf.pixel.count("discard") == 1 and shadow.pixel.count("discard") == 1
+  expect leaf.pixel.contains("gl_FrontFacing") and not shadow.pixel.contains("gl_FrontFacing")
+}
