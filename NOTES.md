@@ -1,7 +1,7 @@
 # Notes
 
 ## Open questions
-- May the message of `pixel_only` name `front_facing` too? A vertex that uses the front face is refused with that problem, whose message lists only `dx`, `dy`, `pixel_position` and `per_pixel`. It's unchanged, since a graph without conditions has to get exactly the refusals that it did.
+None.
 
 ## Rules that must always hold
 1. Splitting never changes my picture, apart from rounding, as long as the linear work has finite results. A calculation moves ahead of interpolation only if it's linear in the interpolated values, or I asked for it.
@@ -14,11 +14,18 @@
 8. A choice gives exactly the value that its condition picks, even if the other is infinite or NaN.
 9. A pixel is dropped exactly where my condition is true. Every other pixel is as it would be with no cut-out, apart from rounding. So dropping one doesn't disturb its neighbors' derivatives, or the texture levels that they read.
 10. A condition is never interpolated, so an edge between true and false stays sharp.
+11. An attribute that I gave a location has that location in every table and vertex program that it's in.
+12. No two attributes in a table share a location.
+13. A graph that gives no locations gets exactly the texts and table that it got before locations could be given.
 
 ## Other rules
 - A name has up to 1022 ASCII letters, digits and single underscores, and starts with a letter. Words that GLSL reserves are allowed, since the texts add a prefix.
-- Attributes, settings and textures share one set of names. Declaring a name again gives the same value if it's declared alike, and is refused otherwise.
-- The table and the attributes' locations follow the order of declaration. Locations start at 0 and have no gaps, so they change when an earlier attribute falls out of use.
+- Attributes, settings and textures share one set of names. Declaring a name again gives the same value if its kind, type and location are all alike, and is refused otherwise. Giving no location isn't the same as giving one.
+- The table follows the order of declaration, whatever the locations are.
+- The attributes in use that were given no location are placed in order of declaration. Each takes the lowest free location, or a matrix the lowest free run. One that was given to any attribute of the graph isn't free, even if that isn't used.
+- A declaration is refused if another attribute was given any of its locations. If several were, the problem names the one at the lowest. A mistake in the type or the name is reported first.
+- `max_locations` counts from 0 to the highest location in the table, gaps included, since a device has no location past its limit (rule 5).
+- The message of `pixel_only` names `front_facing` too, for every graph.
 - "Linear" includes adding a value that doesn't vary, as in `uv * scale + offset`.
 - Linear work moves whenever it fits in the slots that are left, even if a setting could make it infinite.
 - Room in the slots is counted by whole values of the graph. Using `v.xy` and `v.yz` of a vec4 costs four components, and not three, and `v` and `per_vertex(v)` are both carried. `v.xy` and `v.rg` are one value.
