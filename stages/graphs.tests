@@ -185,6 +185,8 @@ test "each way of using a value refuses one from another graph" {
 test "a problem says what was wrong" {
   expect "{Problem.wrong_types("dot", [:vec2, :vec3])}" == "dot doesn't accept (vec2, vec3)"
   expect "{Problem.no_such_part(:mat3, "column 3")}" == "a mat3 has no column 3"
+  expect "{Problem.pixel_only}"
+    == "a vertex can't use a value that comes from dx, dy, pixel_position, front_facing or per_pixel"
   expect "{Problem.too_many_slots(16, 15)}"
     == "the stages need 16 slots between them, but max_slots is 15"
   expect "{Problem.too_many_locations(17, 16)}"

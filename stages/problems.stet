@@ -29,7 +29,8 @@ pub Problem is Shown {
       :not_finite => "a constant has to be a finite number"
       :foreign_value => "that value came from another graph"
       :pixel_only =>
-        "a vertex can't use a value that comes from dx, dy, pixel_position or per_pixel"
+        "a vertex can't use a value that comes from dx, dy, pixel_position, front_facing or "
+          + "per_pixel"
       :too_many_slots(needed, limit) =>
         "the stages need {needed.with_noun("slot", "slots")} between them, but max_slots is {limit}"
       :too_many_locations(needed, limit) =>
