@@ -100,7 +100,7 @@ fn calculate(edit text: Text, nodes: [Node], id: Size) {
   node = nodes[id]
   names = node.operands.map(operand => name_of(nodes, operand))
   expression = match node.kind {
-    :number(_) | :truth(_) | :attribute(_) | :setting(_) => return
+    :number(_) | :truth(_) | :attribute(_, _) | :setting(_) => return
     :pixel_position | :front_facing => return
     :per_vertex | :per_pixel => names[0]
     :swizzle(components) => "{names[0]}.{components.map(at => "xyzw"[at..=at]).join("")}"
@@ -152,7 +152,7 @@ fn name_of(nodes: [Node], id: Size) -> Text {
   match nodes[id].kind {
     :number(bits) => literal(F32.from_bits(bits))
     :truth(is_true) => "{is_true}"
-    :attribute(name) => attribute_identifier(name)
+    :attribute(name, _) => attribute_identifier(name)
     :setting(name) => setting_identifier(name)
     :pixel_position => "gl_FragCoord"
     :front_facing => "gl_FrontFacing"

@@ -5,7 +5,8 @@ import fnv
 import splitmix
 import ./glsl
 import ./inputs {
-  Input, count_locations, count_textures, is_table_of, list_inputs, locations_taken, textures_among,
+  Input, count_locations, count_textures, is_table_of, list_inputs, locations_needed,
+  locations_taken, textures_among,
 }
 import ./nodes { Kind, Node, Rate, can_follow, is_well_formed }
 import ./operations { Operation }
@@ -40,12 +41,14 @@ pub type Graph {
 
 pub fn Graph.new() -> Graph { Graph {} }
 
-// Declares a value that the caller supplies for each vertex.
-pub fn Graph.attribute(edit self, name: Str, type: Type) -> Value fails Problem {
-  claim if succeeds { @is_input(result, :attribute(name), type) }
+// Declares a value that the caller supplies for each vertex. If it's given a location, it has that
+// one in every split, and a matrix takes one for each column from there on.
+pub fn Graph.attribute(edit self, name: Str, type: Type, location: Size? = none) -> Value
+    fails Problem {
+  claim if succeeds { @is_input(result, :attribute(name, location), type) }
 
   if not type.is_numeric() { fail Problem.wrong_types("attribute", [type]) }
-  @declare(name, :attribute(name), type)
+  @declare(name, :attribute(name, location), type)
 }
 
 // Declares a value that's shared by a whole draw call, which GLSL calls a uniform.

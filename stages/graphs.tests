@@ -139,6 +139,13 @@ test "an input of another graph is refused if its name, its kind or its type dif
   expect g.abs(foreign) fails :foreign_value
 }
 
+test "an attribute of another graph is refused if only its location differs" {
+  var g = Graph.new(), other = Graph.new()
+  _ = g.attribute("a", :vec2, location: 0)
+  foreign = other.attribute("a", :vec2, each(some(Size(1)), none))
+  expect g.abs(foreign) fails :foreign_value
+}
+
 // Each of these graphs has a different last step, at the same place and of the same type.
 fn with_last_step(step: Str) -> (Graph, Value) {
   var g = Graph.new()

@@ -1,5 +1,6 @@
 // The table of what a caller has to supply.
-import ./nodes { Node }
+import ./locations { Locations }
+import ./nodes { Node, was_given }
 import ./placement { Placement }
 import ./types { Type }
 
@@ -24,30 +25,30 @@ internal fn list_inputs(nodes: [Node], placement: Placement) -> List<Input> {
     every earlier in 0..later {
       if result[earlier].kind is :attribute(first) and result[later].kind is :attribute(second) {
         first + locations_taken(result[earlier]) <= second
+          or second + locations_taken(result[later]) <= first
       }
     }
   }
 
-  var inputs = List<Input>(), location = 0
+  // If the caller gave no locations, they count up from 0 with no gaps.
+  claim if every node in nodes { node.kind is not :attribute(_, some(_)) } {
+    every row, input in result {
+      if input.kind is :attribute(first) { first == result[..row].sum(locations_taken) }
+    }
+  }
+
+  var inputs = List<Input>(), locations = Locations.given_in(nodes)
   for id, node in nodes {
-    invariant location == inputs.sum(locations_taken)
     invariant inputs.size == used_inputs(nodes, placement, id).size
     invariant every row, input in inputs {
       describes(input, used_inputs(nodes, placement, id)[row])
     }
 
-    invariant every row, input in inputs {
-      if input.kind is :attribute(first) {
-        first == inputs[..row].sum(locations_taken) and first + locations_taken(input) <= location
-      }
-    }
-
     if not (placement.in_vertex[id] or placement.in_pixel[id]) { continue }
     type = node.type
-    if node.kind is :attribute(name) {
-      kind = InputKind.attribute(location)
+    if node.kind is :attribute(name, given) {
+      kind = InputKind.attribute(given else locations.take_lowest(type.columns))
       inputs.push(Input { name, identifier: attribute_identifier(name), type, kind })
-      location += type.columns
     } else if node.kind is :setting(name) {
       kind = if type.is_texture() { InputKind.texture } else { InputKind.setting }
       inputs.push(Input { name, identifier: setting_identifier(name), type, kind })
@@ -57,10 +58,16 @@ internal fn list_inputs(nodes: [Node], placement: Placement) -> List<Input> {
   inputs
 }
 
+// How many locations a device has to have. They're numbered from 0, so a gap counts too.
 internal fn count_locations(inputs: [Input]) -> Int {
-  claim result == inputs.sum(locations_taken)
+  claim result == locations_needed(inputs)
 
-  inputs.sum(input => if input.kind is :attribute(_) { Int(input.type.columns) } else { 0 })
+  var count = 0
+  for input in inputs {
+    if input.kind is :attribute(first) { count = max(count, first + input.type.columns) }
+  }
+
+  count
 }
 
 // How many textures a program declares, given the nodes that it uses.
@@ -76,15 +83,43 @@ internal fn count_textures(nodes: [Node], is_used: [Bool]) -> Int {
   count
 }
 
-// There's a row for each input that's used, in order, and the locations count up from 0.
+// There's a row for each input that's used, in order, and each attribute is where it belongs.
 internal spec fn is_table_of(inputs: [Input], nodes: [Node], placement: Placement) -> Bool {
   require placement.in_vertex.size == nodes.size, placement.in_pixel.size == nodes.size
 
   used = used_inputs(nodes, placement, nodes.size)
   inputs.size == used.size and every row, input in inputs {
-    describes(input, used[row])
-      and if input.kind is :attribute(location) { location == inputs[..row].sum(locations_taken) }
+    describes(input, used[row]) and is_in_its_place(input, used[row], nodes, inputs[..row])
   }
+}
+
+// An attribute is at the location that it was given, or else at the lowest run that's free.
+spec fn is_in_its_place(input: Input, node: Node, nodes: [Node], earlier: [Input]) -> Bool {
+  :attribute(first) = input.kind else return true
+  if node.kind is :attribute(_, some(given)) { return first == given }
+
+  width = locations_taken(input)
+  are_free(nodes, earlier, first, width)
+    and every lower in 0..first { not are_free(nodes, earlier, lower, width) }
+}
+
+// None of these locations was given to an attribute of the graph, or taken by an earlier row.
+spec fn are_free(nodes: [Node], earlier: [Input], first: Int, width: Int) -> Bool {
+  every location in first..first + width {
+    (every node in nodes { not was_given(node, location) })
+      and every input in earlier { not occupies(input, location) }
+  }
+}
+
+spec fn occupies(input: Input, location: Int) -> Bool {
+  input.kind is :attribute(first) and first <= location < first + locations_taken(input)
+}
+
+// One more than the highest location in the table, or 0 if it has no attributes.
+internal spec fn locations_needed(inputs: [Input]) -> Int {
+  last = inputs.last() else return 0
+  earlier = locations_needed(inputs[..inputs.size - 1])
+  if last.kind is :attribute(first) { max(earlier, first + locations_taken(last)) } else { earlier }
 }
 
 // The attributes, settings and textures that either program uses, among the first `count` nodes.
@@ -96,7 +131,7 @@ spec fn used_inputs(nodes: [Node], placement: Placement, count: Int) -> [Node] {
   id = count - 1
   is_used = placement.in_vertex[id] or placement.in_pixel[id]
   earlier = used_inputs(nodes, placement, id)
-  if is_used and nodes[id].kind is :attribute(_) | :setting(_) {
+  if is_used and nodes[id].kind is :attribute(_, _) | :setting(_) {
     earlier + [nodes[id]]
   } else {
     earlier
@@ -106,7 +141,8 @@ spec fn used_inputs(nodes: [Node], placement: Placement, count: Int) -> [Node] {
 spec fn describes(input: Input, node: Node) -> Bool {
   is_texture = node.type is :texture_2d | :texture_3d | :texture_cube
   input.type == node.type and match input.kind {
-    :attribute(_) => node.kind == :attribute(input.name) and input.identifier == "a_{input.name}"
+    :attribute(_) =>
+      node.kind is :attribute(name, _) and name == input.name and input.identifier == "a_{name}"
     :setting =>
       node.kind == :setting(input.name) and input.identifier == "u_{input.name}" and not is_texture
     :texture =>

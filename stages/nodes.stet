@@ -5,8 +5,8 @@ import ./types { Type }
 internal type Kind =
   | number(bits: u32)  // A float can't be a Map's key, and 0.0 has to stay apart from -0.0.
   | truth(Bool)
-  | attribute(name: Text)
-  | setting(name: Text)  // So is a texture or a switch.
+  | attribute(name: Text, location: Size?)  // The location is the one that the caller gave.
+  | setting(name: Text)                     // So is a texture or a switch.
   | apply(Operation)
   | swizzle(components: List<Int>)  // Not letters, since "rgb" is the same step as "xyz".
   | column(index: Int)
@@ -53,7 +53,7 @@ internal fn Kind.is_pixel_only(self) -> Bool {
     or (self is :apply(operation) and operation.is_pixel_only)
 }
 
-internal fn Kind.is_vertex_only(self) -> Bool { self is :attribute(_) | :per_vertex }
+internal fn Kind.is_vertex_only(self) -> Bool { self is :attribute(_, _) | :per_vertex }
 
 // Whether it just moves components around, with no arithmetic.
 internal fn Kind.only_rearranges(self) -> Bool {
@@ -64,7 +64,7 @@ fn infer_rate(kind: Kind, operands: [Rate]) -> Rate {
   match kind {
     :number(_) | :truth(_) => :constant
     :setting(_) => :draw
-    :attribute(_) | :per_vertex => :vertex
+    :attribute(_, _) | :per_vertex => :vertex
     :pixel_position | :front_facing | :per_pixel => :pixel
     :swizzle(_) | :column(_) | :upper_left => fastest(operands)
     :apply(operation) => {
@@ -80,6 +80,11 @@ fn fastest(rates: [Rate]) -> Rate {
   if rates.has(:pixel) { return :pixel }
   if rates.has(:vertex) { return :vertex }
   if rates.has(:draw) { :draw } else { :constant }
+}
+
+// Whether the caller gave this location to the node, or to one of its columns.
+internal spec fn was_given(node: Node, location: Int) -> Bool {
+  node.kind is :attribute(_, some(first)) and first <= location < first + node.type.columns
 }
 
 // What's true of every node in a graph. The rest of the package is proved from this.
@@ -108,7 +113,7 @@ internal spec fn has_sound_rate(nodes: [Node], node: Node) -> Bool {
 internal spec fn may_be_interpolated(nodes: [Node], node: Node) -> Bool {
   require every operand in node.operands { operand < nodes.size }
 
-  if node.kind is :attribute(_) | :per_vertex { return true }
+  if node.kind is :attribute(_, _) | :per_vertex { return true }
   if any operand in node.operands { nodes[operand].rate is :pixel } { return false }
   if node.kind is :apply(operation) {
     return operation.is_linear(node.operands.map(operand => nodes[operand].rate is :vertex))
@@ -129,7 +134,7 @@ internal spec fn can_follow(earlier: [Node], kind: Kind, type: Type, operands: [
   }
 
   (may_be_a_condition or type is not :condition) and match kind {
-    :number(_) | :truth(_) | :attribute(_) | :setting(_) => operands.is_empty()
+    :number(_) | :truth(_) | :attribute(_, _) | :setting(_) => operands.is_empty()
     :per_vertex => every operand in operands { not earlier[operand].is_pixel_only }
     else => true
   }

@@ -174,7 +174,7 @@ internal spec fn Placement.is_correct(
 
   pixel_is_whole = every id, node in nodes {
     if @in_pixel[id] and not @carried.has(id) {
-      node.kind is not :attribute(_) | :per_vertex
+      node.kind is not :attribute(_, _) | :per_vertex
         and every operand in node.operands { @in_pixel[operand] }
     }
   }

@@ -16,10 +16,10 @@ pub data Programs {
 }
 
 // Writes the programs that put each vertex at `position`, in clip space, and give each pixel
-// `colors`, one for each render target. All of those are vec4s. `max_locations` is for the
-// attributes, and `max_textures` is for each program by itself. Where the condition `cut_out` is
-// true, a pixel is dropped, and writes no color and no depth. If it or the colors use
-// `pixel_position`, that takes one of `max_slots`, and `front_facing` takes another.
+// `colors`, one for each render target. All of those are vec4s. Every attribute's locations have
+// to be below `max_locations`, and `max_textures` is for each program by itself. Where the
+// condition `cut_out` is true, a pixel is dropped, and writes no color and no depth. If it or the
+// colors use `pixel_position`, that takes one of `max_slots`, and `front_facing` takes another.
 pub fn Graph.split(
   self,
   position: Value,
@@ -100,7 +100,7 @@ pub fn Graph.split(
           fails :too_many_slots(slots, max_slots)
         } else {
           any list_inputs(_, _) returned inputs {
-            locations = inputs.sum(locations_taken)
+            locations = locations_needed(inputs)
             is_table_of(inputs, @nodes, plan)
               and if locations > max_locations {
                 fails :too_many_locations(locations, max_locations)
