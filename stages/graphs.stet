@@ -27,6 +27,7 @@ pub type Graph {
   stamps: List<u64> = [],
   ids: Map<Node, Size> = Map(),
   inputs: Map<Text, Size> = Map(),
+  holders: Map<Int, Text> = Map(),  // The attribute that each location was given to.
 }
   claim is_well_formed(@nodes) and @stamps.size == @nodes.size
   claim every node, id in @ids { @nodes.get(id) == node }
@@ -188,9 +189,21 @@ fn Graph.declare(edit self, name: Str, take kind: Kind, type: Type) -> Value {
     fail Problem.name_in_use(name)
   }
 
+  if kind is :attribute(_, some(first)) { @reserve(name, first, type.columns) }
   value = @intern(kind, type, [])
   @inputs[name] = value.id
   value
+}
+
+// Gives a run of locations to the attribute with this name, which may have them already.
+fn Graph.reserve(edit self, name: Str, first: Size, width: Size) {
+  for location in first..first + width {
+    if @holders.get(location) is some(holder) and holder != name {
+      fail Problem.location_in_use(location, holder)
+    }
+  }
+
+  for location in first..first + width { @holders[location] = name }
 }
 
 // Finds the node, or adds it.

@@ -38,6 +38,17 @@ test "a name can be declared again exactly when its kind and its type are the sa
   }
 }
 
+test "an attribute that's refused leaves the graph as it was" {
+  var g = Graph.new()
+  _ = g.attribute("m", :mat2, location: 4)
+  before = copy g
+  expect g.attribute("n", :mat4, location: 1) fails :location_in_use(4, "m")
+  expect g.attribute("m", :mat2, location: 0) fails :name_in_use("m")
+  expect g.attribute("1n", :mat2, location: 0) fails :invalid_name("1n")
+  expect g.attribute("n", :texture_2d, location: 0) fails :wrong_types(_, _)
+  expect g == before
+}
+
 test "a name can't break the source text" {
   var g = Graph.new()
   name = each("", "1a", "_a", "a__b", "a b", "a;", "é", "a\n", "a".repeat(1023))
@@ -192,6 +203,8 @@ test "each way of using a value refuses one from another graph" {
 test "a problem says what was wrong" {
   expect "{Problem.wrong_types("dot", [:vec2, :vec3])}" == "dot doesn't accept (vec2, vec3)"
   expect "{Problem.no_such_part(:mat3, "column 3")}" == "a mat3 has no column 3"
+  expect "{Problem.location_in_use(7, "model")}"
+    == "location 7 was already given to the attribute \"model\""
   expect "{Problem.pixel_only}"
     == "a vertex can't use a value that comes from dx, dy, pixel_position, front_facing or per_pixel"
   expect "{Problem.too_many_slots(16, 15)}"

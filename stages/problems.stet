@@ -7,6 +7,7 @@ pub type Stage = vertex | pixel
 pub type Problem =
   | invalid_name(name: Text)
   | name_in_use(name: Text)
+  | location_in_use(location: Int, holder: Text)
   | wrong_types(call: Text, types: List<Type>)
   | no_such_part(type: Type, part: Text)
   | not_finite
@@ -23,6 +24,8 @@ pub Problem is Shown {
       :invalid_name(name) => "\"{name}\" can't be a name. Use up to 1022 ASCII letters, digits and "
         + "single underscores, and start with a letter"
       :name_in_use(name) => "\"{name}\" is already the name of a different input"
+      :location_in_use(location, holder) =>
+        "location {location} was already given to the attribute \"{holder}\""
       :wrong_types(call, types) =>
         "{call} doesn't accept ({types.map(type => type.name).join(", ")})"
       :no_such_part(type, part) => "a {type} has no {part}"

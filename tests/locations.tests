@@ -77,6 +77,34 @@ test "an unused attribute holds its location, and a gap that a matrix skips is f
   expect bindings(pass_using(edit g, [m, p])) == [("m", 2), ("p", 0)]
 }
 
+test "a location can be given only once, and the problem names the attribute that has it" {
+  var g = Graph.new()
+  m = g.attribute("m", :mat4, location: 4)
+  expect g.attribute("x", :float, location: 7) fails :location_in_use(7, "m")
+  expect g.attribute("n", :mat2, location: 3) fails :location_in_use(4, "m")
+
+  x = g.attribute("x", :float, location: 8)
+  n = g.attribute("n", :mat2, location: 2)
+  expect bindings(pass_using(edit g, [m, x, n])) == [("m", 4), ("x", 8), ("n", 2)]
+}
+
+test "a matrix can't enclose other attributes, and the lowest of them is named" {
+  var g = Graph.new()
+  _ = g.attribute("a", :vec4, location: 2)
+  _ = g.attribute("b", :vec4, location: 1)
+  expect g.attribute("m", :mat4, location: 0) fails :location_in_use(1, "b")
+}
+
+test "a mistake in the type or the name is reported before a location that's in use" {
+  var g = Graph.new()
+  _ = g.attribute("m", :mat4, location: 0)
+  _ = g.attribute("p", :vec4)
+  expect g.attribute("m", :mat4, location: 1) fails :name_in_use("m")
+  expect g.attribute("p", :vec4, location: 0) fails :name_in_use("p")
+  expect g.attribute("a b", :vec4, location: 0) fails :invalid_name("a b")
+  expect g.attribute("on", :condition, location: 0) fails :wrong_types("attribute", [:condition])
+}
+
 test "a name can be declared again only with the same location, or the same lack of one" {
   var g = Graph.new()
   uv = g.attribute("uv", :vec2, location: 2)
