@@ -8,6 +8,7 @@ fn main() {
   timed("a deep graph", deep)
   timed("a wide graph", wide)
   timed("a chain of choices", choices)
+  timed("scattered locations", scattered)
 }
 
 fn timed(title: Str, run: fn() fails Problem) {
@@ -68,4 +69,22 @@ fn choices() {
   tight = g.split(position, colors, max_slots: 2, cut_out: cut_out)
   if tight.carried != [position] { panic("only the attribute should be carried") }
   if tight.inputs.size != steps + 1 { panic("a switch is missing") }
+}
+
+// Every other location is given, so each matrix has to pass all the gaps, which the floats then
+// fill.
+fn scattered() {
+  var g = Graph.new()
+  var total = g.vector([0.0, 0.0, 0.0, 0.0])
+  for step in 0..steps {
+    _ = g.attribute("given{step}", :float, location: 2 * step + 1)
+    total = g.multiply(g.attribute("matrix{step}", :mat4), total)
+    total = g.add(total, g.attribute("float{step}", :float))
+  }
+
+  programs = g.split(total, [], max_locations: 6 * steps)
+  last_two = programs.inputs.last_items(2).map(input => input.kind)
+  if last_two != [:attribute(6 * steps - 4), :attribute(2 * steps - 2)] {
+    panic("the matrices should follow the gaps, and the floats should fill them")
+  }
 }

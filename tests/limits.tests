@@ -191,13 +191,14 @@ test "linear work moves only if it fits in the slots that front_facing and pixel
 data Shader { graph: Graph, position: Value, colors: List<Value>, cut_out: Value? }
 
 // Gives each of some inputs to the position, to any of the colors or the cut-out, to both or to
-// neither.
-fn random_shader(edit rng: random.Rng) -> Shader {
+// neither. With `has_gaps`, some attributes are given locations, which are too far apart to clash.
+fn random_shader(edit rng: random.Rng, has_gaps: Bool) -> Shader {
   var g = Graph.new()
   p = g.attribute("p", :vec4)
   var outputs = List.filled(2 + rng.below(7), g.setting("base", :vec4))
   for index in 0..rng.below(16) {
-    term = random_term(edit g, edit rng, "input{index}", p)
+    location = if has_gaps and rng.chance(0.5) { some(Size(index * 7 % 16 * 5)) } else { none }
+    term = random_term(edit g, edit rng, "input{index}", location, p)
     for edit output in outputs {
       if rng.chance(0.3) { output = g.add(output, term) }
     }
@@ -213,11 +214,11 @@ fn random_shader(edit rng: random.Rng) -> Shader {
 }
 
 // A vec4 that depends on a new input of any kind and type.
-fn random_term(edit g: Graph, edit rng: random.Rng, name: Str, p: Value) -> Value {
+fn random_term(edit g: Graph, edit rng: random.Rng, name: Str, location: Size?, p: Value) -> Value {
   type = rng.choice(Type.all) else panic("there are types")
   if type is :condition { return g.choose(g.switch(name), p, g.negate(p)) }
   if type.components() > 0 {
-    input = if rng.chance(0.7) { g.attribute(name, type) } else { g.setting(name, type) }
+    input = if rng.chance(0.7) { g.attribute(name, type, location) } else { g.setting(name, type) }
     return g.swizzle(if type.columns > 1 { g.column(input, 0) } else { input }, "xxxx")
   }
 
@@ -305,7 +306,7 @@ fn expect_exact_limits(shader: Shader, slots: Size, programs: Programs) {
 
 test "a graph is refused only for the first limit that its texts would be over" (seed: Int) {
   var rng = random.new(seed)
-  shader = random_shader(edit rng)
+  shader = random_shader(edit rng, has_gaps: each(false, true))
   :written(roomy) = shader.split(plenty) else panic("there's plenty of room")
   expect_exact_limits(shader, plenty.slots, roomy)
 

@@ -1,4 +1,5 @@
 // Checks where attributes are put, with and without locations from the caller.
+import random
 import shaderstages { Graph, Programs, Type, Value }
 import ./interpreter { declarations }
 
@@ -141,4 +142,70 @@ test "unused attributes can push one that has no location past the limit" {
   for index in 0..4 { _ = g.attribute("m{index}", :mat4, 4 * index) }
   p = g.attribute("p", :vec4)
   expect pass_using(edit g, [p]) fails :too_many_locations(17, 16)
+}
+
+data Declared { name: Text, width: Int, location: Size?, value: Value }
+
+// The plain model keeps a list with the name of the attribute at each location. The random graphs
+// need fewer locations than this.
+const model_size = 100
+
+fn first_holder(holders: [Text?], first: Int, width: Int) -> (Int, Text)? {
+  for location in first..first + width {
+    if holders[location] is some(name) { return (location, name) }
+  }
+
+  none
+}
+
+fn model_bindings(given: [Text?], used: [Declared]) -> List<(Text, Int)> {
+  var holders = copy given, listed = List<(Text, Int)>()
+  for attribute in used {
+    var first: Int = attribute.location else 0
+    while attribute.location is none and first_holder(holders, first, attribute.width) is not none {
+      first += 1
+    }
+
+    for location in first..first + attribute.width { holders[location] = attribute.name }
+    listed.push((attribute.name, first))
+  }
+
+  listed
+}
+
+const widths: [(Type, Int); 7] = [
+  (:float, 1),
+  (:vec2, 1),
+  (:vec3, 1),
+  (:vec4, 1),
+  (:mat2, 2),
+  (:mat3, 3),
+  (:mat4, 4),
+]
+
+test "random attributes are refused and placed as in the plain model, in every pass" (seed: Int) {
+  var rng = random.new(seed), g = Graph.new(), declared = List<Declared>()
+  var given = List<Text?>.filled(model_size, none)
+  share_given = each(0.0, 0.3, 0.7)
+  for index in 0..rng.below(16) {
+    name = "input{index}"
+    (type, width) = rng.choice(widths) else panic("there are types")
+    location = if rng.chance(share_given) { some(Size(rng.below(24))) } else { none }
+    if location is some(first) {
+      if first_holder(given, first, width) is some((clash, holder)) {
+        expect g.attribute(name, type, location) fails :location_in_use(clash, holder)
+        continue
+      }
+
+      for column in 0..width { given[first + column] = name }
+    }
+
+    declared.push(Declared { name, width, location, value: g.attribute(name, type, location) })
+  }
+
+  for share_used in [0.3, 0.7, 1.0] {
+    used = declared.filter(_ => rng.chance(share_used))
+    programs = pass_using(edit g, used.map(attribute => attribute.value).reversed(), model_size)
+    expect bindings(programs) == model_bindings(given, used)
+  }
 }
