@@ -7,7 +7,7 @@ import shaderstages { Graph, Operation, Programs, Type, Value }
 import system
 import ./support/overloads { overloads }
 import ./support/scenes { Scene, cut_out_scene, random_scene, scene_of }
-import ./support/windows { Pixel, levels_beside_a_cut_out, windows }
+import ./support/windows { Pixel, Window, leaf_passes, levels_beside_a_cut_out, windows }
 
 data Supply { identifier: Text, type: Text, location: Int?, corners: List<List<F64>> }
 
@@ -18,6 +18,7 @@ data Case is Json {
   pixel: Text,
   inputs: List<Supply>,
   pixels: List<Pixel>,
+  keeps_mesh: Bool = false,  // It's drawn from the attributes that the case before it bound.
 }
 
 fn main() -> u8 {
@@ -30,13 +31,14 @@ fn main() -> u8 {
     two_waves(max_slots: 2),
     odd_names_and_numbers(),
     sixteen_locations(),
+    given_locations(),
     eight_colors(),
     sixteen_textures_each(),
   ]
-  for window in windows() + [levels_beside_a_cut_out()] {
-    cases.push(case_of(window.title, window.programs, window.pixels, name => {
-      window.inputs[name].map(corner => corner.items)
-    }))
+  for window in windows() + [levels_beside_a_cut_out()] { cases.push(drawn_window(window)) }
+  for pass, window in leaf_passes() {
+    title = "{window.title}, from a mesh that's bound once"
+    cases.push(Case { ..drawn_window(window), title, keeps_mesh: pass > 0 })
   }
 
   for operation in Operation.all {
@@ -70,6 +72,12 @@ fn main() -> u8 {
 
   Console.print(result.unchecked_output.utf8_lossy() + result.error.utf8_lossy())
   if result.code() == 0 { 0 } else { 1 }
+}
+
+fn drawn_window(window: Window) -> Case {
+  case_of(window.title, window.programs, window.pixels, name => {
+    window.inputs[name].map(corner => corner.items)
+  })
 }
 
 fn drawn_scene(title: Str, scene: Scene, max_slots: Size) -> Case {
@@ -182,6 +190,21 @@ fn sixteen_locations() -> Case {
   for matrix in matrices[..3] { t = g.multiply(matrix, t) }
   position = g.join([g.multiply(g.attribute("n", :mat3), g.swizzle(t, "xyz")), g.number(1.0)])
   linked("16 locations", g.split(position, []))
+}
+
+// The mat2 skips location 0, which the corner then takes, and the mat4 ends at the last of 16.
+fn given_locations() -> Case {
+  var g = Graph.new()
+  last = g.column(g.attribute("last", :mat4, location: 12), 3)
+  _ = g.attribute("unused", :float, location: 1)
+  turn = g.swizzle(g.column(g.attribute("turn", :mat2), 1), "xyxy")
+  programs = g.split(g.attribute("corner", :vec4), [last, turn])
+  colors: List<List<F64>> = [[12.0, 13.0, 14.0, 15.0], [-3.0, -4.0, -3.0, -4.0]]
+  drawn("given locations", programs, colors, name => match name {
+    "last" => List.filled(3, List.filled_by(16, at => F64(at)))
+    "turn" => List.filled(3, [-1.0, -2.0, -3.0, -4.0])
+    else => flat_triangle()
+  })
 }
 
 // This is more than every device has, but Mesa has it.

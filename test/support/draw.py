@@ -136,15 +136,17 @@ def bind_texture(unit, type, alpha, levels, right_alpha):
         gl.glTexParameteri(target, setting, CLAMP_TO_EDGE)
 
 
-def supply(program, inputs):
+def supply(program, inputs, keeps_mesh):
     gl.glUseProgram(program)
-    gl.glBindVertexArray(generate(gl.glGenVertexArrays))
+    if not keeps_mesh:
+        gl.glBindVertexArray(generate(gl.glGenVertexArrays))
     for unit, input in enumerate(inputs):
         type, items = input["type"], input["corners"][0]
         uniform = gl.glGetUniformLocation(program, input["identifier"].encode())
         if "location" in input:
             columns = int(type[3]) if type.startswith("mat") else 1
-            bind_attribute(input["location"], columns, input["corners"])
+            if not keeps_mesh:
+                bind_attribute(input["location"], columns, input["corners"])
         elif type in TEXTURES:
             bind_texture(unit, type, items[0], int(items[2]), items[3] if len(items) > 3 else items[0])
             gl.glUniform1i(uniform, unit)
@@ -166,7 +168,7 @@ def check(case, far_program):
     program = link(case["vertex"], case["pixel"])
     if not case["pixels"]:
         return
-    supply(program, case["inputs"])
+    supply(program, case["inputs"], case["keeps_mesh"])
     size = math.isqrt(len(case["pixels"]))
     gl.glViewport(0, 0, size, size)
     gl.glClear(COLOR_BUFFER_BIT | DEPTH_BUFFER_BIT)
@@ -177,7 +179,9 @@ def check(case, far_program):
             is_close = all(abs(x - y) < TOLERANCE for x, y in zip(color, expected))
             assert is_close, f"color {target} of pixel {at} is {color}, and should be {expected}"
 
-    supply(far_program, [])
+    # A program with no colors leaves them undefined, and Mesa may write the last mark again.
+    gl.glClear(COLOR_BUFFER_BIT)
+    gl.glUseProgram(far_program)
     gl.glDrawArrays(TRIANGLES, 0, 3)
     for at, colors in enumerate(case["pixels"]):
         has_depth = read_color(0, at % size, at // size) != MARK

@@ -23,14 +23,21 @@ pub fn windows() -> List<Window> {
     + edges()
     + faces()
     + cut_outs()
+    + leaf_passes()
 }
 
 // One triangle, which covers the window and shows its front.
 data Triangle { g: Graph = Graph.new(), inputs: Map<Text, List<Numbers>> = Map() }
 
-fn Triangle.attribute(edit self, name: Str, type: Type, corners: [List<F64>]) -> Value {
+fn Triangle.attribute(
+  edit self,
+  name: Str,
+  type: Type,
+  corners: [List<F64>],
+  location: Size? = none,
+) -> Value {
   @inputs[name] = corners.map(items => vector(items))
-  @g.attribute(name, type)
+  @g.attribute(name, type, location)
 }
 
 fn Triangle.setting(edit self, name: Str, numbers: Numbers) -> Value {
@@ -38,8 +45,9 @@ fn Triangle.setting(edit self, name: Str, numbers: Numbers) -> Value {
   @g.setting(name, numbers.type() else panic("{name} has no type"))
 }
 
-fn Triangle.p(edit self) -> Value {
-  @attribute("p", :vec4, [[-1.0, -1.0, 0.0, 1.0], [3.0, -1.0, 0.0, 1.0], [-1.0, 3.0, 0.0, 1.0]])
+fn Triangle.p(edit self, location: Size? = none) -> Value {
+  corners: List<List<F64>> = [[-1.0, -1.0, 0.0, 1.0], [3.0, -1.0, 0.0, 1.0], [-1.0, 3.0, 0.0, 1.0]]
+  @attribute("p", :vec4, corners, location)
 }
 
 // This is 0.5, 1.5, 2.5 and 3.5 along each row.
@@ -274,6 +282,27 @@ fn cut_outs() -> List<Window> {
   }
 
   all
+}
+
+// A color pass, and a shadow pass that doesn't use the normal. Reading the normal in place of uv
+// would drop no pixel.
+pub fn leaf_passes() -> List<Window> {
+  var triangle = Triangle {}
+  p = triangle.p(location: 0)
+  normal = triangle.attribute("normal", :vec3, List.filled(3, [1.0, 0.5, 0.25]), location: 1)
+  uv = triangle.attribute("uv", :vec2, [[-1.5, 0.0], [6.5, 0.0], [-1.5, 1.0]], location: 2)
+  leaf = triangle.setting("leaf", Numbers { items: [0.0, 2.0, 1.0, 1.0], columns: 0 })
+  alpha = triangle.g.swizzle(triangle.g.sample(leaf, uv), "a")
+  is_hole = triangle.g.less(alpha, triangle.g.number(0.5))
+  color = triangle.g.join([normal, alpha])
+  [
+    triangle.window("a leaf", triangle.g.split(p, [color], cut_out: is_hole), (at, _) => {
+      if at < 2.0 { none } else { some([[1.0, 0.5, 0.25, 1.0]]) }
+    }),
+    triangle.window("a leaf's shadow", triangle.g.split(p, [], cut_out: is_hole), (at, _) => {
+      if at < 2.0 { none } else { some([]) }
+    }),
+  ]
 }
 
 // Only a driver can draw this, since the model doesn't choose levels. From one column to the next,
