@@ -5,10 +5,10 @@ import fnv
 import splitmix
 import ./glsl
 import ./inputs {
-  Input, count_locations, count_textures, is_table_of, list_inputs, locations_needed,
+  Input, are_apart, count_locations, count_textures, is_table_of, list_inputs, locations_needed,
   locations_taken, textures_among,
 }
-import ./nodes { Kind, Node, Rate, can_follow, is_well_formed }
+import ./nodes { Kind, Node, Rate, are_given_apart, can_follow, is_well_formed, was_given }
 import ./operations { Operation }
 import ./packing { pack }
 import ./placement { place }
@@ -32,6 +32,16 @@ pub type Graph {
   claim is_well_formed(@nodes) and @stamps.size == @nodes.size
   claim every node, id in @ids { @nodes.get(id) == node }
 
+  // No location is given twice, and `holders` has just the ones that were given.
+  claim are_given_apart(@nodes)
+  claim every node in @nodes {
+    every location: Int {
+      if was_given(node, location) { @holders.has(location) }
+    }
+  }
+
+  claim every location, name in @holders { is_holder(@nodes, name, location) }
+
   // A value never changes its meaning.
   claim every pub method { (old @nodes).is_prefix_of(@nodes) }
 
@@ -47,6 +57,22 @@ pub fn Graph.new() -> Graph { Graph {} }
 pub fn Graph.attribute(edit self, name: Str, type: Type, location: Size? = none) -> Value
     fails Problem {
   claim if succeeds { @is_input(result, :attribute(name, location), type) }
+  claim if fails { identical(self, old self) }
+
+  // A new attribute with a good name and type is refused just if one of its locations was given.
+  claim if type.is_numeric() and is_name(name) and not (old @inputs).has(name) {
+    fails
+      == (location is some(first) and any node in old @nodes {
+        any taken in first..first + type.columns { was_given(node, taken) }
+      })
+  }
+
+  // The problem names an attribute that really has one of them.
+  claim if fails :location_in_use(taken, holder) {
+    location is some(first)
+      and first <= taken < first + type.columns
+      and is_holder(@nodes, holder, taken)
+  }
 
   if not type.is_numeric() { fail Problem.wrong_types("attribute", [type]) }
   @declare(name, :attribute(name, location), type)
@@ -168,6 +194,13 @@ spec fn Graph.is_input(self, value: Value, kind: Kind, type: Type) -> Bool {
   @nodes.get(value.id) is some(node) and node.kind == kind and node.type == type
 }
 
+// An attribute with this name was given this location.
+spec fn is_holder(nodes: [Node], name: Str, location: Int) -> Bool {
+  any node in nodes {
+    was_given(node, location) and node.kind is :attribute(holder, _) and holder == name
+  }
+}
+
 // Returns the position of a value's node, for a value that the vertex program has to work out.
 fn Graph.vertex_id_of(self, value: Value) -> Size {
   id = @id_of(value)
@@ -185,30 +218,28 @@ fn Graph.declare(edit self, name: Str, take kind: Kind, type: Type) -> Value {
   proved require can_follow(@nodes, kind, type, [])
 
   if not is_name(name) { fail Problem.invalid_name(name) }
-  if @inputs.get(name) is some(id) and (@nodes[id].kind != kind or @nodes[id].type != type) {
-    fail Problem.name_in_use(name)
+  if @inputs.get(name) is some(id) {
+    if @nodes[id].kind != kind or @nodes[id].type != type { fail Problem.name_in_use(name) }
+    return @value_at(id)
   }
 
-  if kind is :attribute(_, some(first)) { @reserve(name, first, type.columns) }
+  if kind is :attribute(_, some(first)) {
+    for location in first..first + type.columns {
+      if @holders.get(location) is some(holder) { fail Problem.location_in_use(location, holder) }
+    }
+  }
+
   value = @intern(kind, type, [])
   @inputs[name] = value.id
   value
 }
 
-// Gives a run of locations to the attribute with this name, which may have them already.
-fn Graph.reserve(edit self, name: Str, first: Size, width: Size) {
-  for location in first..first + width {
-    if @holders.get(location) is some(holder) and holder != name {
-      fail Problem.location_in_use(location, holder)
-    }
-  }
-
-  for location in first..first + width { @holders[location] = name }
-}
-
 // Finds the node, or adds it.
 fn Graph.intern(edit self, take kind: Kind, type: Type, take operands: List<Size>) -> Value {
   proved require can_follow(@nodes, kind, type, operands)
+  proved require if kind is :attribute(_, some(first)) {
+    every location in first..first + type.columns { not @holders.has(location) }
+  }
 
   // Whether it's found or added, it's the node that was asked for, and no other one changes.
   claim (old @nodes).is_prefix_of(@nodes)
@@ -224,6 +255,10 @@ fn Graph.intern(edit self, take kind: Kind, type: Type, take operands: List<Size
   // and sin(cos(a)) would have the same one as cos(sin(a)).
   var stamp = splitmix.mix(fnv.hash_64("{node.kind} {type}"))
   for operand in node.operands { stamp = splitmix.mix(stamp +% @stamps[operand]) }
+
+  if node.kind is :attribute(name, some(first)) {
+    for location in first..first + type.columns { @holders[location] = name }
+  }
 
   id = @nodes.size
   @ids[node] = id

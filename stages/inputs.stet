@@ -1,6 +1,6 @@
 // The table of what a caller has to supply.
-import ./locations { Locations }
-import ./nodes { Node, was_given }
+import ./locations { Locations, is_free_run }
+import ./nodes { Node, are_given_apart, is_well_formed, was_given }
 import ./placement { Placement }
 import ./types { Type }
 
@@ -18,24 +18,14 @@ internal fn setting_identifier(name: Str) -> Text { "u_{name}" }
 // Lists the inputs that either program uses, in the order that they were declared.
 internal fn list_inputs(nodes: [Node], placement: Placement) -> List<Input> {
   proved require placement.in_vertex.size == nodes.size, placement.in_pixel.size == nodes.size
+  proved require is_well_formed(nodes), are_given_apart(nodes)
   claim is_table_of(result, nodes, placement)
 
-  // Binding one attribute can't disturb another.
-  claim every later in 0..result.size {
-    every earlier in 0..later {
-      if result[earlier].kind is :attribute(first) and result[later].kind is :attribute(second) {
-        first + locations_taken(result[earlier]) <= second
-          or second + locations_taken(result[later]) <= first
-      }
-    }
-  }
+  claim are_apart(result)
 
   // If the caller gave no locations, they count up from 0 with no gaps.
-  claim if every node in nodes { node.kind is not :attribute(_, some(_)) } {
-    every row, input in result {
-      if input.kind is :attribute(first) { first == result[..row].sum(locations_taken) }
-    }
-  }
+  spec gives_none = every node in nodes { node.kind is not :attribute(_, some(_)) }
+  claim if gives_none { has_no_gaps(result) }
 
   var inputs = List<Input>(), locations = Locations.given_in(nodes)
   for id, node in nodes {
@@ -44,10 +34,55 @@ internal fn list_inputs(nodes: [Node], placement: Placement) -> List<Input> {
       describes(input, used_inputs(nodes, placement, id)[row])
     }
 
+    invariant every row, input in inputs {
+      is_in_its_place(input, used_inputs(nodes, placement, id)[row], nodes, inputs[..row])
+    }
+
+    invariant every location: Int {
+      locations.taken.has(location) == is_taken(nodes, inputs, location)
+    }
+
+    // No row is where a later attribute was asked to be.
+    invariant are_apart(inputs) and every input in inputs {
+      every later in id..nodes.size {
+        if input.kind is :attribute(first) and nodes[later].kind is :attribute(_, some(given)) {
+          first + locations_taken(input) <= given or given + nodes[later].type.columns <= first
+        }
+      }
+    }
+
+    invariant if gives_none {
+      has_no_gaps(inputs) and every location: Int {
+        locations.taken.has(location) == (0 <= location < inputs.sum(locations_taken))
+      }
+    }
+
     if not (placement.in_vertex[id] or placement.in_pixel[id]) { continue }
     type = node.type
     if node.kind is :attribute(name, given) {
-      kind = InputKind.attribute(given else locations.take_lowest(type.columns))
+      spec before = locations.taken
+      location = given else locations.take_lowest(type.columns)
+
+      // If two runs overlap, they share the first location of one of them.
+      prove every input in inputs {
+        if input.kind is :attribute(first) { occupies(input, first) and before.has(first) }
+      }
+
+      prove if given is none { not is_taken(nodes, inputs, location) }
+      prove every other in nodes {
+        if other.kind is :attribute(_, some(first)) {
+          was_given(other, first) and before.has(first)
+        }
+      }
+
+      // With no gaps, the lowest free run is the one that follows the table.
+      prove if gives_none {
+        is_free_run(before, inputs.sum(locations_taken), type.columns)
+      }
+
+      prove if gives_none { location == inputs.sum(locations_taken) }
+
+      kind = InputKind.attribute(location)
       inputs.push(Input { name, identifier: attribute_identifier(name), type, kind })
     } else if node.kind is :setting(name) {
       kind = if type.is_texture() { InputKind.texture } else { InputKind.setting }
@@ -103,16 +138,36 @@ spec fn is_in_its_place(input: Input, node: Node, nodes: [Node], earlier: [Input
     and every lower in 0..first { not are_free(nodes, earlier, lower, width) }
 }
 
-// None of these locations was given to an attribute of the graph, or taken by an earlier row.
 spec fn are_free(nodes: [Node], earlier: [Input], first: Int, width: Int) -> Bool {
-  every location in first..first + width {
-    (every node in nodes { not was_given(node, location) })
-      and every input in earlier { not occupies(input, location) }
-  }
+  every location in first..first + width { not is_taken(nodes, earlier, location) }
+}
+
+// It was given to an attribute of the graph, or an earlier row has it.
+spec fn is_taken(nodes: [Node], earlier: [Input], location: Int) -> Bool {
+  (any node in nodes { was_given(node, location) })
+    or any input in earlier { occupies(input, location) }
 }
 
 spec fn occupies(input: Input, location: Int) -> Bool {
   input.kind is :attribute(first) and first <= location < first + locations_taken(input)
+}
+
+// Binding one attribute can't disturb another.
+internal spec fn are_apart(inputs: [Input]) -> Bool {
+  every later in 0..inputs.size {
+    every earlier in 0..later {
+      if inputs[earlier].kind is :attribute(first) and inputs[later].kind is :attribute(second) {
+        first + locations_taken(inputs[earlier]) <= second
+          or second + locations_taken(inputs[later]) <= first
+      }
+    }
+  }
+}
+
+spec fn has_no_gaps(inputs: [Input]) -> Bool {
+  every row, input in inputs {
+    if input.kind is :attribute(first) { first == inputs[..row].sum(locations_taken) }
+  }
 }
 
 // One more than the highest location in the table, or 0 if it has no attributes.

@@ -87,10 +87,24 @@ internal spec fn was_given(node: Node, location: Int) -> Bool {
   node.kind is :attribute(_, some(first)) and first <= location < first + node.type.columns
 }
 
+// No location was given to two attributes.
+internal spec fn are_given_apart(nodes: [Node]) -> Bool {
+  every later in 0..nodes.size {
+    every earlier in 0..later {
+      if nodes[earlier].kind is :attribute(_, some(first))
+          and nodes[later].kind is :attribute(_, some(second)) {
+        first + nodes[earlier].type.columns <= second or second + nodes[later].type.columns <= first
+      }
+    }
+  }
+}
+
 // What's true of every node in a graph. The rest of the package is proved from this.
 internal spec fn is_well_formed(nodes: [Node]) -> Bool {
   every id, node in nodes {
-    (every operand in node.operands { operand < id }) and has_sound_rate(nodes, node)
+    (every operand in node.operands { operand < id })
+      and has_sound_rate(nodes, node)
+      and if node.kind is :attribute(_, _) { node.type.is_numeric() }
   }
 }
 
@@ -134,7 +148,8 @@ internal spec fn can_follow(earlier: [Node], kind: Kind, type: Type, operands: [
   }
 
   (may_be_a_condition or type is not :condition) and match kind {
-    :number(_) | :truth(_) | :attribute(_, _) | :setting(_) => operands.is_empty()
+    :number(_) | :truth(_) | :setting(_) => operands.is_empty()
+    :attribute(_, _) => operands.is_empty() and type.is_numeric()
     :per_vertex => every operand in operands { not earlier[operand].is_pixel_only }
     else => true
   }

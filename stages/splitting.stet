@@ -40,6 +40,8 @@ pub fn Graph.split(
     every value in result.carried { value.type is not :condition }
   }
 
+  claim if succeeds { are_apart(result.inputs) }
+
   // No attribute is bound past the device's last location.
   claim if succeeds {
     every input in result.inputs {
