@@ -21,11 +21,7 @@ None.
 ## Other rules
 - A name has up to 1022 ASCII letters, digits and single underscores, and starts with a letter. Words that GLSL reserves are allowed, since the texts add a prefix.
 - Attributes, settings and textures share one set of names. Declaring a name again gives the same value if its kind, type and location are all alike, and is refused otherwise. Giving no location isn't the same as giving one.
-- The table follows the order of declaration, whatever the locations are.
-- The attributes in use that were given no location are placed in order of declaration. Each takes the lowest free location, or a matrix the lowest free run. One that was given to any attribute of the graph isn't free, even if that isn't used.
-- A declaration is refused if another attribute was given any of its locations. If several were, the problem names the one at the lowest. A mistake in the type or the name is reported first.
-- `max_locations` counts from 0 to the highest location in the table, gaps included, since a device has no location past its limit (rule 5).
-- The message of `pixel_only` names `front_facing` too, for every graph.
+- A mistake in an attribute's type or name is reported before a location that's in use.
 - "Linear" includes adding a value that doesn't vary, as in `uv * scale + offset`.
 - Linear work moves whenever it fits in the slots that are left, even if a setting could make it infinite.
 - Room in the slots is counted by whole values of the graph. Using `v.xy` and `v.yz` of a vec4 costs four components, and not three, and `v` and `per_vertex(v)` are both carried. `v.xy` and `v.rg` are one value.

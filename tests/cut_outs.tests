@@ -70,15 +70,20 @@ test "a cut-out shares the slots of front_facing and pixel_position with the col
 
 test "the README's leaf and its shadow come from one graph" {
   var g = Graph.new()
-  point = g.attribute("position", :vec4)
-  texel = g.sample(g.texture("leaf"), g.attribute("uv", :vec2))
+  point = g.attribute("position", :vec4, location: 0)
+  normal = g.attribute("normal", :vec3, location: 1)
+  texel = g.sample(g.texture("leaf"), g.attribute("uv", :vec2, location: 2))
   is_hole = g.less(g.swizzle(texel, "a"), g.number(0.5))
-  color = g.choose(g.front_facing(), texel, g.multiply(texel, g.vector([0.6, 0.6, 0.6, 1.0])))
+  light = g.abs(g.dot(g.normalize(normal), g.setting("to_sun", :vec3)))
+  lit = g.multiply(texel, g.join([light, light, light, g.number(1.0)]))
+  color = g.choose(g.front_facing(), lit, g.multiply(lit, g.vector([0.6, 0.6, 0.6, 1.0])))
 
   leaf = g.split(g.multiply(g.setting("camera", :mat4), point), [color], cut_out: is_hole)
   shadow = g.split(g.multiply(g.setting("sun", :mat4), point), [], cut_out: is_hole)
-  expect leaf.inputs.map(input => input.name) == ["position", "leaf", "uv", "camera"]
+  expect leaf.inputs.map(input => input.name)
+    == ["position", "normal", "leaf", "uv", "to_sun", "camera"]
   expect shadow.inputs.map(input => input.name) == ["position", "leaf", "uv", "sun"]
+  expect leaf.inputs[3].kind == :attribute(2) and shadow.inputs[2].kind == :attribute(2)
   expect leaf.pixel.count("discard") == 1 and shadow.pixel.count("discard") == 1
   expect leaf.pixel.contains("gl_FrontFacing") and not shadow.pixel.contains("gl_FrontFacing")
 }
