@@ -7,6 +7,7 @@ import shaderstages { Graph, Operation, Programs, Type, Value }
 import system
 import ./support/overloads { overloads }
 import ./support/scenes { Scene, cut_out_scene, random_scene, scene_of }
+import ./support/surfaces { surfaces }
 import ./support/windows { Pixel, Window, leaf_passes, levels_beside_a_cut_out, windows }
 
 data Supply { identifier: Text, type: Text, location: Int?, corners: List<List<F64>> }
@@ -35,7 +36,10 @@ fn main() -> u8 {
     eight_colors(),
     sixteen_textures_each(),
   ]
-  for window in windows() + [levels_beside_a_cut_out()] { cases.push(drawn_window(window)) }
+  for window in windows() + [levels_beside_a_cut_out()] + surfaces() {
+    cases.push(drawn_window(window))
+  }
+
   for pass, window in leaf_passes() {
     title = "{window.title}, from a mesh that's bound once"
     cases.push(Case { ..drawn_window(window), title, keeps_mesh: pass > 0 })

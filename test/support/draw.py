@@ -18,7 +18,7 @@ TEXTURE_UNIT, CUBE_FACE, NEAREST, LINEAR, CLAMP_TO_EDGE = 0x84C0, 0x8515, 0x2600
 NEAREST_MIPMAP_LINEAR, LINEAR_MIPMAP_LINEAR = 0x2702, 0x2703
 MAG_FILTER, MIN_FILTER, MAX_LEVEL, WRAPS = 0x2800, 0x2801, 0x813D, (0x2802, 0x2803, 0x8072)
 TEXTURES = {"texture_2d": 0x0DE1, "texture_3d": 0x806F, "texture_cube": 0x8513}
-TARGET_COUNT, LARGEST_WINDOW = 4, 4
+TARGET_COUNT, LARGEST_WINDOW = 4, 64
 
 # The model works in 64 bits, and GLSL lets a driver approximate functions such as asin.
 TOLERANCE = 0.01
