@@ -1,5 +1,9 @@
 // Checks that a number that doesn't vary, and is only copied, is never interpolated.
-import shaderstages { Graph, Value }
+import random
+import shaderstages { Graph, Operation, Type, Value }
+import /test/support/numbers { Numbers, evaluate, truth, vector }
+import /test/support/scenes { random_numbers }
+import ./interpreter { Variables, run }
 
 fn alpha(edit g: Graph) -> Value {
   g.multiply(g.setting("opacity", :float), g.setting("fade", :float))
@@ -72,4 +76,127 @@ test "a copy is carried if the caller asks for it per vertex" {
   p = g.attribute("p", :vec4)
   color = g.per_vertex(tinted(edit g))
   expect g.split(p, [color]).carried == [color]
+}
+
+// A value, and what a pixel has to see in it. A component that may be rounded is NaN.
+data Traced { value: Value, exact: Numbers }
+
+fn rounded(value: Value) -> Traced {
+  items = List.filled(value.type.components(), F64.nan())
+  Traced { value, exact: Numbers { items, columns: value.type.columns } }
+}
+
+// A random graph, in which most steps only copy.
+data Tracer {
+  rng: random.Rng,
+  g: Graph = Graph.new(),
+  settings: Variables = Map(),
+  conditions: List<Traced> = [],
+  values: List<Traced> = [],
+}
+
+fn Tracer.pick<T: Copy>(edit self, items: [T]) -> T { @rng.choice(items) else panic("no items") }
+
+fn Tracer.setting(edit self, type: Type) -> Traced {
+  exact = random_numbers(edit @rng, type)
+  @settings["u_shared_{type}"] = exact
+  Traced { value: @g.setting("shared_{type}", type), exact }
+}
+
+fn Tracer.add_inputs(edit self) {
+  @values.push(Traced { value: @g.number(3.0), exact: vector([3.0]) })
+  for type in Type.all.filter(type => type.components() > 0) {
+    @values.push(@setting(type))
+    @values.push(rounded(@g.attribute("own_{type}", type)))
+  }
+
+  on = @setting(:condition)
+  @conditions = [
+    on,
+    Traced { ..on, value: @g.per_pixel(on.value) },
+    Traced { value: @g.truth(true), exact: truth(true) },
+    Traced { value: @g.truth(false), exact: truth(false) },
+  ]
+}
+
+// Picks a step, and looks for operands that the graph accepts. Recent values are favored.
+fn Tracer.add_step(edit self) {
+  names = "swizzle swizzle column upper_left join join join matrix matrix transpose choose choose "
+    + "per_vertex per_pixel add multiply"
+  name = @pick(names.words().list())
+  for _ in 0..200 {
+    operands = List.filled_by(1 + @rng.below(4), _ => {
+      copy @values[@values.size - 1 - @rng.below(if @rng.chance(0.5) { 4 } else { @values.size })]
+    })
+
+    step = @attempt(name, operands) catch _ { continue }
+    return @values.push(step)
+  }
+}
+
+fn Tracer.attempt(edit self, name: Str, operands: [Traced]) -> Traced {
+  Traced { value, exact } = operands[0]
+  part = @rng.below(4)
+  letters = List.filled_by(1 + part, _ => @pick(["x", "y", "z", "w"])).join("")
+  match name {
+    "swizzle" => Traced { value: @g.swizzle(value, letters), exact: exact.swizzle(letters) }
+    "column" => Traced { value: @g.column(value, part), exact: exact.column(part) }
+    "upper_left" => Traced {
+      value: @g.upper_left(value, part),
+      exact: exact.upper_left(Size(part)),
+    }
+    "per_vertex" => rounded(@g.per_vertex(value))
+    "per_pixel" => Traced { value: @g.per_pixel(value), exact }
+    "choose" => @apply(:choose, [@pick(copy @conditions)] + operands)
+    else => @apply(Operation.from_name(name) else panic("no operation {name}"), operands)
+  }
+}
+
+fn Tracer.apply(edit self, operation: Operation, operands: [Traced]) -> Traced {
+  value = @g.apply(operation, operands.map(operand => operand.value))
+  if operation is :add | :multiply and value.rate is :vertex | :pixel { return rounded(value) }
+  Traced { value, exact: evaluate(operation, operands.map(operand => operand.exact)) }
+}
+
+// Colors that are copies of all the components of some of the values.
+fn Tracer.colors(edit self) -> List<Traced> {
+  var colors = List<Traced>()
+  for Traced { value, exact } in copy @values {
+    if @rng.chance(0.7) { continue }
+    letters = "xyzw"[..value.type.rows].pad_end(4, 'x')
+    for index in 0..exact.columns {
+      column = if exact.columns > 1 { @g.column(value, index) } else { value }
+      color = @g.swizzle(column, letters)
+      colors.push(Traced { value: color, exact: exact.column(index).swizzle(letters) })
+    }
+  }
+
+  colors
+}
+
+// Every slot holds NaN, so a number that came through one can't be right by luck.
+test "a number that doesn't vary and is only copied reaches the pixel exactly" (seed: Int) {
+  var tracer = Tracer { rng: random.new(seed) }
+  tracer.add_inputs()
+  for _ in 0..30 { tracer.add_step() }
+  colors = tracer.colors()
+  values = colors.map(color => color.value)
+  position = tracer.g.attribute("p", :vec4)
+
+  fewest = (tracer.g.split(position, values, 0, 100, values.size).slot_count) catch e {
+    :too_many_slots(needed, _) = e else panic("{e}")
+    Size(needed)
+  }
+
+  for max_slots in [fewest, 1000] {
+    programs = tracer.g.split(position, values, max_slots, 100, values.size)
+    var supplied = copy tracer.settings
+    for slot in 0..programs.slot_count { supplied["slot{slot}"] = vector([F64.nan(); 4]) }
+    pixel = run(programs.pixel, [supplied])[0]
+    for target, color in colors {
+      for at, number in color.exact.items {
+        if not number.is_nan() { expect pixel["color{target}"].items[at] == number }
+      }
+    }
+  }
 }

@@ -4,6 +4,7 @@
 // take each value's rate from the package.
 import random
 import shaderstages { Graph, Operation, Type, Value }
+import /test/support/numbers { Numbers, evaluate }
 
 table width_of(type: Type) -> Int {
   :float         => 1
@@ -20,14 +21,37 @@ const number_types: [Type; 7] = [:float, :vec2, :vec3, :vec4, :mat2, :mat3, :mat
 // Only a vertex has a source, which is an attribute or what the caller asked for by per_vertex.
 type Role = source | rearranging | calculating
 
-data Step { value: Value, role: Role, operands: List<Value> }
+// `copies` is 0 in each component that can't be a copy of a number that doesn't vary.
+data Step { value: Value, role: Role, operands: List<Value>, copies: Numbers }
+
+fn Step.can_be_carried(self) -> Bool {
+  @value.rate == :vertex and @copies.items.all(mark => mark == 0.0)
+}
+
+fn marked(type: Type, mark: F64) -> Numbers {
+  Numbers { items: List.filled(width_of(type), mark), columns: type.columns }
+}
 
 // A graph, with a list of how each of its values was made.
 data Sketch { graph: Graph = Graph.new(), steps: List<Step> = [], colors: List<Value> = [] }
 
-fn Sketch.record(edit self, value: Value, role: Role, operands: [Value]) -> Value {
-  if not @steps.any(step => step.value == value) { @steps.push(Step { value, role, operands }) }
+fn Sketch.record(
+  edit self,
+  value: Value,
+  role: Role,
+  operands: [Value],
+  copies: Numbers? = none,
+) -> Value {
+  if not @steps.any(step => step.value == value) {
+    @steps.push(Step { value, role, operands, copies: copies else marked(value.type, 0.0) })
+  }
+
   value
+}
+
+fn Sketch.copies_in(self, value: Value) -> Numbers {
+  if value.rate is :constant | :draw { return marked(value.type, 1.0) }
+  @steps.first_where(step => step.value == value)?.copies else marked(value.type, 0.0)
 }
 
 fn Sketch.attribute(edit self, name: Str, type: Type) -> Value {
@@ -35,8 +59,14 @@ fn Sketch.attribute(edit self, name: Str, type: Type) -> Value {
 }
 
 fn Sketch.apply(edit self, operation: Operation, operands: [Value]) -> Value {
-  role: Role = if operation is :join | :matrix | :transpose { :rearranging } else { :calculating }
-  @record(@graph.apply(operation, operands), role, operands)
+  value = @graph.apply(operation, operands)
+  marks = operands.map(operand => @copies_in(operand))
+  match operation {
+    :join | :matrix | :transpose =>
+      @record(value, :rearranging, operands, evaluate(operation, marks))
+    :choose => @record(value, :calculating, operands, evaluate(:add, marks[1..]))
+    else => @record(value, :calculating, operands)
+  }
 }
 
 // Adds a color for which the pixel program needs all of the value.
@@ -55,26 +85,45 @@ data Choice { carried: List<Value>, pixel_steps: Int }
 
 fn Choice.width(self) -> Int { @carried.sum(value => width_of(value.type)) }
 
+// The values that the pixel program has, whatever is carried.
+fn Sketch.unavoidable(self) -> List<Value> {
+  var values = copy @colors
+  for step in reverse @steps {
+    if values.has(step.value) and not step.can_be_carried() { values.extend(step.operands) }
+  }
+
+  values
+}
+
+// Of equally narrow choices, the best leaves the pixel program the least to do. That can always do
+// what it has to, or what no vertex could do for it, and otherwise only steps with these roles.
+fn Sketch.best_choice(self, roles: [Role]) -> Choice {
+  unavoidable = @unavoidable()
+  may_stay = @steps.map(step => {
+    step.value.rate != :vertex
+      or roles.has(step.role)
+      or (unavoidable.has(step.value) and not step.can_be_carried())
+  })
+
+  best_among(@steps, @colors, may_stay) else panic("there's a choice")
+}
+
 // Goes back through the steps, and tries both carrying and working out each one that's needed.
-// Among equally narrow choices, the best leaves the pixel program the least to do.
-fn best_choice(steps: [Step], needed: [Value], may_stay: [Role]) -> Choice {
+fn best_among(steps: [Step], needed: [Value], may_stay: [Bool]) -> Choice? {
   at = steps.find_last_where(step => needed.has(step.value))
     else return Choice { carried: [], pixel_steps: 0 }
   step = steps[at]
-  is_interpolable = step.value.rate == :vertex
 
   var choices = List<Choice>()
-  if is_interpolable {
-    rest = best_choice(steps[..at], needed, may_stay)
+  if step.can_be_carried() and best_among(steps[..at], needed, may_stay) is some(rest) {
     choices.push(Choice { ..rest, carried: rest.carried + [step.value] })
   }
 
-  if not is_interpolable or may_stay.has(step.role) {
-    rest = best_choice(steps[..at], needed + step.operands, may_stay)
+  if may_stay[at] and best_among(steps[..at], needed + step.operands, may_stay) is some(rest) {
     choices.push(Choice { ..rest, pixel_steps: rest.pixel_steps + 1 })
   }
 
-  choices.min_by(choice => (choice.width(), choice.pixel_steps)) else panic("there's a choice")
+  choices.min_by(choice => (choice.width(), choice.pixel_steps))
 }
 
 fn expect_carried(sketch: Sketch, max_slots: Int, expected: [Value]) {
@@ -93,12 +142,12 @@ fn expect_the_best_choices(sketch: Sketch) {
   built_ins = [g.pixel_position(), facing_color(edit g)]
   extra = built_ins.count(color => sketch.colors.has(color))
 
-  eager = best_choice(sketch.steps, sketch.colors, [:rearranging])
+  eager = sketch.best_choice([:rearranging])
   roomy = eager.width().ceil_div(4) + extra
   expect_carried(sketch, roomy, eager.carried)
   expect_carried(sketch, roomy + 100, eager.carried)
 
-  narrowest = best_choice(sketch.steps, sketch.colors, [:rearranging, :calculating])
+  narrowest = sketch.best_choice([:rearranging, :calculating])
   fewest = narrowest.width().ceil_div(4) + extra
   if fewest < roomy {
     expect_carried(sketch, roomy - 1, narrowest.carried)
@@ -136,10 +185,15 @@ fn Sketch.attempt(edit self, edit rng: random.Rng, name: Str, operands: [Value])
   first = operands[0]
   part = rng.below(4)
   letters = "wzyxxy"[part..=part + rng.below(3)]
+  marks = @copies_in(first)
   _ = match name {
-    "swizzle" => @record(@graph.swizzle(first, letters), :rearranging, [first])
-    "column" => @record(@graph.column(first, part), :rearranging, [first])
-    "upper_left" => @record(@graph.upper_left(first, part + 1), :rearranging, [first])
+    "swizzle" =>
+      @record(@graph.swizzle(first, letters), :rearranging, [first], marks.swizzle(letters))
+    "column" => @record(@graph.column(first, part), :rearranging, [first], marks.column(part))
+    "upper_left" => {
+      size = Size(part + 1)
+      @record(@graph.upper_left(first, size), :rearranging, [first], marks.upper_left(size))
+    }
     "per_vertex" => @record(@graph.per_vertex(first), :source, [first])
     "choose" => @apply(:choose, [@graph.switch("on")] + operands)
     else => @apply(Operation.from_name(name) else panic("no operation {name}"), operands)
