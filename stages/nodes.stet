@@ -1,4 +1,5 @@
 // How a graph is stored: a list of nodes, each of which refers to earlier ones by their positions.
+import ./copies { Components, all_components, copies_after }
 import ./operations { Operation }
 import ./types { Type }
 
@@ -27,7 +28,17 @@ internal fn Rate.varies(self) -> Bool { self is :vertex | :pixel }
 
 // A vertex program can work out a value whose rate is `pixel`, for a position or when the caller
 // asks, unless the value is also pixel-only.
-internal data Node { kind: Kind, type: Type, operands: List<Size>, rate: Rate, is_pixel_only: Bool }
+internal data Node {
+  kind: Kind,
+  type: Type,
+  operands: List<Size>,
+  rate: Rate,
+  is_pixel_only: Bool,
+  copies: Components,  // Those that may be numbers that don't vary, or copies of them.
+}
+
+// Interpolating it gives the right answer, and rounds no number that has to stay exact.
+internal fn Node.can_be_carried(self) -> Bool { @rate is :vertex and @copies == 0 }
 
 // Makes the node that would follow `earlier`, and infers how often it varies.
 internal fn Node.after(
@@ -42,7 +53,13 @@ internal fn Node.after(
 
   rate = infer_rate(kind, operands.map(id => earlier[id].rate))
   is_pixel_only = kind.is_pixel_only() or operands.any(id => earlier[id].is_pixel_only)
-  Node { kind, type, operands, rate, is_pixel_only }
+  copies = if rate.varies() {
+    copies_after(earlier, kind, type, operands)
+  } else {
+    all_components(type)
+  }
+
+  Node { kind, type, operands, rate, is_pixel_only, copies }
 }
 
 internal fn Kind.is_pixel_only(self) -> Bool {
@@ -116,8 +133,10 @@ internal spec fn has_sound_rate(nodes: [Node], node: Node) -> Bool {
     :constant | :draw => not node.is_pixel_only
       and not node.kind.is_vertex_only()
       and every operand in node.operands { nodes[operand].rate is :constant | :draw }
-    :vertex =>
-      not node.is_pixel_only and node.type is not :condition and may_be_interpolated(nodes, node)
+    :vertex => not node.is_pixel_only
+      and node.type is not :condition
+      and may_be_interpolated(nodes, node)
+      and if node.kind.is_vertex_only() { node.copies == 0 }
     :pixel => not node.kind.is_vertex_only()
   }
 }

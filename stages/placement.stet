@@ -24,15 +24,19 @@ internal fn place(
   claim result.is_correct(nodes, position, pixel_outputs)
   claim result.is_lean(nodes, position, pixel_outputs)
 
-  wanted = place_by(nodes, position, pixel_outputs, nodes.map(node => node.rate is :vertex)).carried
+  earliest = place_by(nodes, position, pixel_outputs, List.filled(nodes.size, true))
+  wanted = earliest.carried
 
   // Picking components apart or putting them together is free, so it's done wherever that saves
-  // room. Nothing is gained by interpolating the 1 of vec4(color, 1).
-  eager_cut = narrowest_cut(nodes, wanted, node => node.kind.only_rearranges())
+  // room. A choice that the pixel program has to make anyway, to keep a copy exact, is free too.
+  eager_cut = narrowest_cut(nodes, wanted, id => {
+    nodes[id].kind.only_rearranges() or (earliest.in_pixel[id] and not nodes[id].can_be_carried())
+  })
+
   eager = place_by(nodes, position, pixel_outputs, eager_cut)
   if slots_for(eager.sizes(nodes)) + eager.reserved_slots(nodes) <= max_slots { return eager }
 
-  thrifty_cut = narrowest_cut(nodes, wanted, node => not node.kind.is_vertex_only())
+  thrifty_cut = narrowest_cut(nodes, wanted, id => not nodes[id].kind.is_vertex_only())
   place_by(nodes, position, pixel_outputs, thrifty_cut)
 }
 
@@ -70,7 +74,7 @@ fn place_by(
   claim result.is_lean(nodes, position, pixel_outputs)
 
   is_cut = List.filled_by(nodes.size, id => {
-    nodes[id].rate is :vertex and (is_proposed[id] or nodes[id].kind.is_vertex_only())
+    nodes[id].can_be_carried() and (is_proposed[id] or nodes[id].kind.is_vertex_only())
   })
 
   in_pixel = needed_by(nodes, pixel_outputs, is_cut)
@@ -156,9 +160,9 @@ internal spec fn Placement.is_correct(
   if @in_vertex.size != nodes.size or @in_pixel.size != nodes.size { return false }
   has_outputs = @in_vertex[position] and every id in pixel_outputs { @in_pixel[id] }
 
-  // Only what may be interpolated is, and the vertex program has it to give.
+  // Only what may be interpolated is, with no copy in it, and the vertex program has it to give.
   carries_soundly = every id in @carried {
-    id < nodes.size and nodes[id].rate is :vertex and @in_vertex[id]
+    id < nodes.size and nodes[id].rate is :vertex and nodes[id].copies == 0 and @in_vertex[id]
   }
 
   // Nothing is carried twice, or for nothing.

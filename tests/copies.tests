@@ -78,6 +78,20 @@ test "a copy is carried if the caller asks for it per vertex" {
   expect g.split(p, [color]).carried == [color]
 }
 
+test "a choice with a copy in it still moves if the pixel uses only its other components" {
+  var g = Graph.new()
+  p = g.attribute("p", :vec4)
+  x = g.attribute("x", :float)
+  sides = [F32(0.0), 1.0].map(number => g.join([x, x, x, g.number(number)]))
+  choice = g.choose(g.switch("on"), sides[0], sides[1])
+  rgb = g.swizzle(choice, "rgb")
+  color = g.join([g.sin(rgb), g.number(1.0)])
+  expect g.split(p, [color]).carried == [rgb]
+
+  // Once the pixel has to make the choice, there's no need to carry any part of it.
+  expect g.split(p, [color, choice]).carried == [x]
+}
+
 // A value, and what a pixel has to see in it. A component that may be rounded is NaN.
 data Traced { value: Value, exact: Numbers }
 
@@ -197,6 +211,35 @@ test "a number that doesn't vary and is only copied reaches the pixel exactly" (
       for at, number in color.exact.items {
         if not number.is_nan() { expect pixel["color{target}"].items[at] == number }
       }
+    }
+  }
+}
+
+// Random graphs seldom have a matrix whose entries are of both kinds.
+test "an entry of a matrix is carried exactly when it isn't a copy, wherever it has been moved" {
+  var tracer = Tracer { rng: random.new(0) }
+  size = each(2..=4)
+  steady_at = each(0..size * size)
+  steady = tracer.setting(:float)
+  x = rounded(tracer.g.attribute("x", :float))
+  entries = List.filled_by(size * size, at => if at == steady_at { copy steady } else { copy x })
+  m = tracer.apply(:matrix, entries.chunks(size).map(column => tracer.apply(:join, column)))
+
+  var matrices: List<Traced> = [m, tracer.apply(:transpose, [m])]
+  for corner in 2..=size {
+    matrices.push(Traced {
+      value: tracer.g.upper_left(m.value, corner),
+      exact: m.exact.upper_left(corner),
+    })
+  }
+
+  var g = tracer.g
+  for Traced { value, exact } in matrices {
+    for at, number in exact.items {
+      row = at % exact.rows()
+      entry = g.swizzle(g.column(value, at / exact.rows()), "xyzw"[row..=row])
+      color = g.swizzle(g.sin(entry), "xxxx")
+      expect g.split(color, [color]).carried == [if number.is_nan() { entry } else { x.value }]
     }
   }
 }
