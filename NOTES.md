@@ -11,8 +11,8 @@ None.
 5. A mistake in an expression is refused as I build it, so the programs that I get compile and link as GLSL ES 3.00 on a device that has the room that I allowed, if it has room for their settings too. Room for settings stays with the driver, since drivers pack them differently.
 6. The table lists exactly the inputs that the programs declare.
 7. The programs that I get never use more slots, attribute locations, colors or textures than I allowed, with `pixel_position` and `front_facing` each counted as a slot.
-8. A choice gives exactly the value that its condition picks, even if the other is infinite or NaN.
-9. A pixel is dropped exactly where my condition is true. Every other pixel is as it would be with no cut-out, apart from rounding. So dropping one doesn't disturb its neighbors' derivatives, or the texture levels that they read.
+8. A choice gives exactly the value that its condition picks, even if the other is infinite or NaN. If that value varies, it's still rounded by interpolation, whether that comes before the choice or after it.
+9. A pixel is dropped exactly where my condition is true of the numbers that the pixel has. Interpolated values, and arithmetic on them, are rounded, so a comparison of those can go either way at its threshold. Every other pixel is as it would be with no cut-out, apart from rounding. So dropping one doesn't disturb its neighbors' derivatives, or the texture levels that they read.
 10. A condition is never interpolated, so an edge between true and false stays sharp.
 11. An attribute that I gave a location has that location in every table and vertex program that it's in.
 12. No two attributes in a table share a location.
