@@ -4,7 +4,7 @@
 None.
 
 ## Rules that must always hold
-1. Splitting never changes my picture, apart from rounding, as long as the linear work has finite results. A calculation moves ahead of interpolation only if it's linear in the interpolated values, or I asked for it.
+1. Splitting never changes my picture, apart from rounding, as long as the results of linear work stay between -1e20 and 1e20. Larger ones may overflow as they're interpolated, even if they're finite, and sooner where w is tiny. A calculation moves ahead of interpolation only if it's linear in the interpolated values, or I asked for it.
 2. The pixel program reads each value from the very place where the vertex program wrote it, and both declare the same slots.
 3. No two packed values overlap.
 4. If my graph is over my limit on slots, attribute locations, colors or textures, I'm told which and by how much, and no text is written. If it's within them all, I'm not refused.
@@ -24,7 +24,7 @@ None.
 - Attributes, settings and textures share one set of names. Declaring a name again gives the same value if its kind, type and location are all alike, and is refused otherwise. Giving no location isn't the same as giving one.
 - A mistake in an attribute's type or name is reported before a location that's in use.
 - "Linear" includes adding a value that doesn't vary, as in `uv * scale + offset`.
-- Linear work moves whenever it fits in the slots that are left and rule 14 allows, even if a setting could make it infinite.
+- Linear work moves whenever it fits in the slots that are left and rule 14 allows, even if a setting could make it huge or infinite.
 - Room in the slots is counted by whole values of the graph. Using `v.xy` and `v.yz` of a vec4 costs four components, and not three, and `v` and `per_vertex(v)` are both carried. `v.xy` and `v.rg` are one value.
 - A value may begin in one slot and end in the next.
 - When the linear work doesn't all fit, the narrowest choice is carried, even if a wider one would also fit.
@@ -35,5 +35,5 @@ None.
 - A constant is a finite 32-bit float. Nothing is folded, so `x * 0` still varies.
 - A value may be used with a copy of its graph that was made after it. Any other graph refuses it, unless that built the same expression at the same place in its order of steps.
 - `split` accepts an empty list of colors, for a pass that only writes depth.
-- A choice whose condition doesn't vary is linear work, and so are the linear steps that lead to a comparison or a cut-out. Rule 1's need for finite results covers them, apart from the side of a choice that isn't picked.
+- A choice whose condition doesn't vary is linear work, and so are the linear steps that lead to a comparison or a cut-out. Rule 1's bounds on results cover them, apart from the side of a choice that isn't picked.
 - A cut-out of the wrong type is refused as `wrong_types("split", types)`, with its type after those of the position and the colors.

@@ -118,6 +118,16 @@ test "a value that's used as both rgb and xyz is carried once" {
   expect g.split(position, colors, max_slots: 1).carried == [alpha, g.swizzle(position, "xyz")]
 }
 
+test "a guarded division moves to the vertex program, however small the guard is" {
+  var g = Graph.new()
+  p = g.attribute("p", :vec4)
+  width = g.max(g.setting("width", :float), g.number(each(F32(1e-6), 1e-19, 1.17549435e-38)))
+  quotient = g.divide(g.attribute("d", :float), width)
+  edge = g.clamp(quotient, g.number(0.0), g.number(1.0))
+  color = g.swizzle(edge, "xxxx")
+  expect g.split(p, [color]).carried == [quotient]
+}
+
 test "a blur's offsets move to the vertex program only if they fit" {
   var g = Graph.new()
   position = g.attribute("position", :vec4)

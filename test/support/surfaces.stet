@@ -11,7 +11,9 @@ const depths: [F64; 3] = [1.0, 2.3, 3.7]
 // A graph's inputs, and what each is at each corner.
 data Surface { g: Graph = Graph.new(), inputs: Map<Text, List<Numbers>> = Map() }
 
-pub fn surfaces() -> List<Window> { chosen_numbers() + joined_alphas() + [transposed_entry()] }
+pub fn surfaces() -> List<Window> {
+  chosen_numbers() + joined_alphas() + [transposed_entry()] + guarded_edges()
+}
 
 fn Surface.attribute(edit self, name: Str, corners: [List<F64>]) -> Value {
   @inputs[name] = corners.map(items => vector(items))
@@ -105,4 +107,21 @@ fn transposed_entry() -> Window {
   columns = [surface.g.join([x, surface.alpha(1.5, 2.0)]), surface.g.join([surface.d(), x])]
   column = surface.g.column(surface.g.transpose(surface.g.matrix(columns)), 1)
   surface.gray("an entry of a transpose", p, surface.g.floor(surface.g.swizzle(column, "x")), 3.0)
+}
+
+// A hard edge, whose width is 0. The smallest normal float leaves the quotient finite, but too
+// large to interpolate, so that guard needs per_pixel.
+fn guarded_edges() -> List<Window> {
+  var surface = Surface {}, all = List<Window>()
+  p = surface.attribute("p", [[-0.1, -0.1, 0.0, 0.1], [0.3, -0.1, 0.0, 0.1], [-0.1, 0.3, 0.0, 0.1]])
+  d = surface.d()
+  width = surface.setting("width", vector([0.0]))
+  guards: List<(F32, Value)> = [(1e-6, d), (1e-19, d), (1.17549435e-38, surface.g.per_pixel(d))]
+  for (guard, depth) in guards {
+    quotient = surface.g.divide(depth, surface.g.max(width, surface.g.number(guard)))
+    edge = surface.g.clamp(quotient, surface.g.number(0.0), surface.g.number(1.0))
+    all.push(surface.gray("an edge that's guarded by {guard}", p, edge, 1.0))
+  }
+
+  all
 }
