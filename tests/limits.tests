@@ -119,6 +119,33 @@ test "linear work takes its textures to the vertex program, even if that puts it
   expect g.split(position, [kept]) succeeds
 }
 
+// The position samples one texture. The colors are the attribute a, and a times 16 other texels
+// whose place doesn't vary.
+fn many_tints() -> Shader {
+  var g = Graph.new()
+  place = g.setting("place", :vec2)
+  texels = List.filled_by(17, index => g.sample(g.texture("image{index}"), place))
+  position = g.add(g.attribute("p", :vec4), texels[16])
+  a = g.attribute("a", :vec4)
+  var tinted = a
+  for texel in texels[..16] { tinted = g.multiply(tinted, texel) }
+  Shader { graph: g, position, colors: [a, tinted], cut_out: none }
+}
+
+test "linear work stays at the pixel if moving it would take too many textures" {
+  Shader { graph, position, colors, .. } = many_tints()
+  programs = graph.split(position, colors, max_slots: each(1, 2, 15))
+  used = usage_of(programs)
+  expect programs.carried == [colors[0]] and (used.vertex_textures, used.pixel_textures) == (1, 16)
+}
+
+test "linear work moves if its textures fit, and they're what's reported if neither choice does" {
+  Shader { graph, position, colors, .. } = many_tints()
+  programs = graph.split(position, colors, max_textures: 17)
+  expect programs.carried == colors and programs.slot_count == 2
+  expect graph.split(position, colors, max_textures: 15) fails :too_many_textures(:vertex, 17, 15)
+}
+
 test "a bad output is reported first, and then slots, locations and colors" {
   var g = Graph.new()
   position = instanced(edit g, 4)
