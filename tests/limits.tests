@@ -345,3 +345,30 @@ test "a graph is refused only for the first limit that its texts would be over" 
   :written(tight) = shader.split(Limits { ..plenty, slots: fewest }) else panic("that many will do")
   for slots in around(fewest) { expect_exact_limits(shader, slots, tight) }
 }
+
+test "raising a limit never turns success into a refusal" (seed: Int) {
+  var rng = random.new(seed)
+  shader = random_shader(edit rng, has_gaps: each(false, true))
+  :written(roomy) = shader.split(plenty) else panic("there's plenty of room")
+  used = usage_of(roomy)
+  for slots in 0..=used.slots {
+    for textures in 0..=used.vertex_textures + used.pixel_textures {
+      limits = Limits {
+        slots,
+        locations: Size(used.locations),
+        colors: Size(used.colors),
+        textures,
+      }
+
+      if shader.split(limits) is :refused(_) { continue }
+      for raised in [
+        Limits { ..limits, slots: slots + 1 },
+        Limits { ..limits, locations: limits.locations + 1 },
+        Limits { ..limits, colors: limits.colors + 1 },
+        Limits { ..limits, textures: textures + 1 },
+      ] {
+        expect shader.split(raised) is :written(_)
+      }
+    }
+  }
+}
