@@ -18,16 +18,17 @@ None.
 12. No two attributes in a table share a location.
 13. A graph that gives no locations gets exactly the texts and table that it got before locations could be given, unless rule 14 changes what's carried.
 14. A number that doesn't vary, and is only copied, reaches the pixel exactly, unless I ask for it per vertex. That wins over moving linear work, and over saving slots.
+15. Raising a limit never turns success into a refusal.
 
 ## Other rules
 - A name has up to 1022 ASCII letters, digits and single underscores, and starts with a letter. Words that GLSL reserves are allowed, since the texts add a prefix.
 - Attributes, settings and textures share one set of names. Declaring a name again gives the same value if its kind, type and location are all alike, and is refused otherwise. Giving no location isn't the same as giving one.
 - A mistake in an attribute's type or name is reported before a location that's in use.
 - "Linear" includes adding a value that doesn't vary, as in `uv * scale + offset`.
-- Linear work moves whenever it fits in the slots that are left and rule 14 allows, even if a setting could make it huge or infinite.
+- Linear work moves whenever it fits in the slots that are left and the limit on textures, and rule 14 allows, even if a setting could make it huge or infinite.
 - Room in the slots is counted by whole values of the graph. Using `v.xy` and `v.yz` of a vec4 costs four components, and not three, and `v` and `per_vertex(v)` are both carried. `v.xy` and `v.rg` are one value.
 - A value may begin in one slot and end in the next.
-- When the linear work doesn't all fit, the narrowest choice is carried, even if a wider one would also fit.
+- When the linear work doesn't all fit, the narrowest choice is carried, even if a wider one would also fit. Of equally narrow choices, it's the one that leaves the pixel the least to do, even if another would need fewer textures.
 - Putting components together or picking them apart stays at the pixel where that saves room.
 - A choice that may hold a copy still moves if the pixel uses only its other components, and those are then carried. If the pixel needs the copy, it makes the choice, and the other components come from there where that saves room.
 - `per_vertex` is never undone to save room, and its result is carried even if it's the same at every corner.

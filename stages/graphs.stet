@@ -5,13 +5,12 @@ import fnv
 import splitmix
 import ./glsl
 import ./inputs {
-  Input, are_apart, count_locations, count_textures, is_table_of, list_inputs, locations_needed,
-  locations_taken, textures_among,
+  Input, are_apart, count_locations, is_table_of, list_inputs, locations_needed, locations_taken,
 }
 import ./nodes { Kind, Node, Rate, are_given_apart, can_follow, is_well_formed, was_given }
 import ./operations { Operation }
 import ./packing { pack }
-import ./placement { place }
+import ./placement { count_textures, place, textures_among }
 import ./problems { Problem }
 import ./types { Type, matrix_of, vector_of }
 

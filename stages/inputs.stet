@@ -105,19 +105,6 @@ internal fn count_locations(inputs: [Input]) -> Int {
   count
 }
 
-// How many textures a program declares, given the nodes that it uses.
-internal fn count_textures(nodes: [Node], is_used: [Bool]) -> Int {
-  proved require is_used.size == nodes.size
-  claim result == textures_among(nodes, is_used)
-
-  var count = 0
-  for id, node in nodes {
-    if is_used[id] and node.type.is_texture() { count += 1 }
-  }
-
-  count
-}
-
 // There's a row for each input that's used, in order, and each attribute is where it belongs.
 internal spec fn is_table_of(inputs: [Input], nodes: [Node], placement: Placement) -> Bool {
   require placement.in_vertex.size == nodes.size, placement.in_pixel.size == nodes.size
@@ -214,11 +201,4 @@ internal spec fn locations_taken(input: Input) -> Int {
     :mat4 => 4
     :texture_2d | :texture_3d | :texture_cube | :condition => 0
   }
-}
-
-// How many of the marked nodes are textures.
-internal spec fn textures_among(nodes: [Node], is_used: [Bool]) -> Int {
-  range_list(0, nodes.size).count(id => {
-    is_used.get(id) == true and nodes[id].type is :texture_2d | :texture_3d | :texture_cube
-  })
 }

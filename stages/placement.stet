@@ -11,14 +11,15 @@ internal data Placement {
   carried: List<Size>,
 }
 
-// All the linear arithmetic moves to the vertex program, unless its results wouldn't fit in the
-// slots. Then as little as possible is carried, and that may still be too much. The pixel
-// program's outputs are the colors and any cut-out.
+// All the linear arithmetic moves to the vertex program, unless that takes too many slots or
+// textures. Then as little as possible is carried. If neither fits, this returns the one to refuse.
+// The pixel program's outputs are the colors and any cut-out.
 internal fn place(
   nodes: [Node],
   position: Size,
   pixel_outputs: [Size],
   max_slots: Size,
+  max_textures: Size,
 ) -> Placement {
   proved require is_well_formed(nodes), are_outputs(nodes, position, pixel_outputs)
   claim result.is_correct(nodes, position, pixel_outputs)
@@ -34,10 +35,39 @@ internal fn place(
   })
 
   eager = place_by(nodes, position, pixel_outputs, eager_cut)
-  if slots_for(eager.sizes(nodes)) + eager.reserved_slots(nodes) <= max_slots { return eager }
+  if eager.fits(nodes, max_slots, max_textures) { return eager }
 
   thrifty_cut = narrowest_cut(nodes, wanted, id => not nodes[id].kind.is_vertex_only())
-  place_by(nodes, position, pixel_outputs, thrifty_cut)
+  thrifty = place_by(nodes, position, pixel_outputs, thrifty_cut)
+  if thrifty.fits(nodes, max_slots, max_textures) { return thrifty }
+
+  if eager.count_slots(nodes) <= max_slots { eager } else { thrifty }
+}
+
+// The limits on locations and colors are left out, since every placement needs the same of those.
+fn Placement.fits(self, nodes: [Node], max_slots: Size, max_textures: Size) -> Bool {
+  proved require @in_vertex.size == nodes.size, @in_pixel.size == nodes.size
+
+  @count_slots(nodes) <= max_slots
+    and count_textures(nodes, @in_vertex) <= max_textures
+    and count_textures(nodes, @in_pixel) <= max_textures
+}
+
+fn Placement.count_slots(self, nodes: [Node]) -> Int {
+  slots_for(@sizes(nodes)) + @reserved_slots(nodes)
+}
+
+// How many textures a program declares, given the nodes that it uses.
+internal fn count_textures(nodes: [Node], is_used: [Bool]) -> Int {
+  proved require is_used.size == nodes.size
+  claim result == textures_among(nodes, is_used)
+
+  var count = 0
+  for id, node in nodes {
+    if is_used[id] and node.type.is_texture() { count += 1 }
+  }
+
+  count
 }
 
 // The number of components in each carried value.
@@ -237,4 +267,11 @@ internal spec fn Placement.is_packed_in(self, layout: Layout, nodes: [Node]) -> 
   layout.sizes.size == @carried.size and every value, id in @carried {
     id < nodes.size and layout.sizes[value] == nodes[id].type.components()
   }
+}
+
+// How many of the marked nodes are textures.
+internal spec fn textures_among(nodes: [Node], is_used: [Bool]) -> Int {
+  range_list(0, nodes.size).count(id => {
+    is_used.get(id) == true and nodes[id].type is :texture_2d | :texture_3d | :texture_cube
+  })
 }

@@ -3,7 +3,7 @@ import ./graphs { Graph, Value }
 
 // Says where each of the values is worked out, when a pixel's color depends on `color`.
 fn stages_of(g: Graph, position: Value, color: Value, values: [Value]) -> List<Text> {
-  placement = place(g.nodes, g.id_of(position), [g.id_of(color)], 15)
+  placement = place(g.nodes, g.id_of(position), [g.id_of(color)], 15, 16)
   values.map(value => {
     id = g.id_of(value)
     if placement.carried.has(id) { return "carried" }
@@ -54,7 +54,7 @@ test "no other choice of values to carry would be narrower" (seed: Int) {
   nodes = scene.graph.nodes
   position = scene.graph.id_of(scene.position.value)
   colors = scene.colors.map(color => scene.graph.id_of(color.value))
-  chosen = place(nodes, position, colors, 0)
+  chosen = place(nodes, position, colors, 0, 16)
 
   // Starting with only what has to be carried, try every choice among the ten latest of the rest.
   is_used = place_by(nodes, position, colors, List.filled(nodes.size, false)).in_pixel

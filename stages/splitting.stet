@@ -93,11 +93,11 @@ pub fn Graph.split(
       and not @nodes[position.id].is_pixel_only
       and colors.all(color => @has_output(color, :vec4))
       and (if cut_out is some(condition) { @has_output(condition, :condition) } else { true }) {
-    any place(_, _, _, limit) returned plan {
+    any place(_, _, _, slot_limit, texture_limit) returned plan {
       slots = plan.slots_taken(@nodes)
       vertex_textures = textures_among(@nodes, plan.in_vertex)
       pixel_textures = textures_among(@nodes, plan.in_pixel)
-      limit == max_slots
+      (slot_limit, texture_limit) == (max_slots, max_textures)
         and if slots > max_slots {
           fails :too_many_slots(slots, max_slots)
         } else {
@@ -141,7 +141,7 @@ pub fn Graph.split(
 
   if not are_types_right { fail :wrong_types("split", types) }
 
-  placement = place(@nodes, position_id, output_ids, max_slots)
+  placement = place(@nodes, position_id, output_ids, max_slots, max_textures)
   layout = pack(placement.sizes(@nodes), max_slots, placement.reserved_slots(@nodes))
   inputs = list_inputs(@nodes, placement)
 

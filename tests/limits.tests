@@ -108,13 +108,16 @@ test "a texture that both programs declare counts in both, and the vertex progra
   expect g.split(seventeen, [eighteen]) fails :too_many_textures(:vertex, 17, 16)
 }
 
-test "linear work takes its textures to the vertex program, even if that puts it over the limit" {
+test "linear work takes its textures over the limit if the narrowest choice moves it too" {
   var g = Graph.new()
   p = g.attribute("p", :vec4)
   position = g.add(p, texel_sum(edit g, 16, g.swizzle(p, "xy")))
   tint = g.sample(g.texture("palette"), g.setting("choice", :vec2))
   moved = g.multiply(p, tint)
   kept = g.multiply(p, g.per_pixel(tint))
+  expect g.split(position, [moved], max_textures: 17).carried == [moved]
+
+  // Carrying p is no narrower than carrying the product, so no other choice is tried.
   expect g.split(position, [moved]) fails :too_many_textures(:vertex, 17, 16)
   expect g.split(position, [kept]) succeeds
 }
@@ -315,16 +318,49 @@ fn first_excess(used: Usage, limits: Limits) -> Problem? {
 // The limits that are just enough, and just too little.
 fn around(needed: Int) -> List<Size> { [needed, needed - 1].filter_map(limit => Size.of(limit)) }
 
-// Tries every mix of such limits with this many slots, which decide what's carried.
-fn expect_exact_limits(shader: Shader, slots: Size, programs: Programs) {
+// The programs for the fewest slots that will do.
+fn Shader.tightest(self) -> Programs {
+  fewest = match @split(Limits { ..plenty, slots: 0 }) {
+    :refused(:too_many_slots(needed, _)) => Size(needed)
+    else => 0
+  }
+
+  :written(programs) = @split(Limits { ..plenty, slots: fewest }) else panic("that many will do")
+  programs
+}
+
+data Choice { carried: List<Value>, used: Usage }
+
+// Moving all the linear work may take no more slots than the narrowest choice does. So this adds
+// colors that take one more slot if they move, and leaves them out of the answer.
+fn Shader.narrowest(self) -> Choice {
+  var g = copy @graph
+  padding = g.attribute("padding", :vec4)
+  colors = @colors + [padding, g.negate(padding)]
+  padded = Shader { ..self, graph: g, colors }.tightest()
+  Usage { vertex_textures, pixel_textures, .. } = usage_of(padded)
+  Choice {
+    carried: padded.carried.filter(value => value != padding),
+    used: Usage { ..usage_of(@tightest()), vertex_textures, pixel_textures },
+  }
+}
+
+// Tries every mix of such limits with this many slots. `programs` are for plenty of textures.
+fn expect_exact_limits(shader: Shader, slots: Size, programs: Programs, narrowest: Choice) {
   used = usage_of(programs)
+  counts = [used, narrowest.used].flat_map(each => [each.vertex_textures, each.pixel_textures])
   for locations in around(used.locations) {
     for colors in around(used.colors) {
-      for textures in around(used.vertex_textures) + around(used.pixel_textures) {
+      for textures in Set.of(counts.flat_map(count => around(count))) {
         limits = Limits { slots, locations, colors, textures }
-        expect shader.split(limits) == match first_excess(used, limits) {
-          some(problem) => Outcome.refused(problem)
-          none => Outcome.written(programs)
+        outcome = shader.split(limits)
+        match first_excess(used, limits) {
+          none => expect outcome == :written(programs)
+          some(:too_many_textures(_, _, _)) if first_excess(narrowest.used, limits) is none => {
+            expect outcome is :written(other)
+              and Choice { carried: other.carried, used: usage_of(other) } == narrowest
+          }
+          some(problem) => expect outcome == :refused(problem)
         }
       }
     }
@@ -334,16 +370,12 @@ fn expect_exact_limits(shader: Shader, slots: Size, programs: Programs) {
 test "a graph is refused only for the first limit that its texts would be over" (seed: Int) {
   var rng = random.new(seed)
   shader = random_shader(edit rng, has_gaps: each(false, true))
+  narrowest = shader.narrowest()
   :written(roomy) = shader.split(plenty) else panic("there's plenty of room")
-  expect_exact_limits(shader, plenty.slots, roomy)
+  expect_exact_limits(shader, plenty.slots, roomy, narrowest)
 
-  fewest = match shader.split(Limits { ..plenty, slots: 0 }) {
-    :refused(:too_many_slots(needed, _)) => Size(needed)
-    else => 0
-  }
-
-  :written(tight) = shader.split(Limits { ..plenty, slots: fewest }) else panic("that many will do")
-  for slots in around(fewest) { expect_exact_limits(shader, slots, tight) }
+  tight = shader.tightest()
+  for slots in around(narrowest.used.slots) { expect_exact_limits(shader, slots, tight, narrowest) }
 }
 
 test "raising a limit never turns success into a refusal" (seed: Int) {
