@@ -7,6 +7,7 @@ import ./glsl
 import ./inputs {
   Input, are_apart, count_locations, is_table_of, list_inputs, locations_needed, locations_taken,
 }
+import ./locations { GivenLocations }
 import ./nodes { Kind, Node, Rate, are_given_apart, can_follow, is_well_formed, was_given }
 import ./operations { Operation }
 import ./packing { pack }
@@ -26,20 +27,20 @@ pub type Graph {
   stamps: List<u64> = [],
   ids: Map<Node, Size> = Map(),
   inputs: Map<Text, Size> = Map(),
-  holders: Map<Int, Text> = Map(),  // The attribute that each location was given to.
+  given: GivenLocations = GivenLocations.new(),
 }
   claim is_well_formed(@nodes) and @stamps.size == @nodes.size
   claim every node, id in @ids { @nodes.get(id) == node }
 
-  // No location is given twice, and `holders` has just the ones that were given.
+  // No location is given twice, and `given` has just the ones that were given.
   claim are_given_apart(@nodes)
   claim every node in @nodes {
     every location: Int {
-      if was_given(node, location) { @holders.has(location) }
+      if was_given(node, location) { @given.holders.has(location) }
     }
   }
 
-  claim every location, name in @holders { is_holder(@nodes, name, location) }
+  claim every location, name in @given.holders { is_holder(@nodes, name, location) }
 
   // A value never changes its meaning.
   claim every pub method { (old @nodes).is_prefix_of(@nodes) }
@@ -224,7 +225,9 @@ fn Graph.declare(edit self, name: Str, take kind: Kind, type: Type) -> Value {
 
   if kind is :attribute(_, some(first)) {
     for location in first..first + type.columns {
-      if @holders.get(location) is some(holder) { fail Problem.location_in_use(location, holder) }
+      if @given.holders.get(location) is some(holder) {
+        fail Problem.location_in_use(location, holder)
+      }
     }
   }
 
@@ -237,7 +240,7 @@ fn Graph.declare(edit self, name: Str, take kind: Kind, type: Type) -> Value {
 fn Graph.intern(edit self, take kind: Kind, type: Type, take operands: List<Size>) -> Value {
   proved require can_follow(@nodes, kind, type, operands)
   proved require if kind is :attribute(_, some(first)) {
-    every location in first..first + type.columns { not @holders.has(location) }
+    every location in first..first + type.columns { not @given.holders.has(location) }
   }
 
   // Whether it's found or added, it's the node that was asked for, and no other one changes.
@@ -256,7 +259,7 @@ fn Graph.intern(edit self, take kind: Kind, type: Type, take operands: List<Size
   for operand in node.operands { stamp = splitmix.mix(stamp +% @stamps[operand]) }
 
   if node.kind is :attribute(name, some(first)) {
-    for location in first..first + type.columns { @holders[location] = name }
+    for location in first..first + type.columns { @given.give(location, name) }
   }
 
   id = @nodes.size

@@ -1,5 +1,5 @@
 // The table of what a caller has to supply.
-import ./locations { Locations, is_free_run }
+import ./locations { GivenLocations, Locations }
 import ./nodes { Node, are_given_apart, is_well_formed, was_given }
 import ./placement { Placement }
 import ./types { Type }
@@ -16,18 +16,24 @@ internal fn attribute_identifier(name: Str) -> Text { "a_{name}" }
 internal fn setting_identifier(name: Str) -> Text { "u_{name}" }
 
 // Lists the inputs that either program uses, in the order that they were declared.
-internal fn list_inputs(nodes: [Node], placement: Placement) -> List<Input> {
+internal fn list_inputs(nodes: [Node], placement: Placement, given: GivenLocations) -> List<Input> {
   proved require placement.in_vertex.size == nodes.size, placement.in_pixel.size == nodes.size
   proved require is_well_formed(nodes), are_given_apart(nodes)
-  claim is_table_of(result, nodes, placement)
+  proved require every node in nodes {
+    every location: Int {
+      if was_given(node, location) { given.holders.has(location) }
+    }
+  }
+
+  claim is_table_of(result, nodes, placement, given)
 
   claim are_apart(result)
 
   // If the caller gave no locations, they count up from 0 with no gaps.
-  spec gives_none = every node in nodes { node.kind is not :attribute(_, some(_)) }
+  spec gives_none = given.holders.is_empty()
   claim if gives_none { has_no_gaps(result) }
 
-  var inputs = List<Input>(), locations = Locations.given_in(nodes)
+  var inputs = List<Input>(), locations = Locations.around(given)
   for id, node in nodes {
     invariant inputs.size == used_inputs(nodes, placement, id).size
     invariant every row, input in inputs {
@@ -35,40 +41,38 @@ internal fn list_inputs(nodes: [Node], placement: Placement) -> List<Input> {
     }
 
     invariant every row, input in inputs {
-      is_in_its_place(input, used_inputs(nodes, placement, id)[row], nodes, inputs[..row])
+      is_in_its_place(input, used_inputs(nodes, placement, id)[row], given, inputs[..row])
     }
 
-    invariant every location: Int {
-      locations.taken.has(location) == is_taken(nodes, inputs, location)
-    }
+    invariant every location: Int { locations.has(location) == is_taken(given, inputs, location) }
 
     // No row is where a later attribute was asked to be.
     invariant are_apart(inputs) and every input in inputs {
       every later in id..nodes.size {
-        if input.kind is :attribute(first) and nodes[later].kind is :attribute(_, some(given)) {
-          first + locations_taken(input) <= given or given + nodes[later].type.columns <= first
+        if input.kind is :attribute(first) and nodes[later].kind is :attribute(_, some(asked)) {
+          first + locations_taken(input) <= asked or asked + nodes[later].type.columns <= first
         }
       }
     }
 
     invariant if gives_none {
       has_no_gaps(inputs) and every location: Int {
-        locations.taken.has(location) == (0 <= location < inputs.sum(locations_taken))
+        locations.has(location) == (0 <= location < inputs.sum(locations_taken))
       }
     }
 
     if not (placement.in_vertex[id] or placement.in_pixel[id]) { continue }
     type = node.type
-    if node.kind is :attribute(name, given) {
-      spec before = locations.taken
-      location = given else locations.take_lowest(type.columns)
+    if node.kind is :attribute(name, asked) {
+      spec before = locations
+      location = asked else locations.take_lowest(type.columns)
 
       // If two runs overlap, they share the first location of one of them.
       prove every input in inputs {
         if input.kind is :attribute(first) { occupies(input, first) and before.has(first) }
       }
 
-      prove if given is none { not is_taken(nodes, inputs, location) }
+      prove if asked is none { not is_taken(given, inputs, location) }
       prove every other in nodes {
         if other.kind is :attribute(_, some(first)) {
           was_given(other, first) and before.has(first)
@@ -77,7 +81,7 @@ internal fn list_inputs(nodes: [Node], placement: Placement) -> List<Input> {
 
       // With no gaps, the lowest free run is the one that follows the table.
       prove if gives_none {
-        is_free_run(before, inputs.sum(locations_taken), type.columns)
+        before.is_free_run(inputs.sum(locations_taken), type.columns)
       }
 
       prove if gives_none { location == inputs.sum(locations_taken) }
@@ -106,33 +110,37 @@ internal fn count_locations(inputs: [Input]) -> Int {
 }
 
 // There's a row for each input that's used, in order, and each attribute is where it belongs.
-internal spec fn is_table_of(inputs: [Input], nodes: [Node], placement: Placement) -> Bool {
+internal spec fn is_table_of(
+  inputs: [Input],
+  nodes: [Node],
+  placement: Placement,
+  given: GivenLocations,
+) -> Bool {
   require placement.in_vertex.size == nodes.size, placement.in_pixel.size == nodes.size
 
   used = used_inputs(nodes, placement, nodes.size)
   inputs.size == used.size and every row, input in inputs {
-    describes(input, used[row]) and is_in_its_place(input, used[row], nodes, inputs[..row])
+    describes(input, used[row]) and is_in_its_place(input, used[row], given, inputs[..row])
   }
 }
 
 // An attribute is at the location that it was given, or else at the lowest run that's free.
-spec fn is_in_its_place(input: Input, node: Node, nodes: [Node], earlier: [Input]) -> Bool {
+spec fn is_in_its_place(input: Input, node: Node, given: GivenLocations, earlier: [Input]) -> Bool {
   :attribute(first) = input.kind else return true
-  if node.kind is :attribute(_, some(given)) { return first == given }
+  if node.kind is :attribute(_, some(asked)) { return first == asked }
 
   width = locations_taken(input)
-  are_free(nodes, earlier, first, width)
-    and every lower in 0..first { not are_free(nodes, earlier, lower, width) }
+  are_free(given, earlier, first, width)
+    and every lower in 0..first { not are_free(given, earlier, lower, width) }
 }
 
-spec fn are_free(nodes: [Node], earlier: [Input], first: Int, width: Int) -> Bool {
-  every location in first..first + width { not is_taken(nodes, earlier, location) }
+spec fn are_free(given: GivenLocations, earlier: [Input], first: Int, width: Int) -> Bool {
+  every location in first..first + width { not is_taken(given, earlier, location) }
 }
 
 // It was given to an attribute of the graph, or an earlier row has it.
-spec fn is_taken(nodes: [Node], earlier: [Input], location: Int) -> Bool {
-  (any node in nodes { was_given(node, location) })
-    or any input in earlier { occupies(input, location) }
+spec fn is_taken(given: GivenLocations, earlier: [Input], location: Int) -> Bool {
+  given.holders.has(location) or any input in earlier { occupies(input, location) }
 }
 
 spec fn occupies(input: Input, location: Int) -> Bool {

@@ -75,7 +75,7 @@ pub fn Graph.split(
         and inputs == result.inputs
         and plan.is_correct(@nodes, position.id, pixel_outputs(colors, cut_out))
         and plan.is_lean(@nodes, position.id, pixel_outputs(colors, cut_out))
-        and is_table_of(inputs, nodes, plan)
+        and is_table_of(inputs, nodes, plan, @given)
         and plan.carried == result.carried.map(value => value.id)
         and any glsl.pixel_program(same_nodes, same_plan, same_layout, ids, cut) returned other {
           other == result.pixel
@@ -101,9 +101,9 @@ pub fn Graph.split(
         and if slots > max_slots {
           fails :too_many_slots(slots, max_slots)
         } else {
-          any list_inputs(_, _) returned inputs {
+          any list_inputs(_, _, _) returned inputs {
             locations = locations_needed(inputs)
-            is_table_of(inputs, @nodes, plan)
+            is_table_of(inputs, @nodes, plan, @given)
               and if locations > max_locations {
                 fails :too_many_locations(locations, max_locations)
               } else if colors.size > max_colors {
@@ -143,7 +143,7 @@ pub fn Graph.split(
 
   placement = place(@nodes, position_id, output_ids, max_slots, max_textures)
   layout = pack(placement.sizes(@nodes), max_slots, placement.reserved_slots(@nodes))
-  inputs = list_inputs(@nodes, placement)
+  inputs = list_inputs(@nodes, placement, @given)
 
   locations = count_locations(inputs)
   if locations > max_locations { fail :too_many_locations(locations, max_locations) }
