@@ -16,9 +16,10 @@ None.
 10. A condition is never interpolated, so an edge between true and false stays sharp.
 11. An attribute that I gave a location has that location in every table and vertex program that it's in.
 12. No two attributes in a table share a location.
-13. A graph that gives no locations gets exactly the texts and table that it got before locations could be given, unless rule 14 changes what's carried.
+13. A graph that gives no locations gets exactly the texts and table that it got before locations could be given, apart from the numbers of local variables, and unless rule 14 changes what's carried.
 14. A number that doesn't vary, and is only copied, reaches the pixel exactly, unless I ask for it per vertex. That wins over moving linear work, and over saving slots.
 15. Raising a limit never turns success into a refusal.
+16. A split's time doesn't grow with the steps that it doesn't use.
 
 ## Other rules
 - A name has up to 1022 ASCII letters, digits and single underscores, and starts with a letter. Words that GLSL reserves are allowed, since the texts add a prefix.

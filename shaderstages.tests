@@ -62,6 +62,21 @@ test "the table has the inputs that are used, and a matrix takes a location for 
   ]
 }
 
+test "steps that aren't used leave no trace in the programs" {
+  [plain, padded] = [0, 3].map(unused_count => {
+    var g = Graph.new()
+    p = g.attribute("p", :vec4)
+    for index in 0..unused_count { _ = g.add(p, g.attribute("unused{index}", :vec4)) }
+    tinted = g.multiply(p, g.setting("tint", :vec4))
+    color = g.sin(tinted)
+    programs = g.split(p, [color])
+    expect programs.carried == [tinted]
+    (programs.vertex, programs.pixel, programs.inputs)
+  }) else panic("there are two")
+
+  expect padded == plain
+}
+
 test "the next attribute's location comes after all of a matrix's columns" {
   var g = Graph.new()
   (type, location) = each((Type.mat2, 2), (Type.mat3, 3), (Type.mat4, 4))

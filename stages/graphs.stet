@@ -3,6 +3,7 @@ part shorthands, splitting
 
 import fnv
 import splitmix
+import ./excerpts { Excerpt, are_at }
 import ./glsl
 import ./inputs {
   Input, are_apart, count_locations, is_table_of, list_inputs, locations_needed, locations_taken,

@@ -66,44 +66,56 @@ pub fn Graph.split(
       and result.slot_count == result.carried.sum(value => value.type.components()).ceil_div(4)
   }
 
-  // Both texts and the table come from one correct plan for this graph, and from one layout.
-  claim if succeeds {
-    any glsl.vertex_program(nodes, plan, layout, inputs, id) returned text {
-      text == result.vertex
-        and nodes == @nodes
-        and id == position.id
-        and inputs == result.inputs
-        and plan.is_correct(@nodes, position.id, pixel_outputs(colors, cut_out))
-        and plan.is_lean(@nodes, position.id, pixel_outputs(colors, cut_out))
-        and is_table_of(inputs, nodes, plan, @given)
-        and plan.carried == result.carried.map(value => value.id)
-        and any glsl.pixel_program(same_nodes, same_plan, same_layout, ids, cut) returned other {
-          other == result.pixel
-            and same_nodes == nodes
-            and same_plan == plan
-            and same_layout == layout
-            and ids == colors.map(color => color.id)
-            and cut == cut_out?.id
-        }
-    }
+  // The plan is made from the steps of this graph that lead to these outputs.
+  claim before place(nodes, position_at, outputs_at, _, _) {
+    last Excerpt.of(_, _) returned part
+      and part.is_from(@nodes)
+      and are_at(part.ids, part.outputs, [position.id] + pixel_outputs(colors, cut_out))
+      and nodes == part.nodes
+      and [position_at] + outputs_at == part.outputs
   }
+
+  // Both texts and the table come from one correct plan for those steps, and from one layout.
+  claim if succeeds {
+    last Excerpt.of(_, _) returned part
+      and any glsl.vertex_program(nodes, plan, layout, inputs, at) returned text {
+        text == result.vertex
+          and nodes == part.nodes
+          and at == part.outputs[0]
+          and inputs == result.inputs
+          and plan.is_correct(nodes, at, part.outputs[1..])
+          and plan.is_lean(nodes, at, part.outputs[1..])
+          and is_table_of(inputs, nodes, plan, @given)
+          and are_at(part.ids, plan.carried, result.carried.map(value => value.id))
+          and any glsl.pixel_program(same_nodes, same_plan, same_layout, ats, cut) returned other {
+            other == result.pixel
+              and same_nodes == nodes
+              and same_plan == plan
+              and same_layout == layout
+              and ats == part.outputs[1..1 + colors.size]
+              and cut == part.outputs.get(1 + colors.size)
+          }
+      }
+  }
+
+  claim if succeeds { Excerpt.of.calls.size == 1 and place called }
 
   // Good outputs are refused only for the first limit that their plan is over.
   claim if @has_output(position, :vec4)
       and not @nodes[position.id].is_pixel_only
       and colors.all(color => @has_output(color, :vec4))
       and (if cut_out is some(condition) { @has_output(condition, :condition) } else { true }) {
-    any place(_, _, _, slot_limit, texture_limit) returned plan {
-      slots = plan.slots_taken(@nodes)
-      vertex_textures = textures_among(@nodes, plan.in_vertex)
-      pixel_textures = textures_among(@nodes, plan.in_pixel)
+    any place(nodes, _, _, slot_limit, texture_limit) returned plan {
+      slots = plan.slots_taken(nodes)
+      vertex_textures = textures_among(nodes, plan.in_vertex)
+      pixel_textures = textures_among(nodes, plan.in_pixel)
       (slot_limit, texture_limit) == (max_slots, max_textures)
         and if slots > max_slots {
           fails :too_many_slots(slots, max_slots)
         } else {
           any list_inputs(_, _, _) returned inputs {
             locations = locations_needed(inputs)
-            is_table_of(inputs, @nodes, plan, @given)
+            is_table_of(inputs, nodes, plan, @given)
               and if locations > max_locations {
                 fails :too_many_locations(locations, max_locations)
               } else if colors.size > max_colors {
@@ -130,8 +142,8 @@ pub fn Graph.split(
   }
 
   position_id = @vertex_id_of(position)
-  color_ids = colors.map(color => @id_of(color))
-  var types = [position.type] + colors.map(color => color.type), output_ids = copy color_ids
+  var output_ids = colors.map(color => @id_of(color))
+  var types = [position.type] + colors.map(color => color.type)
   var are_types_right = types.all(type => type == :vec4)
   if cut_out is some(condition) {
     output_ids.push(@id_of(condition))
@@ -141,23 +153,29 @@ pub fn Graph.split(
 
   if not are_types_right { fail :wrong_types("split", types) }
 
-  placement = place(@nodes, position_id, output_ids, max_slots, max_textures)
-  layout = pack(placement.sizes(@nodes), max_slots, placement.reserved_slots(@nodes))
-  inputs = list_inputs(@nodes, placement, @given)
+  // Nothing below may go through the whole graph, which can hold any number of other shaders.
+  excerpt = Excerpt.of(@nodes, [position_id] + output_ids)
+  used = excerpt.nodes
+  (position_at, outputs_at) = (excerpt.outputs[0], excerpt.outputs[1..])
+
+  placement = place(used, position_at, outputs_at, max_slots, max_textures)
+  layout = pack(placement.sizes(used), max_slots, placement.reserved_slots(used))
+  inputs = list_inputs(used, placement, @given)
 
   locations = count_locations(inputs)
   if locations > max_locations { fail :too_many_locations(locations, max_locations) }
   if colors.size > max_colors { fail :too_many_colors(colors.size, max_colors) }
-  vertex_count = count_textures(@nodes, placement.in_vertex)
+  vertex_count = count_textures(used, placement.in_vertex)
   if vertex_count > max_textures { fail :too_many_textures(:vertex, vertex_count, max_textures) }
-  pixel_count = count_textures(@nodes, placement.in_pixel)
+  pixel_count = count_textures(used, placement.in_pixel)
   if pixel_count > max_textures { fail :too_many_textures(:pixel, pixel_count, max_textures) }
 
+  (colors_at, cut_out_at) = (outputs_at[..colors.size], outputs_at.get(colors.size))
   Programs {
-    vertex: glsl.vertex_program(@nodes, placement, layout, inputs, position_id),
-    pixel: glsl.pixel_program(@nodes, placement, layout, color_ids, cut_out?.id),
+    vertex: glsl.vertex_program(used, placement, layout, inputs, position_at),
+    pixel: glsl.pixel_program(used, placement, layout, colors_at, cut_out_at),
     inputs,
-    carried: placement.carried.map(id => @value_at(id)),
+    carried: placement.carried.map(at => @value_at(excerpt.ids[at])),
     slot_count: layout.slot_count(),
   }
 }

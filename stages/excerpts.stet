@@ -1,0 +1,107 @@
+// Takes the steps that some outputs use out of a graph, without looking at the others.
+import ./nodes { Node, are_given_apart, is_well_formed }
+
+// The nodes keep their order, and are numbered afresh.
+internal data Excerpt {
+  nodes: List<Node>,
+  ids: List<Size>,      // Each node's position in the graph.
+  outputs: List<Size>,  // Each output's position among the nodes.
+}
+
+internal fn Excerpt.of(graph: [Node], outputs: [Size]) -> Excerpt {
+  proved require is_well_formed(graph), are_given_apart(graph)
+  proved require every id in outputs { id < graph.size }
+  claim result.is_from(graph) and are_at(result.ids, result.outputs, outputs)
+  claim is_well_formed(result.nodes) and are_given_apart(result.nodes)
+
+  ids = list_used(graph, outputs)
+  var nodes = List<Node>()
+  for id in ids {
+    node = graph[id]
+    nodes.push(Node { ..node, operands: find_all(ids, node.operands) })
+  }
+
+  Excerpt { nodes, ids, outputs: find_all(ids, outputs) }
+}
+
+// The position in `ids` of each one that's wanted.
+fn find_all(ids: [Size], wanted: [Size]) -> List<Size> {
+  proved require is_rising(ids), every id in wanted { ids.has(id) }
+  claim are_at(ids, result, wanted)
+
+  var positions = List<Size>()
+  for id in wanted { positions.push(ids.partition_point(other => other < id)) }
+  positions
+}
+
+// Lists the outputs and all that goes into them. Operands come before their users, so by going from
+// the latest node back, all the uses of one are met in a row.
+fn list_used(graph: [Node], outputs: [Size]) -> List<Size> {
+  proved require is_well_formed(graph), every id in outputs { id < graph.size }
+  claim is_rising(result) and every id in outputs { result.has(id) }
+  claim every id in result {
+    id < graph.size and every operand in graph[id].operands { result.has(operand) }
+  }
+
+  var ids = List<Size>(), waiting = Heap.of(copy outputs, is_later)
+  spec var met = outputs
+  loop {
+    invariant is_heap(waiting.items(), is_later)
+    invariant every later in 0..ids.size {
+      ids[later] < graph.size and every earlier in 0..later { ids[earlier] > ids[later] }
+    }
+
+    invariant every other in waiting.items() {
+      other < graph.size and every listed in ids { other <= listed }
+    }
+
+    invariant every other in met { ids.has(other) or waiting.items().has(other) }
+    invariant every output in outputs { met.has(output) }
+    invariant every listed in ids {
+      every operand in graph[listed].operands { met.has(operand) }
+    }
+
+    spec all = waiting.items()
+    id = waiting.pop(is_later) else break
+    proof permutation_has_same_items(waiting.items() + [id], all)
+    prove every other in met { other == id or ids.has(other) or waiting.items().has(other) }
+    if ids.last() == id { continue }
+
+    ids.push(id)
+    for at, operand in graph[id].operands {
+      invariant every other in met { ids.has(other) or waiting.items().has(other) }
+      invariant every other in graph[id].operands[..at] { waiting.items().has(other) }
+
+      spec before = waiting.items()
+      waiting.push(operand, is_later)
+      proof permutation_has_same_items(waiting.items(), before + [operand])
+    }
+
+    spec met += graph[id].operands
+  }
+
+  ids.reversed()
+}
+
+fn is_later(id: Size, other: Size) -> Bool { id > other }
+
+spec fn is_rising(ids: [Size]) -> Bool {
+  every later in 0..ids.size {
+    every earlier in 0..later { ids[earlier] < ids[later] }
+  }
+}
+
+// Each node is the same step as the graph's, on the same operands.
+internal spec fn Excerpt.is_from(self, graph: [Node]) -> Bool {
+  is_rising(@ids) and @ids.size == @nodes.size and every at, node in @nodes {
+    graph.get(@ids[at]) is some(original)
+      and (node.kind, node.type, node.rate) == (original.kind, original.type, original.rate)
+      and (node.is_pixel_only, node.copies) == (original.is_pixel_only, original.copies)
+      and are_at(@ids, node.operands, original.operands)
+  }
+}
+
+// `ids` has those that are wanted at these positions, in order.
+internal spec fn are_at(ids: [Size], positions: [Size], wanted: [Size]) -> Bool {
+  positions.size == wanted.size and every index, at in positions { ids.get(at) == wanted[index] }
+}
