@@ -44,9 +44,31 @@ internal fn place(
   if eager.count_slots(nodes) <= max_slots { eager } else { thrifty }
 }
 
+// Raising a limit never turns a placement that fits into one that doesn't.
+pub proof fn more_room_never_hurts(
+  nodes: [Node],
+  position: Size,
+  pixel_outputs: [Size],
+  slots: Size,
+  textures: Size,
+  more_slots: Size,
+  more_textures: Size,
+) {
+  require is_well_formed(nodes), are_outputs(nodes, position, pixel_outputs)
+  require slots <= more_slots, textures <= more_textures
+  claim if place(nodes, position, pixel_outputs, slots, textures) returns tight {
+    if place(nodes, position, pixel_outputs, more_slots, more_textures) returns roomy {
+      if tight.is_within(nodes, slots, textures) {
+        roomy.is_within(nodes, more_slots, more_textures)
+      }
+    }
+  }
+}
+
 // The limits on locations and colors are left out, since every placement needs the same of those.
 fn Placement.fits(self, nodes: [Node], max_slots: Size, max_textures: Size) -> Bool {
   proved require @in_vertex.size == nodes.size, @in_pixel.size == nodes.size
+  claim result == @is_within(nodes, max_slots, max_textures)
 
   @count_slots(nodes) <= max_slots
     and count_textures(nodes, @in_vertex) <= max_textures
@@ -260,6 +282,13 @@ internal spec fn Placement.slots_taken(self, nodes: [Node]) -> Int {
   @carried.sum(id => nodes[id].type.components()).ceil_div(4)
     + (if has_pixel_position { 1 } else { 0 })
     + (if has_front_facing { 1 } else { 0 })
+}
+
+spec fn Placement.is_within(self, nodes: [Node], max_slots: Size, max_textures: Size) -> Bool {
+  (every id in @carried { id < nodes.size })
+    and @slots_taken(nodes) <= max_slots
+    and textures_among(nodes, @in_vertex) <= max_textures
+    and textures_among(nodes, @in_pixel) <= max_textures
 }
 
 // The layout's values are the carried ones, in order, and each has the size of its type.
