@@ -61,10 +61,7 @@ fn list_used(graph: [Node], outputs: [Size]) -> List<Size> {
       every operand in graph[listed].operands { met.has(operand) }
     }
 
-    spec all = waiting.items()
     id = waiting.pop(is_later) else break
-    proof permutation_has_same_items(waiting.items() + [id], all)
-    prove every other in met { other == id or ids.has(other) or waiting.items().has(other) }
     if ids.last() == id { continue }
 
     ids.push(id)
@@ -72,9 +69,7 @@ fn list_used(graph: [Node], outputs: [Size]) -> List<Size> {
       invariant every other in met { ids.has(other) or waiting.items().has(other) }
       invariant every other in graph[id].operands[..at] { waiting.items().has(other) }
 
-      spec before = waiting.items()
       waiting.push(operand, is_later)
-      proof permutation_has_same_items(waiting.items(), before + [operand])
     }
 
     spec met += graph[id].operands
