@@ -9,7 +9,7 @@ import ./nodes { Node }
 const unlimited: u32 = 0xffff_ffff
 
 // `wanted` has the linear values that the pixel program uses. It may receive one, or work it out
-// from others that it receives, if `may_stay` allows that of its node. Of equally narrow cuts, this
+// from others that it receives, if `may_stay` allows that for its id. Of equally narrow cuts, this
 // returns the one that leaves the pixel program the least to do.
 internal fn narrowest_cut(nodes: [Node], wanted: [Size], may_stay: fn(Size) -> Bool) -> List<Bool> {
   pixel_side = 2 * nodes.size

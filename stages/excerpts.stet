@@ -44,7 +44,7 @@ fn list_used(graph: [Node], outputs: [Size]) -> List<Size> {
   }
 
   var ids = List<Size>(), waiting = Heap.of(copy outputs, is_later)
-  spec var met = outputs
+  spec var met = outputs  // All that has ever waited.
   loop {
     invariant is_heap(waiting.items(), is_later)
     invariant every later in 0..ids.size {

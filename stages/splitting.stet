@@ -87,17 +87,18 @@ pub fn Graph.split(
           and plan.is_lean(nodes, at, part.outputs[1..])
           and is_table_of(inputs, nodes, plan, @given)
           and are_at(part.ids, plan.carried, result.carried.map(value => value.id))
-          and any glsl.pixel_program(same_nodes, same_plan, same_layout, ats, cut) returned other {
+          and any glsl.pixel_program(same_nodes, same_plan, same_layout, ids, cut) returned other {
             other == result.pixel
               and same_nodes == nodes
               and same_plan == plan
               and same_layout == layout
-              and ats == part.outputs[1..1 + colors.size]
+              and ids == part.outputs[1..1 + colors.size]
               and cut == part.outputs.get(1 + colors.size)
           }
       }
   }
 
+  // So the two claims above are about the same excerpt.
   claim if succeeds { Excerpt.of.calls.size == 1 and place called }
 
   // Good outputs are refused only for the first limit that their plan is over.
