@@ -4,38 +4,30 @@
 None.
 
 ## Rules that must always hold
-1. Splitting never changes my picture, apart from rounding, as long as the results of linear work stay between -1e20 and 1e20. Larger ones may overflow as they're interpolated, even if they're finite, and sooner where w is tiny. A calculation moves ahead of interpolation only if it's linear in the interpolated values, or I asked for it.
-2. The pixel program reads each value from the very place where the vertex program wrote it, and both declare the same slots.
-3. No two packed values overlap.
-4. If my graph is over my limit on slots, attribute locations, colors or textures, I'm told which and by how much, and no text is written. If it's within them all, I'm not refused.
-5. A mistake in an expression is refused as I build it, so the programs that I get compile and link as GLSL ES 3.00 on a device that has the room that I allowed, if it has room for their settings too. Room for settings stays with the driver, since drivers pack them differently.
-6. The table lists exactly the inputs that the programs declare.
-7. The programs that I get never use more slots, attribute locations, colors or textures than I allowed, with `pixel_position` and `front_facing` each counted as a slot.
-8. A choice gives exactly the value that its condition picks, even if the other is infinite or NaN. If that value varies, it's still rounded by interpolation, whether that comes before the choice or after it.
-9. A pixel is dropped exactly where my condition is true of the numbers that the pixel has. Interpolated values, and arithmetic on them, are rounded, so a comparison of those can go either way at its threshold. Every other pixel is as it would be with no cut-out, apart from rounding. So dropping one doesn't disturb its neighbors' derivatives, or the texture levels that they read.
-10. A condition is never interpolated, so an edge between true and false stays sharp.
-11. An attribute that I gave a location has that location in every table and vertex program that it's in.
-12. No two attributes in a table share a location.
-13. A graph that gives no locations gets exactly the texts and table that it got before locations could be given, apart from the numbers of local variables, and unless rule 14 changes what's carried.
-14. A number that doesn't vary, and is only copied, reaches the pixel exactly, unless I ask for it per vertex. That wins over moving linear work, and over saving slots.
-15. Raising a limit never turns success into a refusal.
-16. A split's time doesn't grow with the steps that it doesn't use.
+1. Splitting never changes my picture, apart from rounding, as long as the results of linear work stay between -1e20 and 1e20. A calculation moves ahead of interpolation only if it's linear in the interpolated values, or I asked for it.
+2. Both programs declare the same slots, the pixel program reads each value from the very place where the vertex program wrote it, and no two packed values overlap.
+3. The programs never use more slots, attribute locations, colors or textures than I allowed, with `pixel_position` and `front_facing` each counted as a slot. If my graph is over a limit, I'm told which and by how much, and no text is written. If it's within them all, I'm not refused, and raising a limit never turns success into a refusal.
+4. A mistake in an expression is refused as I build it, so the programs compile and link as GLSL ES 3.00 on a device that has the room that I allowed, and room for their settings.
+5. The table lists exactly the inputs that the programs declare.
+6. An attribute that I gave a location has it in every table and vertex program that it's in, and no two attributes in a table share a location.
+7. A choice gives exactly the value that its condition picks, even if the other is infinite or NaN. If that value varies, it's still rounded by interpolation, whether that comes before the choice or after it.
+8. A pixel is dropped exactly where my condition is true of the numbers that the pixel has, which may be rounded. Every other pixel is as it would be with no cut-out, apart from rounding, so dropping one doesn't disturb its neighbors' derivatives or texture levels.
+9. A condition is never interpolated, so an edge between true and false stays sharp.
+10. A number that doesn't vary, and is only copied, reaches the pixel exactly, unless I ask for it per vertex. That wins over moving linear work, and over saving slots.
+11. A split's time doesn't grow with the steps that it doesn't use.
 
 ## Other rules
 - A name has up to 1022 ASCII letters, digits and single underscores, and starts with a letter. Words that GLSL reserves are allowed, since the texts add a prefix.
 - Attributes, settings and textures share one set of names. Declaring a name again gives the same value if its kind, type and location are all alike, and is refused otherwise. Giving no location isn't the same as giving one.
 - A mistake in an attribute's type or name is reported before a location that's in use.
-- "Linear" includes adding a value that doesn't vary, as in `uv * scale + offset`.
-- Linear work moves whenever it fits in the slots that are left and the limit on textures, and rule 14 allows, even if a setting could make it huge or infinite.
-- Room in the slots is counted by whole values of the graph. Using `v.xy` and `v.yz` of a vec4 costs four components, and not three, and `v` and `per_vertex(v)` are both carried. `v.xy` and `v.rg` are one value.
-- A value may begin in one slot and end in the next.
-- When the linear work doesn't all fit, the narrowest choice is carried, even if a wider one would also fit. Of equally narrow choices, it's the one that leaves the pixel the least to do, even if another would need fewer textures.
-- Putting components together or picking them apart stays at the pixel where that saves room.
-- A choice that may hold a copy still moves if the pixel uses only its other components, and those are then carried. If the pixel needs the copy, it makes the choice, and the other components come from there where that saves room.
-- `per_vertex` is never undone to save room, and its result is carried even if it's the same at every corner.
-- `sample` in the vertex program reads the texture's base level.
 - A constant is a finite 32-bit float. Nothing is folded, so `x * 0` still varies.
 - A value may be used with a copy of its graph that was made after it. Any other graph refuses it, unless that built the same expression at the same place in its order of steps.
-- `split` accepts an empty list of colors, for a pass that only writes depth.
-- A choice whose condition doesn't vary is linear work, and so are the linear steps that lead to a comparison or a cut-out. Rule 1's bounds on results cover them, apart from the side of a choice that isn't picked.
+- `sample` in the vertex program reads the texture's base level.
+- The linear steps that lead to a comparison or a cut-out move like any others. Rule 1's bounds cover them and a choice, apart from the side that isn't picked.
+- Room in the slots is counted by whole values of the graph. Using `v.xy` and `v.yz` of a vec4 costs four components, and not three, and `v` and `per_vertex(v)` are both carried. `v.xy` and `v.rg` are one value.
+- A value may begin in one slot and end in the next.
+- Putting components together or picking them apart stays at the pixel where that saves room.
+- When the linear work doesn't all fit, the narrowest choice is carried, even if a wider one would also fit. Of equally narrow choices, it's the one that leaves the pixel the least to do, even if another would need fewer textures.
+- A choice that may hold a copy still moves if the pixel uses only its other components, and those are then carried. If the pixel needs the copy, it makes the choice, and the other components come from there where that saves room.
+- `per_vertex` is never undone to save room, and its result is carried even if it's the same at every corner.
 - A cut-out of the wrong type is refused as `wrong_types("split", types)`, with its type after those of the position and the colors.
