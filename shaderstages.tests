@@ -108,6 +108,18 @@ test "the outputs are checked" {
   expect g.split(position, [foreign]) fails :foreign_value
 }
 
+test "a bad position is reported first, then a value of another graph, then types, then limits" {
+  var g = Graph.new(), other = Graph.new()
+  _ = g.attribute("p", :vec4)
+  a = g.attribute("a", :vec4)
+  x = g.attribute("x", :float)
+  window = g.swizzle(g.pixel_position(), "xy")
+  foreign = other.setting("color", :vec4)
+  expect g.split(window, [foreign]) fails :pixel_only
+  expect g.split(x, [foreign]) fails :foreign_value
+  expect g.split(x, [a], max_slots: 0) fails :wrong_types("split", [:float, :vec4])
+}
+
 test "a constant or a repeated component isn't carried" {
   var g = Graph.new()
   position = g.attribute("position", :vec4)

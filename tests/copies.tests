@@ -92,6 +92,19 @@ test "a choice with a copy in it still moves if the pixel uses only its other co
   expect g.split(p, [color, choice]).carried == [x]
 }
 
+test "a copy on the front face leaves its other components to share a slot with the back's" {
+  var g = Graph.new()
+  p = g.attribute("p", :vec4)
+  a = g.attribute("a", :vec4)
+  x = g.attribute("x", :float)
+  rgb = g.swizzle(a, "rgb")
+  c = g.join([rgb, g.setting("opacity", :float)])
+  color = g.choose(g.front_facing(), c, g.swizzle(x, "xxxx"))
+  programs = g.split(p, [color], max_slots: 2)
+  expect programs.carried == [x, rgb] and programs.slot_count == 1
+  expect g.split(p, [color], max_slots: 1) fails :too_many_slots(2, 1)
+}
+
 // A value, and what a pixel has to see in it. A component that may be rounded is NaN.
 data Traced { value: Value, exact: Numbers }
 

@@ -149,6 +149,39 @@ test "linear work moves if its textures fit, and they're what's reported if neit
   expect graph.split(position, colors, max_textures: 15) fails :too_many_textures(:vertex, 17, 15)
 }
 
+test "a refusal counts the narrowest choice's textures only if the slots ruled the other out" {
+  var g = Graph.new()
+  p = g.attribute("p", :vec4)
+  a = g.attribute("a", :vec4)
+  _ = g.attribute("x", :float)
+  place = g.setting("place", :vec2)
+  texels = List.filled_by(3, index => g.sample(g.texture("image{index}"), place))
+  position = g.add(p, texels[2])
+  alpha = g.swizzle(g.multiply(g.multiply(a, texels[0]), texels[1]), "a")
+  is_hole = g.less(alpha, g.number(0.5))
+
+  moved = g.split(position, [a], max_textures: 3, cut_out: is_hole)
+  expect moved.carried == [a, alpha] and moved.slot_count == 2
+  expect usage_of(moved).vertex_textures == 3
+
+  kept = g.split(position, [a], max_textures: 2, cut_out: is_hole)
+  expect kept.carried == [a]
+  expect (usage_of(kept).vertex_textures, usage_of(kept).pixel_textures) == (1, 2)
+
+  expect g.split(position, [a], max_textures: 1, cut_out: is_hole) fails :too_many_textures(
+    :vertex,
+    3,
+    1,
+  )
+  expect g.split(
+    position,
+    [a],
+    max_slots: 1,
+    max_textures: 1,
+    cut_out: is_hole,
+  ) fails :too_many_textures(:pixel, 2, 1)
+}
+
 test "a bad output is reported first, and then slots, locations and colors" {
   var g = Graph.new()
   position = instanced(edit g, 4)

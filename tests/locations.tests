@@ -78,6 +78,19 @@ test "an unused attribute holds its location, and a gap that a matrix skips is f
   expect bindings(pass_using(edit g, [m, p])) == [("m", 2), ("p", 0)]
 }
 
+test "a location that's given later moves the others, but not in an earlier copy of the graph" {
+  var g = Graph.new()
+  p = g.attribute("p", :vec4)
+  a = g.attribute("a", :vec4)
+  _ = g.attribute("x", :float)
+  expect bindings(g.split(p, [a])) == [("p", 0), ("a", 1)]
+
+  earlier = copy g
+  _ = g.attribute("unused", :mat2, location: 0)
+  expect bindings(g.split(p, [a])) == [("p", 2), ("a", 3)]
+  expect bindings(earlier.split(p, [a])) == [("p", 0), ("a", 1)]
+}
+
 test "a location can be given only once, and the problem names the attribute that has it" {
   var g = Graph.new()
   m = g.attribute("m", :mat4, location: 4)

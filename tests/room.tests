@@ -276,3 +276,38 @@ test "a matrix is taken apart or put together at the pixel if that saves room, e
   sketch.show(derived)
   expect sketch.carried(100) == [source]
 }
+
+test "parts of a value that overlap are each carried whole" {
+  var g = Graph.new()
+  p = g.attribute("p", :vec4)
+  a = g.attribute("a", :vec4)
+  x = g.attribute("x", :float)
+  parts = [g.swizzle(a, "xy"), g.swizzle(a, "yz")]
+  color = g.join(parts.map(part => g.sin(part)))
+  expect g.split(p, [color], max_slots: 1).carried == parts
+
+  gray = g.swizzle(x, "xxxx")
+  expect g.split(p, [color, gray], max_slots: 1) fails :too_many_slots(2, 1)
+}
+
+test "an attribute and the same one per vertex are both carried" {
+  var g = Graph.new()
+  p = g.attribute("p", :vec4)
+  a = g.attribute("a", :vec4)
+  _ = g.attribute("x", :float)
+  colors = [a, g.per_vertex(a)]
+  programs = g.split(p, colors)
+  expect programs.carried == colors and programs.slot_count == 2
+  expect g.split(p, colors, max_slots: 1) fails :too_many_slots(2, 1)
+}
+
+test "a product with 0 isn't folded, so it's carried" {
+  var g = Graph.new()
+  p = g.attribute("p", :vec4)
+  a = g.attribute("a", :vec4)
+  _ = g.attribute("x", :float)
+  product = g.multiply(a, g.number(0.0))
+  programs = g.split(p, [product])
+  expect product.rate == :vertex and programs.carried == [product]
+  expect programs.inputs.map(input => input.name) == ["p", "a"]
+}
