@@ -1,37 +1,49 @@
 // Takes the steps that some outputs use out of a graph, without looking at the others.
 import ./nodes { Node, are_given_apart, is_well_formed }
+import ./outputs { Outputs }
 
 // The nodes keep their order, and are numbered afresh.
 internal data Excerpt {
   nodes: List<Node>,
-  ids: List<Size>,      // Each node's position in the graph.
-  outputs: List<Size>,  // Each output's position among the nodes.
+  ids: List<Size>,   // Each node's position in the graph.
+  outputs: Outputs,  // By their positions among these nodes.
 }
 
-internal fn Excerpt.of(graph: [Node], outputs: [Size]) -> Excerpt {
-  proved require is_well_formed(graph), are_given_apart(graph)
-  proved require every id in outputs { id < graph.size }
-  claim result.is_from(graph) and are_at(result.ids, result.outputs, outputs)
+internal fn Excerpt.of(graph: [Node], outputs: Outputs) -> Excerpt {
+  proved require is_well_formed(graph), are_given_apart(graph), outputs.are_in(graph)
+  claim result.is_from(graph) and result.has_outputs(outputs)
   claim is_well_formed(result.nodes) and are_given_apart(result.nodes)
+  claim result.outputs.are_in(result.nodes)
 
-  ids = list_used(graph, outputs)
+  ids = list_used(graph, outputs.for_pixel() + [outputs.position])
   var nodes = List<Node>()
   for id in ids {
     node = graph[id]
     nodes.push(Node { ..node, operands: find_all(ids, node.operands) })
   }
 
-  Excerpt { nodes, ids, outputs: find_all(ids, outputs) }
+  renumbered = Outputs {
+    position: find(ids, outputs.position),
+    colors: find_all(ids, outputs.colors),
+    cut_out: outputs.cut_out.map(id => find(ids, id)),
+  }
+
+  Excerpt { nodes, ids, outputs: renumbered }
 }
 
-// The position in `ids` of each one that's wanted.
+// The position in `ids` of the one that's wanted.
+fn find(ids: [Size], wanted: Size) -> Size {
+  proved require is_rising(ids), ids.has(wanted)
+  claim ids.get(result) == wanted
+
+  ids.partition_point(id => id < wanted)
+}
+
 fn find_all(ids: [Size], wanted: [Size]) -> List<Size> {
   proved require is_rising(ids), every id in wanted { ids.has(id) }
   claim are_at(ids, result, wanted)
 
-  var positions = List<Size>()
-  for id in wanted { positions.push(ids.partition_point(other => other < id)) }
-  positions
+  wanted.map(id => find(ids, id))
 }
 
 // Lists the outputs and all that goes into them. Operands come before their users, so by going from
@@ -94,6 +106,16 @@ internal spec fn Excerpt.is_from(self, graph: [Node]) -> Bool {
       and (node.is_pixel_only, node.copies) == (original.is_pixel_only, original.copies)
       and are_at(@ids, node.operands, original.operands)
   }
+}
+
+// Its outputs stand for these ones of the graph, each in the same role.
+internal spec fn Excerpt.has_outputs(self, outputs: Outputs) -> Bool {
+  @ids.get(@outputs.position) == outputs.position
+    and are_at(@ids, @outputs.colors, outputs.colors)
+    and match outputs.cut_out {
+      some(id) => @outputs.cut_out is some(at) and @ids.get(at) == id
+      none => @outputs.cut_out is none
+    }
 }
 
 // `ids` has those that are wanted at these positions, in order.

@@ -11,6 +11,7 @@ import ./inputs {
 import ./locations { GivenLocations }
 import ./nodes { Kind, Node, Rate, are_given_apart, can_follow, is_well_formed, was_given }
 import ./operations { Operation }
+import ./outputs { Outputs }
 import ./packing { pack }
 import ./placement { count_textures, place, textures_among }
 import ./problems { Problem }

@@ -1,6 +1,7 @@
 // Decides which program works out each node, and which nodes are carried from one to the other.
 import ./cuts { narrowest_cut }
 import ./nodes { Kind, Node, is_well_formed }
+import ./outputs { Outputs }
 import ./packing { Layout, slots_for }
 
 // The lists of Bools have an item for each node. A node may be worked out in both programs: a
@@ -13,19 +14,17 @@ internal data Placement {
 
 // All the linear arithmetic moves to the vertex program, unless that takes too many slots or
 // textures. Then as little as possible is carried. If neither fits, this returns the one to refuse.
-// The pixel program's outputs are the colors and any cut-out.
 internal fn place(
   nodes: [Node],
-  position: Size,
-  pixel_outputs: [Size],
+  outputs: Outputs,
   max_slots: Size,
   max_textures: Size,
 ) -> Placement {
-  proved require is_well_formed(nodes), are_outputs(nodes, position, pixel_outputs)
-  claim result.is_correct(nodes, position, pixel_outputs)
-  claim result.is_lean(nodes, position, pixel_outputs)
+  proved require is_well_formed(nodes), outputs.are_in(nodes)
+  claim result.is_correct(nodes, outputs)
+  claim result.is_lean(nodes, outputs)
 
-  earliest = place_by(nodes, position, pixel_outputs, List.filled(nodes.size, true))
+  earliest = place_by(nodes, outputs, List.filled(nodes.size, true))
   wanted = earliest.carried
 
   // Picking components apart or putting them together is free, so it's done wherever that saves
@@ -34,11 +33,11 @@ internal fn place(
     nodes[id].kind.only_rearranges() or (earliest.in_pixel[id] and not nodes[id].can_be_carried())
   })
 
-  eager = place_by(nodes, position, pixel_outputs, eager_cut)
+  eager = place_by(nodes, outputs, eager_cut)
   if eager.fits(nodes, max_slots, max_textures) { return eager }
 
   thrifty_cut = narrowest_cut(nodes, wanted, id => not nodes[id].kind.is_vertex_only())
-  thrifty = place_by(nodes, position, pixel_outputs, thrifty_cut)
+  thrifty = place_by(nodes, outputs, thrifty_cut)
   if thrifty.fits(nodes, max_slots, max_textures) { return thrifty }
 
   if eager.count_slots(nodes) <= max_slots { eager } else { thrifty }
@@ -47,17 +46,16 @@ internal fn place(
 // Raising a limit never turns a placement that fits into one that doesn't.
 pub proof fn more_room_never_hurts(
   nodes: [Node],
-  position: Size,
-  pixel_outputs: [Size],
+  outputs: Outputs,
   slots: Size,
   textures: Size,
   more_slots: Size,
   more_textures: Size,
 ) {
-  require is_well_formed(nodes), are_outputs(nodes, position, pixel_outputs)
+  require is_well_formed(nodes), outputs.are_in(nodes)
   require slots <= more_slots, textures <= more_textures
-  claim if place(nodes, position, pixel_outputs, slots, textures) returns tight {
-    if place(nodes, position, pixel_outputs, more_slots, more_textures) returns roomy {
+  claim if place(nodes, outputs, slots, textures) returns tight {
+    if place(nodes, outputs, more_slots, more_textures) returns roomy {
       if tight.is_within(nodes, slots, textures) {
         roomy.is_within(nodes, more_slots, more_textures)
       }
@@ -115,23 +113,18 @@ fn Placement.slot_for(self, nodes: [Node], built_in: Kind) -> Size {
 }
 
 // Any proposal gives a correct placement, so a mistake in choosing one can only cost slots.
-fn place_by(
-  nodes: [Node],
-  position: Size,
-  pixel_outputs: [Size],
-  is_proposed: [Bool],
-) -> Placement {
-  proved require is_well_formed(nodes), are_outputs(nodes, position, pixel_outputs)
-  claim result.is_correct(nodes, position, pixel_outputs)
-  claim result.is_lean(nodes, position, pixel_outputs)
+fn place_by(nodes: [Node], outputs: Outputs, is_proposed: [Bool]) -> Placement {
+  proved require is_well_formed(nodes), outputs.are_in(nodes)
+  claim result.is_correct(nodes, outputs)
+  claim result.is_lean(nodes, outputs)
 
   is_cut = List.filled_by(nodes.size, id => {
     nodes[id].can_be_carried() and (is_proposed[id] or nodes[id].kind.is_vertex_only())
   })
 
-  in_pixel = needed_by(nodes, pixel_outputs, is_cut)
+  in_pixel = needed_by(nodes, outputs.for_pixel(), is_cut)
   carried = list_carried(nodes, in_pixel, is_cut)
-  in_vertex = needed_by(nodes, carried + [position], List.filled(nodes.size, false))
+  in_vertex = needed_by(nodes, carried + [outputs.position], List.filled(nodes.size, false))
   Placement { in_vertex, in_pixel, carried }
 }
 
@@ -195,22 +188,13 @@ fn needed_by(nodes: [Node], results: [Size], is_given: [Bool]) -> List<Bool> {
   is_needed
 }
 
-internal spec fn are_outputs(nodes: [Node], position: Size, pixel_outputs: [Size]) -> Bool {
-  position < nodes.size
-    and not nodes[position].is_pixel_only
-    and every id in pixel_outputs { id < nodes.size }
-}
-
-internal spec fn Placement.is_correct(
-  self,
-  nodes: [Node],
-  position: Size,
-  pixel_outputs: [Size],
-) -> Bool {
-  require is_well_formed(nodes), are_outputs(nodes, position, pixel_outputs)
+internal spec fn Placement.is_correct(self, nodes: [Node], outputs: Outputs) -> Bool {
+  require is_well_formed(nodes), outputs.are_in(nodes)
 
   if @in_vertex.size != nodes.size or @in_pixel.size != nodes.size { return false }
-  has_outputs = @in_vertex[position] and every id in pixel_outputs { @in_pixel[id] }
+  has_outputs = @in_vertex[outputs.position] and every id in 0..nodes.size {
+    if outputs.is_for_pixel(id) { @in_pixel[id] }
+  }
 
   // Only what may be interpolated is, with no copy in it, and the vertex program has it to give.
   carries_soundly = every id in @carried {
@@ -239,17 +223,12 @@ internal spec fn Placement.is_correct(
 }
 
 // All that a program has is one of its outputs, or an operand of something that it works out.
-internal spec fn Placement.is_lean(
-  self,
-  nodes: [Node],
-  position: Size,
-  pixel_outputs: [Size],
-) -> Bool {
+internal spec fn Placement.is_lean(self, nodes: [Node], outputs: Outputs) -> Bool {
   if @in_vertex.size != nodes.size or @in_pixel.size != nodes.size { return false }
 
   vertex_is_lean = every id in 0..nodes.size {
     if @in_vertex[id] {
-      id == position
+      id == outputs.position
         or @carried.has(id)
         or any user in 0..nodes.size { @in_vertex[user] and nodes[user].operands.has(id) }
     }
@@ -257,7 +236,7 @@ internal spec fn Placement.is_lean(
 
   pixel_is_lean = every id in 0..nodes.size {
     if @in_pixel[id] {
-      pixel_outputs.has(id) or any user in 0..nodes.size {
+      outputs.is_for_pixel(id) or any user in 0..nodes.size {
         @in_pixel[user] and not @carried.has(user) and nodes[user].operands.has(id)
       }
     }

@@ -3,7 +3,8 @@ import ./graphs { Graph, Value }
 
 // Says where each of the values is worked out, when a pixel's color depends on `color`.
 fn stages_of(g: Graph, position: Value, color: Value, values: [Value]) -> List<Text> {
-  placement = place(g.nodes, g.id_of(position), [g.id_of(color)], 15, 16)
+  outputs = Outputs { position: g.id_of(position), colors: [g.id_of(color)], cut_out: none }
+  placement = place(g.nodes, outputs, 15, 16)
   values.map(value => {
     id = g.id_of(value)
     if placement.carried.has(id) { return "carried" }
@@ -54,10 +55,11 @@ test "no other choice of values to carry would be narrower" (seed: Int) {
   nodes = scene.graph.nodes
   position = scene.graph.id_of(scene.position.value)
   colors = scene.colors.map(color => scene.graph.id_of(color.value))
-  chosen = place(nodes, position, colors, 0, 16)
+  outputs = Outputs { position, colors, cut_out: none }
+  chosen = place(nodes, outputs, 0, 16)
 
   // Starting with only what has to be carried, try every choice among the ten latest of the rest.
-  is_used = place_by(nodes, position, colors, List.filled(nodes.size, false)).in_pixel
+  is_used = place_by(nodes, outputs, List.filled(nodes.size, false)).in_pixel
   var optional = List<Size>()
   for id, node in nodes {
     if is_used[id] and node.rate is :vertex and not node.kind.is_vertex_only() { optional.push(id) }
@@ -67,7 +69,7 @@ test "no other choice of values to carry would be narrower" (seed: Int) {
   for choice in 0..(1 << tried.size) {
     var is_proposed = List.filled(nodes.size, false)
     for bit, id in tried { is_proposed[id] = ((choice >> bit) & 1) == 1 }
-    other = place_by(nodes, position, colors, is_proposed)
+    other = place_by(nodes, outputs, is_proposed)
     expect chosen.sizes(nodes).sum() <= other.sizes(nodes).sum()
   }
 }

@@ -67,33 +67,36 @@ pub fn Graph.split(
   }
 
   // The plan is made from the steps of this graph that lead to these outputs.
-  claim before place(nodes, position_at, outputs_at, _, _) {
-    last Excerpt.of(_, _) returned part
-      and part.is_from(@nodes)
-      and are_at(part.ids, part.outputs, [position.id] + pixel_outputs(colors, cut_out))
-      and nodes == part.nodes
-      and [position_at] + outputs_at == part.outputs
+  claim before place(nodes, outputs, _, _) {
+    last Excerpt.of(_, asked) returned excerpt
+      and are_ids_of(asked, position, colors, cut_out)
+      and excerpt.is_from(@nodes)
+      and excerpt.has_outputs(asked)
+      and nodes == excerpt.nodes
+      and outputs == excerpt.outputs
   }
 
   // Both texts and the table come from one correct plan for those steps, and from one layout.
   claim if succeeds {
-    last Excerpt.of(_, _) returned part
+    last Excerpt.of(_, _) returned excerpt
       and any glsl.vertex_program(nodes, plan, layout, inputs, at) returned text {
         text == result.vertex
-          and nodes == part.nodes
-          and at == part.outputs[0]
+          and nodes == excerpt.nodes
+          and at == excerpt.outputs.position
           and inputs == result.inputs
-          and plan.is_correct(nodes, at, part.outputs[1..])
-          and plan.is_lean(nodes, at, part.outputs[1..])
+          and plan.is_correct(nodes, excerpt.outputs)
+          and plan.is_lean(nodes, excerpt.outputs)
           and is_table_of(inputs, nodes, plan, @given)
-          and are_at(part.ids, plan.carried, result.carried.map(value => value.id))
-          and any glsl.pixel_program(same_nodes, same_plan, same_layout, ids, cut) returned other {
+          and are_at(excerpt.ids, plan.carried, result.carried.map(value => value.id))
+          and any glsl.pixel_program(
+            same_nodes, same_plan, same_layout, ids, cut_out_at,
+          ) returned other {
             other == result.pixel
               and same_nodes == nodes
               and same_plan == plan
               and same_layout == layout
-              and ids == part.outputs[1..1 + colors.size]
-              and cut == part.outputs.get(1 + colors.size)
+              and ids == excerpt.outputs.colors
+              and cut_out_at == excerpt.outputs.cut_out
           }
       }
   }
@@ -102,11 +105,8 @@ pub fn Graph.split(
   claim if succeeds { Excerpt.of.calls.size == 1 and place called }
 
   // Good outputs are refused only for the first limit that their plan is over.
-  claim if @has_output(position, :vec4)
-      and not @nodes[position.id].is_pixel_only
-      and colors.all(color => @has_output(color, :vec4))
-      and (if cut_out is some(condition) { @has_output(condition, :condition) } else { true }) {
-    any place(nodes, _, _, slot_limit, texture_limit) returned plan {
+  claim if @are_good_outputs(position, colors, cut_out) {
+    any place(nodes, _, slot_limit, texture_limit) returned plan {
       slots = plan.slots_taken(nodes)
       vertex_textures = textures_among(nodes, plan.in_vertex)
       pixel_textures = textures_among(nodes, plan.in_pixel)
@@ -142,24 +142,13 @@ pub fn Graph.split(
     glsl.vertex_program never called and glsl.pixel_program never called
   }
 
-  position_id = @vertex_id_of(position)
-  var output_ids = colors.map(color => @id_of(color))
-  var types = [position.type] + colors.map(color => color.type)
-  var are_types_right = types.all(type => type == :vec4)
-  if cut_out is some(condition) {
-    output_ids.push(@id_of(condition))
-    types.push(condition.type)
-    are_types_right = are_types_right and condition.type is :condition
-  }
-
-  if not are_types_right { fail :wrong_types("split", types) }
+  outputs = @check_outputs(position, colors, cut_out)
 
   // Nothing below may go through the whole graph, which can hold any number of other shaders.
-  excerpt = Excerpt.of(@nodes, [position_id] + output_ids)
+  excerpt = Excerpt.of(@nodes, outputs)
   used = excerpt.nodes
-  (position_at, outputs_at) = (excerpt.outputs[0], excerpt.outputs[1..])
 
-  placement = place(used, position_at, outputs_at, max_slots, max_textures)
+  placement = place(used, excerpt.outputs, max_slots, max_textures)
   layout = pack(placement.sizes(used), max_slots, placement.reserved_slots(used))
   inputs = list_inputs(used, placement, @given)
 
@@ -171,14 +160,46 @@ pub fn Graph.split(
   pixel_count = count_textures(used, placement.in_pixel)
   if pixel_count > max_textures { fail :too_many_textures(:pixel, pixel_count, max_textures) }
 
-  (colors_at, cut_out_at) = (outputs_at[..colors.size], outputs_at.get(colors.size))
   Programs {
-    vertex: glsl.vertex_program(used, placement, layout, inputs, position_at),
-    pixel: glsl.pixel_program(used, placement, layout, colors_at, cut_out_at),
+    vertex: glsl.vertex_program(used, placement, layout, inputs, excerpt.outputs.position),
+    pixel: glsl.pixel_program(
+      used, placement, layout, excerpt.outputs.colors, excerpt.outputs.cut_out,
+    ),
     inputs,
     carried: placement.carried.map(at => @value_at(excerpt.ids[at])),
     slot_count: layout.slot_count(),
   }
+}
+
+// Returns the nodes of the values that `split` was given, or refuses them.
+fn Graph.check_outputs(self, position: Value, colors: [Value], cut_out: Value?) -> Outputs {
+  claim succeeds == @are_good_outputs(position, colors, cut_out)
+  claim if succeeds {
+    are_ids_of(result, position, colors, cut_out) and result.are_in(@nodes)
+  }
+
+  outputs = Outputs {
+    position: @vertex_id_of(position),
+    colors: colors.map(color => @id_of(color)),
+    cut_out: cut_out.map(condition => @id_of(condition)),
+  }
+
+  if position.type is not :vec4
+      or colors.any(color => color.type is not :vec4)
+      or (cut_out is some(wrong) and wrong.type is not :condition) {
+    var types = [position.type] + colors.map(color => color.type)
+    if cut_out is some(condition) { types.push(condition.type) }
+    fail Problem.wrong_types("split", types)
+  }
+
+  outputs
+}
+
+spec fn Graph.are_good_outputs(self, position: Value, colors: [Value], cut_out: Value?) -> Bool {
+  @has_output(position, :vec4)
+    and not @nodes[position.id].is_pixel_only
+    and colors.all(color => @has_output(color, :vec4))
+    and if cut_out is some(condition) { @has_output(condition, :condition) }
 }
 
 // The value is of this graph, and has this type.
@@ -186,7 +207,8 @@ spec fn Graph.has_output(self, value: Value, type: Type) -> Bool {
   value.id < @nodes.size and @stamps[value.id] == value.stamp and value.type == type
 }
 
-spec fn pixel_outputs(colors: [Value], cut_out: Value?) -> [Size] {
-  color_ids = colors.map(color => color.id)
-  if cut_out is some(condition) { color_ids + [condition.id] } else { color_ids }
+spec fn are_ids_of(outputs: Outputs, position: Value, colors: [Value], cut_out: Value?) -> Bool {
+  outputs.position == position.id
+    and outputs.colors == colors.map(color => color.id)
+    and outputs.cut_out == cut_out?.id
 }
