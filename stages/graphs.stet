@@ -4,11 +4,10 @@ part shorthands, splitting
 import fnv
 import splitmix
 import ./excerpts { Excerpt, are_at }
+import ./given { GivenLocations }
 import ./glsl
-import ./inputs {
-  Input, are_apart, count_locations, is_table_of, list_inputs, locations_needed, locations_taken,
-}
-import ./locations { GivenLocations }
+import ./inputs { Input, are_apart, are_below, is_table_of, list_inputs }
+import ./locations { are_located, count_locations, locate_attributes, locations_needed }
 import ./nodes { Kind, Node, Rate, are_given_apart, can_follow, is_well_formed, was_given }
 import ./operations { Operation }
 import ./outputs { Outputs }
@@ -36,12 +35,7 @@ pub type Graph {
 
   // No location is given twice, and `given` has just the ones that were given.
   claim are_given_apart(@nodes)
-  claim every node in @nodes {
-    every location: Int {
-      if was_given(node, location) { @given.holders.has(location) }
-    }
-  }
-
+  claim @given.covers(@nodes)
   claim every location, name in @given.holders { is_holder(@nodes, name, location) }
 
   // A value never changes its meaning.

@@ -1,46 +1,49 @@
-// Keeps the locations that the caller gave, and finds others for the attributes that got none.
-import ./stretches { Stretches }
+// Decides where each attribute of a split is bound.
+//
+// A list of locations has an item for each node. That's an attribute's first location, and none for
+// any other node.
+import ./given { GivenLocations, Width }
+import ./nodes { Node, are_given_apart, is_well_formed, was_given }
+import ./types { Type }
 
-// How many locations one attribute takes.
-internal type Width = Int where 1 <= it <= 4
+// An attribute gets the location that it was given, or else the lowest that's free.
+internal fn locate_attributes(nodes: [Node], given: GivenLocations) -> List<Size?> {
+  proved require is_well_formed(nodes), are_given_apart(nodes), given.covers(nodes)
+  claim are_located(nodes, result, given) and share_no_location(nodes, result)
 
-// The locations that were given to a graph's attributes, whether or not those are used.
-internal type GivenLocations {
-  internal readonly holders: Map<Int, Text>,  // The attribute that each location was given to.
+  // If the caller gave no locations, they count up from 0 with no gaps.
+  spec gives_none = given.holders.is_empty()
+  claim if gives_none { have_no_gaps(nodes, result) }
 
-  // For each width, where a run can't start. A split can then pass any number of these at once.
-  blocked: [Stretches; 4],
+  var locations = List<Size?>(), taken = TakenLocations.around(given)
+  for node in nodes {
+    locations.push(match node.kind {
+      :attribute(_, some(first)) => some(first)
+      :attribute(_, none) => some(taken.take_lowest(node.type.columns))
+      else => none
+    })
+  }
+
+  locations
 }
-  claim every width in 1..=4 {
-    every first: Int {
-      if @blocked[width - 1].has(first) {
-        any location in first..first + width { @holders.has(location) }
-      }
-    }
+
+// How many locations a device has to have. They're numbered from 0, so a gap counts too.
+internal fn count_locations(nodes: [Node], locations: [Size?]) -> Int {
+  proved require locations.size == nodes.size
+  claim result == locations_needed(nodes, locations)
+
+  var count = 0
+  for id, location in locations {
+    if location is some(first) { count = max(count, first + nodes[id].type.columns) }
   }
 
-internal fn GivenLocations.new() -> GivenLocations {
-  claim result.holders.is_empty()
-
-  GivenLocations { holders: Map(), blocked: [Stretches.new(); 4] }
-}
-
-internal fn GivenLocations.give(edit self, location: Int, name: Str) {
-  claim @holders.get(location) == name
-  claim every other: Int {
-    other == location or @holders.get(other) == (old @holders).get(other)
-  }
-
-  @holders[location] = name
-  for width in 1..=4 {
-    for first in max(location + 1 - width, 0)..location + 1 { @blocked[width - 1].add(first) }
-  }
+  count
 }
 
 // The locations that are taken in one split. A caller's may be huge, so they're kept in sets.
-internal type Locations {
-  internal readonly given: read GivenLocations,
-  internal readonly placed: Set<Int> = Set(),
+type TakenLocations {
+  given: read GivenLocations,
+  placed: Set<Int> = Set(),
 
   // For each width, where the last search ended. Nothing is ever freed, so the next can start
   // there, and placing every attribute takes linear time.
@@ -50,14 +53,14 @@ internal type Locations {
     every first in 0..@search_from[width - 1] { not @is_free_run(first, width) }
   }
 
-internal fn Locations.around(given: GivenLocations) -> Locations {
+fn TakenLocations.around(given: GivenLocations) -> TakenLocations {
   claim identical(result.given, given) and result.placed.is_empty()
 
-  Locations { given }
+  TakenLocations { given }
 }
 
 // Takes the lowest free run of locations, and returns the first of them.
-internal fn Locations.take_lowest(edit self, width: Width) -> Size {
+fn TakenLocations.take_lowest(edit self, width: Width) -> Size {
   claim (old self).is_free_run(result, width)
   claim every lower in 0..result { not (old self).is_free_run(lower, width) }
   claim every location: Int {
@@ -72,11 +75,11 @@ internal fn Locations.take_lowest(edit self, width: Width) -> Size {
   first
 }
 
-internal fn Locations.has(self, location: Int) -> Bool {
+fn TakenLocations.has(self, location: Int) -> Bool {
   @given.holders.has(location) or @placed.has(location)
 }
 
-fn Locations.has_any(self, first: Size, width: Width) -> Bool {
+fn TakenLocations.has_any(self, first: Size, width: Width) -> Bool {
   for location in first..first + width {
     if @has(location) { return true }
   }
@@ -84,8 +87,106 @@ fn Locations.has_any(self, first: Size, width: Width) -> Bool {
   false
 }
 
-internal spec fn Locations.is_free_run(self, first: Int, width: Int) -> Bool {
+spec fn TakenLocations.is_free_run(self, first: Int, width: Int) -> Bool {
   every location in first..first + width {
     not (@given.holders.has(location) or @placed.has(location))
+  }
+}
+
+// Just the attributes have locations, and each is where it belongs.
+internal spec fn are_located(nodes: [Node], locations: [Size?], given: GivenLocations) -> Bool {
+  locations.size == nodes.size
+    and every id, location in locations { is_in_its_place(nodes, locations[..id], location, given) }
+}
+
+// This is about the node that follows the earlier ones. An attribute is at the location that it was
+// given, or else at the lowest run that's free.
+spec fn is_in_its_place(
+  nodes: [Node],
+  earlier: [Size?],
+  location: Size?,
+  given: GivenLocations,
+) -> Bool {
+  require earlier.size < nodes.size
+
+  node = nodes[earlier.size]
+  :attribute(_, asked) = node.kind else return location is none
+  if asked is not none { return location == asked }
+
+  width = width_of(node.type)
+  location is some(first)
+    and are_free(given, nodes, earlier, first, width)
+    and every lower in 0..first { not are_free(given, nodes, earlier, lower, width) }
+}
+
+spec fn are_free(
+  given: GivenLocations,
+  nodes: [Node],
+  earlier: [Size?],
+  first: Int,
+  width: Int,
+) -> Bool {
+  require earlier.size <= nodes.size
+
+  every location in first..first + width { not is_taken(given, nodes, earlier, location) }
+}
+
+// It was given to an attribute of the graph, or an earlier one has it.
+spec fn is_taken(given: GivenLocations, nodes: [Node], earlier: [Size?], location: Int) -> Bool {
+  require earlier.size <= nodes.size
+
+  given.holders.has(location) or any id, start in earlier {
+    start is some(first) and first <= location < first + width_of(nodes[id].type)
+  }
+}
+
+internal spec fn share_no_location(nodes: [Node], locations: [Size?]) -> Bool {
+  require locations.size <= nodes.size
+
+  every later in 0..locations.size {
+    every earlier in 0..later {
+      if locations[earlier] is some(first) and locations[later] is some(second) {
+        first + width_of(nodes[earlier].type) <= second
+          or second + width_of(nodes[later].type) <= first
+      }
+    }
+  }
+}
+
+// Each attribute starts where the earlier ones end.
+spec fn have_no_gaps(nodes: [Node], locations: [Size?]) -> Bool {
+  require locations.size <= nodes.size
+
+  every id, location in locations {
+    if location is some(first) { first == nodes[..id].sum(locations_taken) }
+  }
+}
+
+// One more than the highest location, or 0 if there are no attributes.
+internal spec fn locations_needed(nodes: [Node], locations: [Size?]) -> Int {
+  require locations.size <= nodes.size
+
+  if locations.is_empty() { return 0 }
+  id = locations.size - 1
+  earlier = locations_needed(nodes, locations[..id])
+  if locations[id] is some(first) {
+    max(earlier, first + width_of(nodes[id].type))
+  } else {
+    earlier
+  }
+}
+
+spec fn locations_taken(node: Node) -> Int {
+  if node.kind is :attribute(_, _) { width_of(node.type) } else { 0 }
+}
+
+// How many locations an attribute of this type takes.
+internal spec fn width_of(type: Type) -> Int {
+  match type {
+    :float | :vec2 | :vec3 | :vec4 => 1
+    :mat2 => 2
+    :mat3 => 3
+    :mat4 => 4
+    :texture_2d | :texture_3d | :texture_cube | :condition => 0
   }
 }

@@ -245,6 +245,11 @@ internal spec fn Placement.is_lean(self, nodes: [Node], outputs: Outputs) -> Boo
   vertex_is_lean and pixel_is_lean
 }
 
+// Each node is in one program or both.
+internal spec fn Placement.uses_all(self) -> Bool {
+  @in_vertex.size == @in_pixel.size and every id, is_used in @in_vertex { is_used or @in_pixel[id] }
+}
+
 // The slots that the carried values fill, one more if the pixel program has pixel_position, and
 // another if it has front_facing.
 internal spec fn Placement.slots_taken(self, nodes: [Node]) -> Int {

@@ -40,13 +40,8 @@ pub fn Graph.split(
     every value in result.carried { value.type is not :condition }
   }
 
-  claim if succeeds { are_apart(result.inputs) }
-
-  // No attribute is bound past the device's last location.
   claim if succeeds {
-    every input in result.inputs {
-      if input.kind is :attribute(first) { first + locations_taken(input) <= max_locations }
-    }
+    are_apart(result.inputs) and are_below(result.inputs, max_locations)
   }
 
   // No program is written that the device has no room for.
@@ -86,7 +81,10 @@ pub fn Graph.split(
           and inputs == result.inputs
           and plan.is_correct(nodes, excerpt.outputs)
           and plan.is_lean(nodes, excerpt.outputs)
-          and is_table_of(inputs, nodes, plan, @given)
+          and last locate_attributes(nodes, _) returned locations
+          and are_located(nodes, locations, @given)
+          and is_table_of(inputs, nodes, locations)
+          and plan.uses_all()
           and are_at(excerpt.ids, plan.carried, result.carried.map(value => value.id))
           and any glsl.pixel_program(
             same_nodes, same_plan, same_layout, ids, cut_out_at,
@@ -114,9 +112,9 @@ pub fn Graph.split(
         and if slots > max_slots {
           fails :too_many_slots(slots, max_slots)
         } else {
-          any list_inputs(_, _, _) returned inputs {
-            locations = locations_needed(inputs)
-            is_table_of(inputs, nodes, plan, @given)
+          any locate_attributes(_, _) returned located {
+            locations = locations_needed(nodes, located)
+            are_located(nodes, located, @given)
               and if locations > max_locations {
                 fails :too_many_locations(locations, max_locations)
               } else if colors.size > max_colors {
@@ -150,16 +148,17 @@ pub fn Graph.split(
 
   placement = place(used, excerpt.outputs, max_slots, max_textures)
   layout = pack(placement.sizes(used), max_slots, placement.reserved_slots(used))
-  inputs = list_inputs(used, placement, @given)
+  locations = locate_attributes(used, @given)
 
-  locations = count_locations(inputs)
-  if locations > max_locations { fail :too_many_locations(locations, max_locations) }
+  location_count = count_locations(used, locations)
+  if location_count > max_locations { fail :too_many_locations(location_count, max_locations) }
   if colors.size > max_colors { fail :too_many_colors(colors.size, max_colors) }
   vertex_count = count_textures(used, placement.in_vertex)
   if vertex_count > max_textures { fail :too_many_textures(:vertex, vertex_count, max_textures) }
   pixel_count = count_textures(used, placement.in_pixel)
   if pixel_count > max_textures { fail :too_many_textures(:pixel, pixel_count, max_textures) }
 
+  inputs = list_inputs(used, locations)
   Programs {
     vertex: glsl.vertex_program(used, placement, layout, inputs, excerpt.outputs.position),
     pixel: glsl.pixel_program(
