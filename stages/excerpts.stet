@@ -11,7 +11,8 @@ internal data Excerpt {
 
 internal fn Excerpt.of(graph: [Node], outputs: Outputs) -> Excerpt {
   proved require is_well_formed(graph), are_given_apart(graph), outputs.are_in(graph)
-  claim result.is_from(graph) and result.has_outputs(outputs)
+  claim result.is_from(graph)
+  claim result.has_outputs(outputs.position, outputs.colors, outputs.cut_out)
   claim is_well_formed(result.nodes) and are_given_apart(result.nodes)
   claim result.outputs.are_in(result.nodes)
 
@@ -109,10 +110,10 @@ internal spec fn Excerpt.is_from(self, graph: [Node]) -> Bool {
 }
 
 // Its outputs stand for these ones of the graph, each in the same role.
-internal spec fn Excerpt.has_outputs(self, outputs: Outputs) -> Bool {
-  @ids.get(@outputs.position) == outputs.position
-    and are_at(@ids, @outputs.colors, outputs.colors)
-    and match outputs.cut_out {
+internal spec fn Excerpt.has_outputs(self, position: Size, colors: [Size], cut_out: Size?) -> Bool {
+  @ids.get(@outputs.position) == position
+    and are_at(@ids, @outputs.colors, colors)
+    and match cut_out {
       some(id) => @outputs.cut_out is some(at) and @ids.get(at) == id
       none => @outputs.cut_out is none
     }

@@ -7,12 +7,12 @@ import ./excerpts { Excerpt, are_at }
 import ./given { GivenLocations }
 import ./glsl
 import ./inputs { Input, are_apart, are_below, is_table_of, list_inputs }
-import ./locations { are_located, count_locations, locate_attributes, locations_needed }
+import ./limits { Limits }
 import ./nodes { Kind, Node, Rate, are_given_apart, can_follow, is_well_formed, was_given }
 import ./operations { Operation }
 import ./outputs { Outputs }
 import ./packing { pack }
-import ./placement { count_textures, place, textures_among }
+import ./plans { Plan }
 import ./problems { Problem }
 import ./types { Type, matrix_of, vector_of }
 

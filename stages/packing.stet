@@ -3,7 +3,6 @@
 // Values are laid end to end, so one may begin in one slot and end in the next. No room is wasted,
 // and five vec3s take four slots. A lane is one component of one slot, and lanes are numbered
 // straight through the slots.
-import ./problems { Problem }
 
 internal const lanes_per_slot = 4
 
@@ -31,21 +30,12 @@ internal type Layout {
 
 internal fn Layout.slot_count(self) -> Size { @lanes.size.ceil_div(lanes_per_slot) }
 
-// `sizes` has the number of components in each value. The reserved slots count toward the limit,
-// but aren't part of the layout.
-internal fn pack(sizes: [Size], max_slots: Size, reserved: Size = 0) -> Layout fails Problem {
-  claim fails == (sizes.sum() > 4 * (max_slots - reserved))
-  claim if succeeds {
-    result.sizes == sizes and result.slot_count() + reserved <= max_slots
-  }
+// `sizes` has the number of components in each value.
+internal fn pack(sizes: [Size]) -> Layout {
+  claim result.sizes == sizes
 
   // Every lane is inside a slot, and one slot fewer wouldn't do.
-  claim if succeeds {
-    sizes.sum() == result.lanes.size <= 4 * result.slot_count() < sizes.sum() + 4
-  }
-
-  needed = slots_for(sizes) + reserved
-  if needed > max_slots { fail :too_many_slots(needed, max_slots) }
+  claim sizes.sum() == result.lanes.size <= 4 * result.slot_count() < sizes.sum() + 4
 
   var starts = List<Size>(), lanes = List<Component>()
   for value, size in sizes {

@@ -1,10 +1,9 @@
-// Decides which program works out each node, and which nodes are carried from one to the other.
+// Works out which program does each node, once the values to carry have been chosen.
 part placement_rules
 
-import ./carrying { narrowest_choice, preferred_choice }
-import ./nodes { Kind, Node, is_well_formed }
+import ./nodes { Node, is_well_formed }
 import ./outputs { Outputs }
-import ./packing { Layout, slots_for }
+import ./packing { Layout }
 
 // The lists of Bools have an item for each node. A node may be worked out in both programs: a
 // setting is never worth a slot, and a position may share a nonlinear step with a color.
@@ -14,98 +13,13 @@ internal data Placement {
   carried: List<Size>,
 }
 
-// All the linear arithmetic moves to the vertex program, unless that takes too many slots or
-// textures. Then as little as possible is carried. If neither fits, this returns the one to refuse.
-internal fn place(
-  nodes: [Node],
-  outputs: Outputs,
-  max_slots: Size,
-  max_textures: Size,
-) -> Placement {
-  proved require is_well_formed(nodes), outputs.are_in(nodes)
-  claim result.is_correct(nodes, outputs)
-  claim result.is_lean(nodes, outputs)
-
-  preferred = place_by(nodes, outputs, preferred_choice(nodes, outputs))
-  if preferred.fits(nodes, max_slots, max_textures) { return preferred }
-
-  narrowest = place_by(nodes, outputs, narrowest_choice(nodes, outputs))
-  if narrowest.fits(nodes, max_slots, max_textures) { return narrowest }
-
-  if preferred.count_slots(nodes) <= max_slots { preferred } else { narrowest }
-}
-
-// Raising a limit never turns a placement that fits into one that doesn't.
-pub proof fn more_room_never_hurts(
-  nodes: [Node],
-  outputs: Outputs,
-  slots: Size,
-  textures: Size,
-  more_slots: Size,
-  more_textures: Size,
-) {
-  require is_well_formed(nodes), outputs.are_in(nodes)
-  require slots <= more_slots, textures <= more_textures
-  claim if place(nodes, outputs, slots, textures) returns tight {
-    if place(nodes, outputs, more_slots, more_textures) returns roomy {
-      if tight.is_within(nodes, slots, textures) {
-        roomy.is_within(nodes, more_slots, more_textures)
-      }
-    }
-  }
-}
-
-// The limits on locations and colors are left out, since every placement needs the same of those.
-fn Placement.fits(self, nodes: [Node], max_slots: Size, max_textures: Size) -> Bool {
-  proved require @in_vertex.size == nodes.size, @in_pixel.size == nodes.size
-  claim result == @is_within(nodes, max_slots, max_textures)
-
-  @count_slots(nodes) <= max_slots
-    and count_textures(nodes, @in_vertex) <= max_textures
-    and count_textures(nodes, @in_pixel) <= max_textures
-}
-
-fn Placement.count_slots(self, nodes: [Node]) -> Int {
-  slots_for(@sizes(nodes)) + @reserved_slots(nodes)
-}
-
-// How many textures a program declares, given the nodes that it uses.
-internal fn count_textures(nodes: [Node], is_used: [Bool]) -> Int {
-  proved require is_used.size == nodes.size
-  claim result == textures_among(nodes, is_used)
-
-  var count = 0
-  for id, node in nodes {
-    if is_used[id] and node.type.is_texture() { count += 1 }
-  }
-
-  count
-}
-
 // The number of components in each carried value.
 internal fn Placement.sizes(self, nodes: [Node]) -> List<Size> {
   @carried.map(id => nodes[id].type.components())
 }
 
-// Some drivers count gl_FragCoord or gl_FrontFacing as a slot, so one is left free for each of
-// those that the pixel program reads.
-internal fn Placement.reserved_slots(self, nodes: [Node]) -> Size {
-  @slot_for(nodes, :pixel_position) + @slot_for(nodes, :front_facing)
-}
-
-fn Placement.slot_for(self, nodes: [Node], built_in: Kind) -> Size {
-  spec is_read = any id, node in nodes { @in_pixel.get(id) == true and node.kind == built_in }
-  claim result == if is_read { 1 } else { 0 }
-
-  for id, node in nodes {
-    if @in_pixel[id] and node.kind == built_in { return 1 }
-  }
-
-  0
-}
-
 // Any proposal gives a correct placement, so a mistake in choosing one can only cost slots.
-fn place_by(nodes: [Node], outputs: Outputs, is_proposed: [Bool]) -> Placement {
+internal fn place(nodes: [Node], outputs: Outputs, is_proposed: [Bool]) -> Placement {
   proved require is_well_formed(nodes), outputs.are_in(nodes)
   claim result.is_correct(nodes, outputs)
   claim result.is_lean(nodes, outputs)
@@ -179,36 +93,4 @@ internal fn needed_by(nodes: [Node], results: [Size], stops_at: [Bool]) -> List<
   }
 
   is_needed
-}
-
-// The slots that the carried values fill, one more if the pixel program has pixel_position, and
-// another if it has front_facing.
-internal spec fn Placement.slots_taken(self, nodes: [Node]) -> Int {
-  require every id in @carried { id < nodes.size }
-
-  has_pixel_position = any id, node in nodes {
-    @in_pixel.get(id) == true and node.kind is :pixel_position
-  }
-
-  has_front_facing = any id, node in nodes {
-    @in_pixel.get(id) == true and node.kind is :front_facing
-  }
-
-  @carried.sum(id => nodes[id].type.components()).ceil_div(4)
-    + (if has_pixel_position { 1 } else { 0 })
-    + (if has_front_facing { 1 } else { 0 })
-}
-
-spec fn Placement.is_within(self, nodes: [Node], max_slots: Size, max_textures: Size) -> Bool {
-  (every id in @carried { id < nodes.size })
-    and @slots_taken(nodes) <= max_slots
-    and textures_among(nodes, @in_vertex) <= max_textures
-    and textures_among(nodes, @in_pixel) <= max_textures
-}
-
-// How many of the marked nodes are textures.
-internal spec fn textures_among(nodes: [Node], is_used: [Bool]) -> Int {
-  range_list(0, nodes.size).count(id => {
-    is_used.get(id) == true and nodes[id].type is :texture_2d | :texture_3d | :texture_cube
-  })
 }

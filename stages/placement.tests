@@ -1,10 +1,11 @@
 import /test/support/scenes { random_scene }
+import ./carrying { narrowest_choice, preferred_choice }
 import ./graphs { Graph, Value }
 
 // Says where each of the values is worked out, when a pixel's color depends on `color`.
 fn stages_of(g: Graph, position: Value, color: Value, values: [Value]) -> List<Text> {
   outputs = Outputs { position: g.id_of(position), colors: [g.id_of(color)], cut_out: none }
-  placement = place(g.nodes, outputs, 15, 16)
+  placement = place(g.nodes, outputs, preferred_choice(g.nodes, outputs))
   values.map(value => {
     id = g.id_of(value)
     if placement.carried.has(id) { return "carried" }
@@ -56,10 +57,10 @@ test "no other choice of values to carry would be narrower" (seed: Int) {
   position = scene.graph.id_of(scene.position.value)
   colors = scene.colors.map(color => scene.graph.id_of(color.value))
   outputs = Outputs { position, colors, cut_out: none }
-  chosen = place(nodes, outputs, 0, 16)
+  chosen = place(nodes, outputs, narrowest_choice(nodes, outputs))
 
   // Starting with only what has to be carried, try every choice among the ten latest of the rest.
-  is_used = place_by(nodes, outputs, List.filled(nodes.size, false)).in_pixel
+  is_used = place(nodes, outputs, List.filled(nodes.size, false)).in_pixel
   var optional = List<Size>()
   for id, node in nodes {
     if is_used[id] and node.rate is :vertex and not node.kind.is_vertex_only() { optional.push(id) }
@@ -69,7 +70,7 @@ test "no other choice of values to carry would be narrower" (seed: Int) {
   for choice in 0..(1 << tried.size) {
     var is_proposed = List.filled(nodes.size, false)
     for bit, id in tried { is_proposed[id] = ((choice >> bit) & 1) == 1 }
-    other = place_by(nodes, outputs, is_proposed)
+    other = place(nodes, outputs, is_proposed)
     expect chosen.sizes(nodes).sum() <= other.sizes(nodes).sum()
   }
 }

@@ -1,6 +1,12 @@
 // What the claims ask of a placement. Only proofs use these.
 part of placement
 
+internal spec fn Placement.is_sized_for(self, nodes: [Node]) -> Bool {
+  @in_vertex.size == nodes.size
+    and @in_pixel.size == nodes.size
+    and every id in @carried { id < nodes.size }
+}
+
 internal spec fn Placement.is_correct(self, nodes: [Node], outputs: Outputs) -> Bool {
   require is_well_formed(nodes), outputs.are_in(nodes)
 

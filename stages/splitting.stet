@@ -44,125 +44,80 @@ pub fn Graph.split(
     are_apart(result.inputs) and are_below(result.inputs, max_locations)
   }
 
-  // No program is written that the device has no room for.
-  claim before glsl.vertex_program(nodes, plan, _, _, _) {
-    textures_among(nodes, plan.in_vertex) <= max_textures
-  }
-
-  claim before glsl.pixel_program(nodes, plan, _, ids, _) {
-    textures_among(nodes, plan.in_pixel) <= max_textures
-      and ids.size <= max_colors
-      and plan.slots_taken(nodes) <= max_slots
-  }
-
   // Each value is carried once, and the slots are just enough for them all.
   claim if succeeds {
     result.carried.all_distinct(value => value.id)
       and result.slot_count == result.carried.sum(value => value.type.components()).ceil_div(4)
   }
 
-  // The plan is made from the steps of this graph that lead to these outputs.
-  claim before place(nodes, outputs, _, _) {
-    last Excerpt.of(_, asked) returned excerpt
-      and are_ids_of(asked, position, colors, cut_out)
-      and excerpt.is_from(@nodes)
-      and excerpt.has_outputs(asked)
-      and nodes == excerpt.nodes
-      and outputs == excerpt.outputs
+  // One plan is made, from the steps of this graph that lead to these outputs, and for these
+  // limits.
+  spec allowed = Limits {
+    slots: max_slots,
+    locations: max_locations,
+    colors: max_colors,
+    textures: max_textures,
   }
 
-  // Both texts and the table come from one correct plan for those steps, and from one layout.
+  claim Plan.of.calls.size <= 1
+  claim before Plan.of(excerpt, _, limits) {
+    @is_source_of(excerpt, position, colors, cut_out) and limits == allowed
+  }
+
+  // No program is written that the device has no room for.
+  claim before glsl.vertex_program { last Plan.of returned plan and plan.room.is_within(allowed) }
+  claim before glsl.pixel_program { last Plan.of returned plan and plan.room.is_within(allowed) }
+
+  // Both texts and the table come from that plan, and from one layout.
   claim if succeeds {
-    last Excerpt.of(_, _) returned excerpt
-      and any glsl.vertex_program(nodes, plan, layout, inputs, at) returned text {
-        text == result.vertex
-          and nodes == excerpt.nodes
-          and at == excerpt.outputs.position
-          and inputs == result.inputs
-          and plan.is_correct(nodes, excerpt.outputs)
-          and plan.is_lean(nodes, excerpt.outputs)
-          and last locate_attributes(nodes, _) returned locations
-          and are_located(nodes, locations, @given)
-          and is_table_of(inputs, nodes, locations)
-          and plan.uses_all()
-          and are_at(excerpt.ids, plan.carried, result.carried.map(value => value.id))
-          and any glsl.pixel_program(
-            same_nodes, same_plan, same_layout, ids, cut_out_at,
-          ) returned other {
-            other == result.pixel
-              and same_nodes == nodes
-              and same_plan == plan
-              and same_layout == layout
-              and ids == excerpt.outputs.colors
-              and cut_out_at == excerpt.outputs.cut_out
-          }
-      }
+    last Plan.of returned plan
+      and plan.is_sound(@given)
+      and is_table_of(result.inputs, plan.excerpt.nodes, plan.locations)
+      and are_at(plan.excerpt.ids, plan.placement.carried, result.carried.map(value => value.id))
+      and last pack returned layout
+      and last glsl.vertex_program(
+        plan.excerpt.nodes, plan.placement, layout, result.inputs, plan.excerpt.outputs.position,
+      ) returned vertex
+      and last glsl.pixel_program(
+        plan.excerpt.nodes, plan.placement, layout, plan.excerpt.outputs.colors,
+        plan.excerpt.outputs.cut_out,
+      ) returned pixel
+      and (vertex, pixel) == (result.vertex, result.pixel)
   }
-
-  // So the two claims above are about the same excerpt.
-  claim if succeeds { Excerpt.of.calls.size == 1 and place called }
 
   // Good outputs are refused only for the first limit that their plan is over.
-  claim if @are_good_outputs(position, colors, cut_out) {
-    any place(nodes, _, slot_limit, texture_limit) returned plan {
-      slots = plan.slots_taken(nodes)
-      vertex_textures = textures_among(nodes, plan.in_vertex)
-      pixel_textures = textures_among(nodes, plan.in_pixel)
-      (slot_limit, texture_limit) == (max_slots, max_textures)
-        and if slots > max_slots {
-          fails :too_many_slots(slots, max_slots)
-        } else {
-          any locate_attributes(_, _) returned located {
-            locations = locations_needed(nodes, located)
-            are_located(nodes, located, @given)
-              and if locations > max_locations {
-                fails :too_many_locations(locations, max_locations)
-              } else if colors.size > max_colors {
-                fails :too_many_colors(colors.size, max_colors)
-              } else if vertex_textures > max_textures {
-                fails :too_many_textures(:vertex, vertex_textures, max_textures)
-              } else if pixel_textures > max_textures {
-                fails :too_many_textures(:pixel, pixel_textures, max_textures)
-              } else {
-                succeeds
-              }
-          }
-        }
-    }
+  claim if @are_good_outputs(position, colors, cut_out) and fails problem {
+    last Plan.of returned plan
+      and plan.is_sound(@given)
+      and plan.room.is_first_excess(allowed, problem)
   }
 
-  // A bad cut-out is refused before any limit is looked at.
-  claim if cut_out is some(condition) and not @has_output(condition, :condition) {
-    fails and place never called
-  }
+  // Bad ones are refused before any limit is looked at.
+  claim if not @are_good_outputs(position, colors, cut_out) { fails and Plan.of never called }
 
   claim if fails {
     glsl.vertex_program never called and glsl.pixel_program never called
   }
 
   outputs = @check_outputs(position, colors, cut_out)
+  limits = Limits {
+    slots: max_slots,
+    locations: max_locations,
+    colors: max_colors,
+    textures: max_textures,
+  }
 
   // Nothing below may go through the whole graph, which can hold any number of other shaders.
-  excerpt = Excerpt.of(@nodes, outputs)
-  used = excerpt.nodes
+  plan = Plan.of(Excerpt.of(@nodes, outputs), @given, limits)
+  if plan.room.first_excess(limits) is some(problem) { fail problem }
 
-  placement = place(used, excerpt.outputs, max_slots, max_textures)
-  layout = pack(placement.sizes(used), max_slots, placement.reserved_slots(used))
-  locations = locate_attributes(used, @given)
-
-  location_count = count_locations(used, locations)
-  if location_count > max_locations { fail :too_many_locations(location_count, max_locations) }
-  if colors.size > max_colors { fail :too_many_colors(colors.size, max_colors) }
-  vertex_count = count_textures(used, placement.in_vertex)
-  if vertex_count > max_textures { fail :too_many_textures(:vertex, vertex_count, max_textures) }
-  pixel_count = count_textures(used, placement.in_pixel)
-  if pixel_count > max_textures { fail :too_many_textures(:pixel, pixel_count, max_textures) }
-
-  inputs = list_inputs(used, locations)
+  Plan { excerpt, locations, placement, .. } = plan
+  layout = pack(placement.sizes(excerpt.nodes))
+  inputs = list_inputs(excerpt.nodes, locations)
   Programs {
-    vertex: glsl.vertex_program(used, placement, layout, inputs, excerpt.outputs.position),
+    vertex: glsl.vertex_program(excerpt.nodes, placement, layout, inputs, excerpt.outputs.position),
     pixel: glsl.pixel_program(
-      used, placement, layout, excerpt.outputs.colors, excerpt.outputs.cut_out,
+      excerpt.nodes, placement, layout, excerpt.outputs.colors, excerpt.outputs.cut_out,
     ),
     inputs,
     carried: placement.carried.map(at => @value_at(excerpt.ids[at])),
@@ -210,4 +165,16 @@ spec fn are_ids_of(outputs: Outputs, position: Value, colors: [Value], cut_out: 
   outputs.position == position.id
     and outputs.colors == colors.map(color => color.id)
     and outputs.cut_out == cut_out?.id
+}
+
+// The excerpt has this graph's steps, and its outputs are these values.
+spec fn Graph.is_source_of(
+  self,
+  excerpt: Excerpt,
+  position: Value,
+  colors: [Value],
+  cut_out: Value?,
+) -> Bool {
+  excerpt.is_from(@nodes)
+    and excerpt.has_outputs(position.id, colors.map(color => color.id), cut_out?.id)
 }
