@@ -1,5 +1,5 @@
 // Builds a graph of expressions, and refuses any that GLSL wouldn't compile.
-part shorthands, splitting
+part shorthands, splitting, writing
 
 import fnv
 import splitmix
@@ -11,7 +11,7 @@ import ./limits { Limits }
 import ./nodes { Kind, Node, Rate, are_given_apart, can_follow, is_well_formed, was_given }
 import ./operations { Operation }
 import ./outputs { Outputs }
-import ./packing { pack }
+import ./packing { Layout, pack }
 import ./plans { Plan }
 import ./problems { Problem }
 import ./types { Type, matrix_of, vector_of }

@@ -81,9 +81,9 @@ internal spec fn are_apart(inputs: [Input]) -> Bool {
   }
 }
 
-// No attribute is bound past a device's last location.
-internal spec fn are_below(inputs: [Input], max_locations: Size) -> Bool {
+// No attribute is bound past the last of this many locations.
+internal spec fn are_below(inputs: [Input], count: Int) -> Bool {
   every input in inputs {
-    if input.kind is :attribute(first) { first + width_of(input.type) <= max_locations }
+    if input.kind is :attribute(first) { first + width_of(input.type) <= count }
   }
 }

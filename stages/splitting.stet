@@ -1,4 +1,4 @@
-// Turns a graph into programs.
+// Turns a graph into programs: checks the outputs, makes a plan, and writes that if it fits.
 part of graphs
 
 // Every implementation of OpenGL ES 3 and WebGL 2 has at least this much room.
@@ -6,14 +6,6 @@ const default_max_slots = 15
 const default_max_locations = 16
 const default_max_colors = 4
 const default_max_textures = 16
-
-pub data Programs {
-  vertex: Text,
-  pixel: Text,
-  inputs: List<Input>,
-  carried: List<Value>,  // The values that pass between the programs, in the order they're packed.
-  slot_count: Size,  // The slots that the texts declare, so not pixel_position's or front_facing's.
-}
 
 // Writes the programs that put each vertex at `position`, in clip space, and give each pixel
 // `colors`, one for each render target. All of those are vec4s. Every attribute's locations have
@@ -30,28 +22,7 @@ pub fn Graph.split(
   max_textures: Size = default_max_textures,
   cut_out: Value? = none,
 ) -> Programs fails Problem {
-  claim if succeeds { result.slot_count <= max_slots }
-  claim if succeeds {
-    every value in result.carried { value.rate is :vertex }
-  }
-
-  // An edge between true and false is never blurred.
-  claim if succeeds {
-    every value in result.carried { value.type is not :condition }
-  }
-
-  claim if succeeds {
-    are_apart(result.inputs) and are_below(result.inputs, max_locations)
-  }
-
-  // Each value is carried once, and the slots are just enough for them all.
-  claim if succeeds {
-    result.carried.all_distinct(value => value.id)
-      and result.slot_count == result.carried.sum(value => value.type.components()).ceil_div(4)
-  }
-
-  // One plan is made, from the steps of this graph that lead to these outputs, and for these
-  // limits.
+  spec are_good = @are_good_outputs(position, colors, cut_out)
   spec allowed = Limits {
     slots: max_slots,
     locations: max_locations,
@@ -59,45 +30,34 @@ pub fn Graph.split(
     textures: max_textures,
   }
 
-  claim Plan.of.calls.size <= 1
-  claim before Plan.of(excerpt, _, limits) {
-    @is_source_of(excerpt, position, colors, cut_out) and limits == allowed
-  }
-
-  // No program is written that the device has no room for.
-  claim before glsl.vertex_program { last Plan.of returned plan and plan.room.is_within(allowed) }
-  claim before glsl.pixel_program { last Plan.of returned plan and plan.room.is_within(allowed) }
-
-  // Both texts and the table come from that plan, and from one layout.
+  claim if succeeds { result.carries_soundly() and result.slot_count <= max_slots }
   claim if succeeds {
-    last Plan.of returned plan
-      and plan.is_sound(@given)
-      and is_table_of(result.inputs, plan.excerpt.nodes, plan.locations)
-      and are_at(plan.excerpt.ids, plan.placement.carried, result.carried.map(value => value.id))
-      and last pack returned layout
-      and last glsl.vertex_program(
-        plan.excerpt.nodes, plan.placement, layout, result.inputs, plan.excerpt.outputs.position,
-      ) returned vertex
-      and last glsl.pixel_program(
-        plan.excerpt.nodes, plan.placement, layout, plan.excerpt.outputs.colors,
-        plan.excerpt.outputs.cut_out,
-      ) returned pixel
-      and (vertex, pixel) == (result.vertex, result.pixel)
+    are_apart(result.inputs) and are_below(result.inputs, max_locations)
   }
 
-  // Good outputs are refused only for the first limit that their plan is over.
-  claim if @are_good_outputs(position, colors, cut_out) and fails problem {
-    last Plan.of returned plan
+  // Bad outputs are refused before any limit is looked at. Good ones get one sound plan, which is
+  // made from this graph's steps and for these limits.
+  claim if are_good { Plan.of.calls.size == 1 } else { fails and Plan.of never called }
+  claim every Plan.of(_, _, limits) returned plan {
+    @is_source_of(plan.excerpt, position, colors, cut_out)
       and plan.is_sound(@given)
-      and plan.room.is_first_excess(allowed, problem)
+      and limits == allowed
   }
 
-  // Bad ones are refused before any limit is looked at.
-  claim if not @are_good_outputs(position, colors, cut_out) { fails and Plan.of never called }
+  // If that plan is over a limit, the problem is for the first, and no text is written.
+  claim if are_good and fails problem {
+    last Plan.of returned plan and plan.room.is_first_excess(allowed, problem)
+  }
 
   claim if fails {
     glsl.vertex_program never called and glsl.pixel_program never called
   }
+
+  // Otherwise it's written, and nothing else is.
+  claim before Graph.write(_, plan) { last Plan.of returned plan and plan.room.is_within(allowed) }
+  claim if succeeds { last Graph.write returned result }
+  claim never uses glsl.vertex_program except [Graph.write]
+  claim never uses glsl.pixel_program except [Graph.write]
 
   outputs = @check_outputs(position, colors, cut_out)
   limits = Limits {
@@ -110,19 +70,7 @@ pub fn Graph.split(
   // Nothing below may go through the whole graph, which can hold any number of other shaders.
   plan = Plan.of(Excerpt.of(@nodes, outputs), @given, limits)
   if plan.room.first_excess(limits) is some(problem) { fail problem }
-
-  Plan { excerpt, locations, placement, .. } = plan
-  layout = pack(placement.sizes(excerpt.nodes))
-  inputs = list_inputs(excerpt.nodes, locations)
-  Programs {
-    vertex: glsl.vertex_program(excerpt.nodes, placement, layout, inputs, excerpt.outputs.position),
-    pixel: glsl.pixel_program(
-      excerpt.nodes, placement, layout, excerpt.outputs.colors, excerpt.outputs.cut_out,
-    ),
-    inputs,
-    carried: placement.carried.map(at => @value_at(excerpt.ids[at])),
-    slot_count: layout.slot_count(),
-  }
+  @write(plan)
 }
 
 // Returns the nodes of the values that `split` was given, or refuses them.
