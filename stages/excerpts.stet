@@ -1,5 +1,6 @@
 // Takes the steps that some outputs use out of a graph, without looking at the others.
-import ./nodes { Node, are_given_apart, is_well_formed }
+import ./given { are_given_apart }
+import ./nodes { Node, is_well_formed }
 import ./outputs { Outputs }
 
 // The nodes keep their order, and are numbered afresh.

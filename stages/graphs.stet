@@ -1,19 +1,18 @@
 // Builds a graph of expressions, and refuses any that GLSL wouldn't compile.
 part shorthands, splitting, writing
 
-import fnv
-import splitmix
 import ./excerpts { Excerpt, are_at }
-import ./given { GivenLocations }
+import ./given { GivenLocations, are_given_apart, is_holder, was_given }
 import ./glsl
 import ./inputs { Input, are_apart, are_below, is_table_of, list_inputs }
 import ./limits { Limits }
-import ./nodes { Kind, Node, Rate, are_given_apart, can_follow, is_well_formed, was_given }
+import ./nodes { Kind, Rate, can_follow }
 import ./operations { Operation }
 import ./outputs { Outputs }
 import ./packing { Layout, pack }
 import ./plans { Plan }
 import ./problems { Problem }
+import ./stores { NodeStore }
 import ./types { Type, matrix_of, vector_of }
 
 // Stands for one expression of a graph. The stamp is a hash of the whole expression, by which
@@ -24,26 +23,22 @@ pub Value is Equal
 
 // An expression that's built twice is stored once. A call that fails adds nothing.
 pub type Graph {
-  internal readonly nodes: List<Node> = [],
-  stamps: List<u64> = [],
-  ids: Map<Node, Size> = Map(),
+  internal readonly store: NodeStore = NodeStore.new(),
   inputs: Map<Text, Size> = Map(),
   given: GivenLocations = GivenLocations.new(),
 }
-  claim is_well_formed(@nodes) and @stamps.size == @nodes.size
-  claim every node, id in @ids { @nodes.get(id) == node }
-
   // No location is given twice, and `given` has just the ones that were given.
-  claim are_given_apart(@nodes)
-  claim @given.covers(@nodes)
-  claim every location, name in @given.holders { is_holder(@nodes, name, location) }
+  claim are_given_apart(@store.nodes) and @given.covers(@store.nodes)
+  claim every location, name in @given.holders { is_holder(@store.nodes, name, location) }
 
   // A value never changes its meaning.
-  claim every pub method { (old @nodes).is_prefix_of(@nodes) }
+  claim every pub method { (old @store.nodes).is_prefix_of(@store.nodes) }
 
   // Only the caller can ask for a calculation to move.
   claim every pub method except [per_vertex] {
-    every id in (old @nodes.size)..@nodes.size { @nodes[id].kind is not :per_vertex }
+    every id in (old @store.nodes.size)..@store.nodes.size {
+      @store.nodes[id].kind is not :per_vertex
+    }
   }
 
 pub fn Graph.new() -> Graph { Graph {} }
@@ -58,7 +53,7 @@ pub fn Graph.attribute(edit self, name: Str, type: Type, location: Size? = none)
   // A new attribute with a good name and type is refused just if one of its locations was given.
   claim if type.is_numeric() and is_name(name) and not (old @inputs).has(name) {
     fails
-      == (location is some(first) and any node in old @nodes {
+      == (location is some(first) and any node in old @store.nodes {
         any taken in first..first + type.columns { was_given(node, taken) }
       })
   }
@@ -67,7 +62,7 @@ pub fn Graph.attribute(edit self, name: Str, type: Type, location: Size? = none)
   claim if fails :location_in_use(taken, holder) {
     location is some(first)
       and first <= taken < first + type.columns
-      and is_holder(@nodes, holder, taken)
+      and is_holder(@store.nodes, holder, taken)
   }
 
   if not type.is_numeric() { fail Problem.wrong_types("attribute", [type]) }
@@ -116,13 +111,13 @@ pub fn Graph.vector(edit self, numbers: [F32]) -> Value fails Problem {
 pub fn Graph.apply(edit self, operation: Operation, operands: [Value]) -> Value fails Problem {
   claim if fails { identical(self, old self) }
   claim if succeeds {
-    @nodes.get(result.id) is some(node)
+    @store.nodes.get(result.id) is some(node)
       and node.kind == :apply(operation)
       and node.operands == operands.map(operand => operand.id)
   }
 
   ids = operands.map(operand => @id_of(operand))
-  types = ids.map(id => @nodes[id].type)
+  types = ids.map(id => @store.nodes[id].type)
   type = operation.result_type(types) else fail Problem.wrong_types(operation.name, types)
   @intern(:apply(operation), type, ids)
 }
@@ -172,7 +167,9 @@ pub fn Graph.front_facing(edit self) -> Value { @intern(:front_facing, :conditio
 // Asks for a value to be worked out at each vertex and interpolated, even if it isn't linear. That
 // changes the picture, as per-vertex lighting does. A condition can't be interpolated.
 pub fn Graph.per_vertex(edit self, value: Value) -> Value fails Problem {
-  claim every id in (old @nodes.size)..@nodes.size { @nodes[id].operands == [value.id] }
+  claim every id in (old @store.nodes.size)..@store.nodes.size {
+    @store.nodes[id].operands == [value.id]
+  }
 
   id = @vertex_id_of(value)
   if not value.type.is_numeric() { fail Problem.wrong_types("per_vertex", [value.type]) }
@@ -187,86 +184,57 @@ pub fn Graph.per_pixel(edit self, value: Value) -> Value fails Problem {
 }
 
 spec fn Graph.is_input(self, value: Value, kind: Kind, type: Type) -> Bool {
-  @nodes.get(value.id) is some(node) and node.kind == kind and node.type == type
-}
-
-// An attribute with this name was given this location.
-spec fn is_holder(nodes: [Node], name: Str, location: Int) -> Bool {
-  any node in nodes {
-    was_given(node, location) and node.kind is :attribute(holder, _) and holder == name
-  }
+  @store.nodes.get(value.id) is some(node) and node.kind == kind and node.type == type
 }
 
 // Returns the position of a value's node, for a value that the vertex program has to work out.
 fn Graph.vertex_id_of(self, value: Value) -> Size {
   id = @id_of(value)
-  if @nodes[id].is_pixel_only { fail Problem.pixel_only }
+  if @store.nodes[id].is_pixel_only { fail Problem.pixel_only }
   id
 }
 
 // Returns the position of a value's node.
 internal fn Graph.id_of(self, value: Value) -> Size {
-  if @stamps.get(value.id) != value.stamp { fail Problem.foreign_value }
+  if @store.stamps.get(value.id) != value.stamp { fail Problem.foreign_value }
   value.id
 }
 
 fn Graph.declare(edit self, name: Str, take kind: Kind, type: Type) -> Value {
-  proved require can_follow(@nodes, kind, type, [])
+  proved require can_follow(@store.nodes, kind, type, [])
 
   if not is_name(name) { fail Problem.invalid_name(name) }
   if @inputs.get(name) is some(id) {
-    if @nodes[id].kind != kind or @nodes[id].type != type { fail Problem.name_in_use(name) }
+    if @store.nodes[id].kind != kind or @store.nodes[id].type != type {
+      fail Problem.name_in_use(name)
+    }
+
     return @value_at(id)
   }
 
-  if kind is :attribute(_, some(first)) {
-    for location in first..first + type.columns {
-      if @given.holders.get(location) is some(holder) {
-        fail Problem.location_in_use(location, holder)
-      }
-    }
-  }
-
-  value = @intern(kind, type, [])
-  @inputs[name] = value.id
-  value
+  if kind is :attribute(holder, some(first)) { @given.give(first, type.columns, holder) }
+  id = @store.intern(kind, type, [])
+  @inputs[name] = id
+  @value_at(id)
 }
 
-// Finds the node, or adds it.
+// Finds or adds a step that isn't an input.
 fn Graph.intern(edit self, take kind: Kind, type: Type, take operands: List<Size>) -> Value {
-  proved require can_follow(@nodes, kind, type, operands)
-  proved require if kind is :attribute(_, some(first)) {
-    every location in first..first + type.columns { not @given.holders.has(location) }
-  }
+  proved require can_follow(@store.nodes, kind, type, operands), kind is not :attribute(_, _)
 
-  // Whether it's found or added, it's the node that was asked for, and no other one changes.
-  claim (old @nodes).is_prefix_of(@nodes)
-  claim every id in (old @nodes.size)..@nodes.size { id == result.id }
-  claim @nodes.get(result.id) is some(found)
+  // It's the node that was asked for, and no other one changes.
+  claim (old @store.nodes).is_prefix_of(@store.nodes)
+  claim every id in (old @store.nodes.size)..@store.nodes.size { id == result.id }
+  claim @store.nodes.get(result.id) is some(found)
     and (found.kind, found.type, found.operands) == (old kind, type, old operands)
     and (result.type, result.rate) == (found.type, found.rate)
 
-  node = Node.after(@nodes, kind, type, operands)
-  if @ids.get(node) is some(id) { return @value_at(id) }
-
-  // Each operand is mixed after it's added. Otherwise the stamps of nested steps would just add up,
-  // and sin(cos(a)) would have the same one as cos(sin(a)).
-  var stamp = splitmix.mix(fnv.hash_64("{node.kind} {type}"))
-  for operand in node.operands { stamp = splitmix.mix(stamp +% @stamps[operand]) }
-
-  if node.kind is :attribute(name, some(first)) {
-    for location in first..first + type.columns { @given.give(location, name) }
-  }
-
-  id = @nodes.size
-  @ids[node] = id
-  @stamps.push(stamp)
-  @nodes.push(node)
+  id = @store.intern(kind, type, operands)
   @value_at(id)
 }
 
 fn Graph.value_at(self, id: Size) -> Value {
-  Value { id, stamp: @stamps[id], type: @nodes[id].type, rate: @nodes[id].rate }
+  Value { id, stamp: @store.stamps[id], type: @store.nodes[id].type, rate: @store.nodes[id].rate }
 }
 
 // GLSL ES allows 1024 characters in an identifier, and a name gets a prefix of two.

@@ -1,9 +1,9 @@
 test "an expression that's built twice is stored once" {
   var g = Graph.new()
   first = g.apply(:add, [g.attribute("uv", :vec2), g.vector([1.0, 2.0])])
-  size = g.nodes.size
+  size = g.store.nodes.size
   expect g.apply(:add, [g.attribute("uv", :vec2), g.vector([1.0, 2.0])]) == first
-  expect g.nodes.size == size and first.type == :vec2
+  expect g.store.nodes.size == size and first.type == :vec2
   expect g.number(0.0) != g.number(-0.0)
 }
 
@@ -32,7 +32,7 @@ test "a name can be declared again exactly when its kind and its type are the sa
         expect g.some_input("shade", second.0, second.1) fails :name_in_use("shade")
       }
 
-      expect g.nodes.size == 1
+      expect g.store.nodes.size == 1
       expect g.some_input("Shade", second.0, second.1) != value
     }
   }
@@ -53,7 +53,7 @@ test "a name can't break the source text" {
   var g = Graph.new()
   name = each("", "1a", "_a", "a__b", "a b", "a;", "é", "a\n", "a".repeat(1023))
   expect g.setting(name, :float) fails :invalid_name(_)
-  expect g.nodes.is_empty()
+  expect g.store.nodes.is_empty()
 }
 
 test "a name of the greatest length is accepted, and so is one that GLSL reserves" {
@@ -74,7 +74,7 @@ test "mistakes in types are refused" {
   expect g.vector([1.0, 2.0, 3.0, 4.0, 5.0]) fails :wrong_types(_, _)
   expect g.number(each(F32.infinity(), F32.nan())) fails :not_finite
   expect g.vector([1.0, F32.nan()]) fails :not_finite
-  expect g.nodes.size == 2
+  expect g.store.nodes.size == 2
 }
 
 test "a swizzle picks only components that exist" {

@@ -2,8 +2,8 @@
 //
 // A list of locations has an item for each node. That's an attribute's first location, and none for
 // any other node.
-import ./given { GivenLocations, Width }
-import ./nodes { Node, are_given_apart, is_well_formed, was_given }
+import ./given { GivenLocations, Width, are_given_apart }
+import ./nodes { Node, is_well_formed }
 import ./types { Type }
 
 // An attribute gets the location that it was given, or else the lowest that's free.

@@ -99,23 +99,6 @@ fn fastest(rates: [Rate]) -> Rate {
   if rates.has(:draw) { :draw } else { :constant }
 }
 
-// Whether the caller gave this location to the node, or to one of its columns.
-internal spec fn was_given(node: Node, location: Int) -> Bool {
-  node.kind is :attribute(_, some(first)) and first <= location < first + node.type.columns
-}
-
-// No location was given to two attributes.
-internal spec fn are_given_apart(nodes: [Node]) -> Bool {
-  every later in 0..nodes.size {
-    every earlier in 0..later {
-      if nodes[earlier].kind is :attribute(_, some(first))
-          and nodes[later].kind is :attribute(_, some(second)) {
-        first + nodes[earlier].type.columns <= second or second + nodes[later].type.columns <= first
-      }
-    }
-  }
-}
-
 // What's true of every node in a graph. The rest of the package is proved from this.
 internal spec fn is_well_formed(nodes: [Node]) -> Bool {
   every id, node in nodes {

@@ -5,7 +5,7 @@ import ./graphs { Graph, Value }
 // Says where each of the values is worked out, when a pixel's color depends on `color`.
 fn stages_of(g: Graph, position: Value, color: Value, values: [Value]) -> List<Text> {
   outputs = Outputs { position: g.id_of(position), colors: [g.id_of(color)], cut_out: none }
-  placement = place(g.nodes, outputs, preferred_choice(g.nodes, outputs))
+  placement = place(g.store.nodes, outputs, preferred_choice(g.store.nodes, outputs))
   values.map(value => {
     id = g.id_of(value)
     if placement.carried.has(id) { return "carried" }
@@ -53,7 +53,7 @@ test "a value that doesn't vary takes no slot" {
 
 test "no other choice of values to carry would be narrower" (seed: Int) {
   scene = random_scene(seed, 12)
-  nodes = scene.graph.nodes
+  nodes = scene.graph.store.nodes
   position = scene.graph.id_of(scene.position.value)
   colors = scene.colors.map(color => scene.graph.id_of(color.value))
   outputs = Outputs { position, colors, cut_out: none }

@@ -1,10 +1,10 @@
 // Decides everything about a split, before any text is written.
 import ./carrying { narrowest_choice, preferred_choice }
 import ./excerpts { Excerpt }
-import ./given { GivenLocations }
+import ./given { GivenLocations, are_given_apart }
 import ./limits { Limits, Room }
 import ./locations { are_located, locate_attributes, share_no_location }
-import ./nodes { are_given_apart, is_well_formed }
+import ./nodes { is_well_formed }
 import ./placement { Placement, place }
 
 internal data Plan { excerpt: Excerpt, locations: List<Size?>, placement: Placement, room: Room }

@@ -68,7 +68,7 @@ pub fn Graph.split(
   }
 
   // Nothing below may go through the whole graph, which can hold any number of other shaders.
-  plan = Plan.of(Excerpt.of(@nodes, outputs), @given, limits)
+  plan = Plan.of(Excerpt.of(@store.nodes, outputs), @given, limits)
   if plan.room.first_excess(limits) is some(problem) { fail problem }
   @write(plan)
 }
@@ -77,7 +77,7 @@ pub fn Graph.split(
 fn Graph.check_outputs(self, position: Value, colors: [Value], cut_out: Value?) -> Outputs {
   claim succeeds == @are_good_outputs(position, colors, cut_out)
   claim if succeeds {
-    are_ids_of(result, position, colors, cut_out) and result.are_in(@nodes)
+    are_ids_of(result, position, colors, cut_out) and result.are_in(@store.nodes)
   }
 
   outputs = Outputs {
@@ -99,14 +99,14 @@ fn Graph.check_outputs(self, position: Value, colors: [Value], cut_out: Value?) 
 
 spec fn Graph.are_good_outputs(self, position: Value, colors: [Value], cut_out: Value?) -> Bool {
   @has_output(position, :vec4)
-    and not @nodes[position.id].is_pixel_only
+    and not @store.nodes[position.id].is_pixel_only
     and colors.all(color => @has_output(color, :vec4))
     and if cut_out is some(condition) { @has_output(condition, :condition) }
 }
 
 // The value is of this graph, and has this type.
 spec fn Graph.has_output(self, value: Value, type: Type) -> Bool {
-  value.id < @nodes.size and @stamps[value.id] == value.stamp and value.type == type
+  value.id < @store.nodes.size and @store.stamps[value.id] == value.stamp and value.type == type
 }
 
 spec fn are_ids_of(outputs: Outputs, position: Value, colors: [Value], cut_out: Value?) -> Bool {
@@ -123,6 +123,6 @@ spec fn Graph.is_source_of(
   colors: [Value],
   cut_out: Value?,
 ) -> Bool {
-  excerpt.is_from(@nodes)
+  excerpt.is_from(@store.nodes)
     and excerpt.has_outputs(position.id, colors.map(color => color.id), cut_out?.id)
 }

@@ -10,7 +10,7 @@ pub data Programs {
 }
 
 fn Graph.write(self, plan: Plan) -> Programs {
-  proved require plan.is_sound(@given), plan.excerpt.is_from(@nodes)
+  proved require plan.is_sound(@given), plan.excerpt.is_from(@store.nodes)
   claim result.carries_soundly() and result.slot_count <= plan.room.slots
   claim are_apart(result.inputs) and are_below(result.inputs, plan.room.locations)
 
