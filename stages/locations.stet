@@ -67,6 +67,9 @@ fn TakenLocations.take_lowest(edit self, width: Width) -> Size {
     @has(location) == ((old self).has(location) or result <= location < result + width)
   }
 
+  // The search starts at 0 or where a run was free, so it meets each blocked stretch at its start,
+  // and passes it in one step. Any other step is past a location that this split placed. So however
+  // many locations were given, the time grows only with the attributes that are placed.
   var first = @search_from[width - 1]
   while @has_any(first, width) { first = Size(@given.blocked[width - 1].skip(first)) }
 
