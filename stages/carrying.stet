@@ -4,28 +4,22 @@ import ./nodes { Node, is_well_formed }
 import ./outputs { Outputs }
 import ./placement { needed_by }
 
-// Moves all the linear arithmetic to the vertex program.
-internal fn preferred_choice(nodes: [Node], outputs: Outputs) -> List<Bool> {
+// Marks the nodes that the pixel program has whatever is chosen. It has to work out those that
+// can't be carried, and may receive the others.
+internal fn unavoidable_at_pixel(nodes: [Node], outputs: Outputs) -> List<Bool> {
   proved require is_well_formed(nodes), outputs.are_in(nodes)
 
-  is_unavoidable = unavoidable_at_pixel(nodes, outputs)
+  needed_by(nodes, outputs.for_pixel(), stops_at: nodes.map(node => node.can_be_carried()))
+}
+
+// Moves all the linear arithmetic to the vertex program.
+internal fn preferred_choice(nodes: [Node], is_unavoidable: [Bool]) -> List<Bool> {
   fewest_components(nodes, is_unavoidable, id => is_free_at_pixel(nodes[id], is_unavoidable[id]))
 }
 
 // Leaves any linear arithmetic at the pixel if that saves room, so no choice needs fewer slots.
-internal fn narrowest_choice(nodes: [Node], outputs: Outputs) -> List<Bool> {
-  proved require is_well_formed(nodes), outputs.are_in(nodes)
-
-  is_unavoidable = unavoidable_at_pixel(nodes, outputs)
+internal fn narrowest_choice(nodes: [Node], is_unavoidable: [Bool]) -> List<Bool> {
   fewest_components(nodes, is_unavoidable, id => not nodes[id].kind.is_vertex_only())
-}
-
-// Marks the nodes that the pixel program has whatever is chosen. It has to work out those that
-// can't be carried, and may receive the others.
-fn unavoidable_at_pixel(nodes: [Node], outputs: Outputs) -> List<Bool> {
-  proved require is_well_formed(nodes), outputs.are_in(nodes)
-
-  needed_by(nodes, outputs.for_pixel(), stops_at: nodes.map(node => node.can_be_carried()))
 }
 
 // Whether a linear step adds no arithmetic to the pixel program. One that only picks components
@@ -52,6 +46,8 @@ fn fewest_components(
   vertex_side = pixel_side + 1
 
   var edges = List<(Int, Int)>(), widths = List<u32>()
+  edges.reserve(nodes.size)
+  widths.reserve(nodes.size)
   for id, node in nodes {
     if node.rate is not :vertex { continue }
     edges.push((entry(id), exit(id)))
@@ -59,11 +55,8 @@ fn fewest_components(
   }
 
   for id, node in nodes {
-    if is_unavoidable[id] and node.can_be_carried() { edges.push((pixel_side, entry(id))) }
-  }
-
-  for id, node in nodes {
     if node.rate is not :vertex { continue }
+    if is_unavoidable[id] and node.can_be_carried() { edges.push((pixel_side, entry(id))) }
     if may_stay(id) {
       for operand in node.operands { edges.push((exit(id), entry(operand))) }
     } else {

@@ -19,6 +19,7 @@ internal fn Excerpt.of(graph: [Node], outputs: Outputs) -> Excerpt {
 
   ids = list_used(graph, outputs.for_pixel() + [outputs.position])
   var nodes = List<Node>()
+  nodes.reserve(ids.size)
   for id in ids {
     node = graph[id]
     nodes.push(Node { ..node, operands: find_all(ids, node.operands) })

@@ -1,7 +1,7 @@
 // Counts the room that a split takes on a device, and compares it with the caller's limits.
 import ./excerpts { Excerpt }
 import ./locations { count_locations, locations_needed }
-import ./nodes { Kind, Node }
+import ./nodes { Node }
 import ./packing { slots_for }
 import ./placement { Placement }
 import ./problems { Problem }
@@ -56,20 +56,14 @@ fn count_slots(nodes: [Node], placement: Placement) -> Int {
   proved require placement.is_sized_for(nodes)
   claim result == slots_taken(nodes, placement)
 
-  slots_for(placement.sizes(nodes))
-    + slot_for(:pixel_position, nodes, placement.in_pixel)
-    + slot_for(:front_facing, nodes, placement.in_pixel)
-}
-
-fn slot_for(built_in: Kind, nodes: [Node], in_pixel: [Bool]) -> Size {
-  spec is_read = any id, node in nodes { in_pixel.get(id) == true and node.kind == built_in }
-  claim result == if is_read { 1 } else { 0 }
-
+  var pixel_position_slots = 0, front_facing_slots = 0
   for id, node in nodes {
-    if in_pixel[id] and node.kind == built_in { return 1 }
+    if not placement.in_pixel[id] { continue }
+    if node.kind is :pixel_position { pixel_position_slots = 1 }
+    if node.kind is :front_facing { front_facing_slots = 1 }
   }
 
-  0
+  slots_for(placement.sizes(nodes)) + pixel_position_slots + front_facing_slots
 }
 
 // How many textures a program declares, given the nodes that it uses.

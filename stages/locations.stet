@@ -16,6 +16,7 @@ internal fn locate_attributes(nodes: [Node], given: GivenLocations) -> List<Size
   claim if gives_none { have_no_gaps(nodes, result) }
 
   var locations = List<Size?>(), taken = TakenLocations.around(given)
+  locations.reserve(nodes.size)
   for node in nodes {
     locations.push(match node.kind {
       :attribute(_, some(first)) => some(first)

@@ -1,11 +1,12 @@
 import /test/support/scenes { random_scene }
-import ./carrying { narrowest_choice, preferred_choice }
+import ./carrying { narrowest_choice, preferred_choice, unavoidable_at_pixel }
 import ./graphs { Graph, Value }
 
 // Says where each of the values is worked out, when a pixel's color depends on `color`.
 fn stages_of(g: Graph, position: Value, color: Value, values: [Value]) -> List<Text> {
   outputs = Outputs { position: g.id_of(position), colors: [g.id_of(color)], cut_out: none }
-  placement = place(g.store.nodes, outputs, preferred_choice(g.store.nodes, outputs))
+  nodes = g.store.nodes
+  placement = place(nodes, outputs, preferred_choice(nodes, unavoidable_at_pixel(nodes, outputs)))
   values.map(value => {
     id = g.id_of(value)
     if placement.carried.has(id) { return "carried" }
@@ -57,7 +58,7 @@ test "no other choice of values to carry would be narrower" (seed: Int) {
   position = scene.graph.id_of(scene.position.value)
   colors = scene.colors.map(color => scene.graph.id_of(color.value))
   outputs = Outputs { position, colors, cut_out: none }
-  chosen = place(nodes, outputs, narrowest_choice(nodes, outputs))
+  chosen = place(nodes, outputs, narrowest_choice(nodes, unavoidable_at_pixel(nodes, outputs)))
 
   // Starting with only what has to be carried, try every choice among the ten latest of the rest.
   is_used = place(nodes, outputs, List.filled(nodes.size, false)).in_pixel

@@ -1,5 +1,5 @@
 // Decides everything about a split, before any text is written.
-import ./carrying { narrowest_choice, preferred_choice }
+import ./carrying { narrowest_choice, preferred_choice, unavoidable_at_pixel }
 import ./excerpts { Excerpt }
 import ./given { GivenLocations, are_given_apart }
 import ./limits { Limits, Room }
@@ -22,17 +22,18 @@ internal fn Plan.of(take excerpt: Excerpt, given: GivenLocations, limits: Limits
 data Candidate { placement: Placement, room: Room }
 
 fn choose_candidate(excerpt: Excerpt, locations: [Size?], limits: Limits) -> Candidate {
-  Excerpt { nodes, outputs, .. } = excerpt
-  preferred = Candidate.of(excerpt, locations, preferred_choice(nodes, outputs))
+  nodes = excerpt.nodes
+  is_unavoidable = unavoidable_at_pixel(nodes, excerpt.outputs)
+  preferred = Candidate.of(excerpt, locations, preferred_choice(nodes, is_unavoidable))
   match preferred.room.first_excess(limits) {
     // The narrowest is taken even if it doesn't fit, so a refusal names the fewest slots that would
     // do.
     some(:too_many_slots(_, _)) =>
-      Candidate.of(excerpt, locations, narrowest_choice(nodes, outputs))
+      Candidate.of(excerpt, locations, narrowest_choice(nodes, is_unavoidable))
 
     // Here it's taken only if it fits, so a refusal counts the textures with the linear work moved.
     some(:too_many_textures(_, _, _)) => {
-      narrowest = Candidate.of(excerpt, locations, narrowest_choice(nodes, outputs))
+      narrowest = Candidate.of(excerpt, locations, narrowest_choice(nodes, is_unavoidable))
       if narrowest.room.first_excess(limits) is none { narrowest } else { preferred }
     }
 
