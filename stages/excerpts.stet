@@ -12,10 +12,8 @@ internal data Excerpt {
 
 internal fn Excerpt.of(graph: [Node], outputs: Outputs) -> Excerpt {
   proved require is_well_formed(graph), are_given_apart(graph), outputs.are_in(graph)
-  claim result.is_from(graph)
+  claim result.is_from(graph) and result.is_sound()
   claim result.has_outputs(outputs.position, outputs.colors, outputs.cut_out)
-  claim is_well_formed(result.nodes) and are_given_apart(result.nodes)
-  claim result.outputs.are_in(result.nodes)
 
   ids = list_used(graph, outputs.for_pixel() + [outputs.position])
   var nodes = List<Node>()
@@ -29,6 +27,18 @@ internal fn Excerpt.of(graph: [Node], outputs: Outputs) -> Excerpt {
     position: find(ids, outputs.position),
     colors: find_all(ids, outputs.colors),
     cut_out: outputs.cut_out.map(id => find(ids, id)),
+  }
+
+  prove Excerpt { nodes, ids, outputs: renumbered }.is_from(graph)
+  prove is_well_formed(nodes)
+  prove every at, id in ids {
+    if outputs.has(id) { renumbered.has(at) }
+  }
+
+  prove every at, id in ids {
+    every user, user_id in ids {
+      if graph[user_id].operands.has(id) { nodes[user].operands.has(at) }
+    }
   }
 
   Excerpt { nodes, ids, outputs: renumbered }
@@ -58,6 +68,10 @@ fn list_used(graph: [Node], outputs: [Size]) -> List<Size> {
     id < graph.size and every operand in graph[id].operands { result.has(operand) }
   }
 
+  claim every id in result {
+    outputs.has(id) or any user in result { graph[user].operands.has(id) }
+  }
+
   var ids = List<Size>(), waiting = Heap.of(copy outputs, is_later)
   spec var met = outputs  // All that has ever waited.
   loop {
@@ -76,6 +90,13 @@ fn list_used(graph: [Node], outputs: [Size]) -> List<Size> {
       every operand in graph[listed].operands { met.has(operand) }
     }
 
+    invariant every other in met {
+      outputs.has(other) or any user in ids { graph[user].operands.has(other) }
+    }
+
+    invariant (every other in ids { met.has(other) })
+      and every other in waiting.items() { met.has(other) }
+
     id = waiting.pop(is_later) else break
     if ids.last() == id { continue }
 
@@ -83,6 +104,7 @@ fn list_used(graph: [Node], outputs: [Size]) -> List<Size> {
     for at, operand in graph[id].operands {
       invariant every other in met { ids.has(other) or waiting.items().has(other) }
       invariant every other in graph[id].operands[..at] { waiting.items().has(other) }
+      invariant every other in waiting.items() { met.has(other) or graph[id].operands.has(other) }
 
       waiting.push(operand, is_later)
     }
@@ -109,6 +131,15 @@ internal spec fn Excerpt.is_from(self, graph: [Node]) -> Bool {
       and (node.is_pixel_only, node.copies) == (original.is_pixel_only, original.copies)
       and are_at(@ids, node.operands, original.operands)
   }
+}
+
+// Its nodes keep the rules of a graph's, and each is an output or an operand of another.
+internal spec fn Excerpt.is_sound(self) -> Bool {
+  is_all_used = every at in 0..@nodes.size {
+    @outputs.has(at) or any user in 0..@nodes.size { @nodes[user].operands.has(at) }
+  }
+
+  is_well_formed(@nodes) and are_given_apart(@nodes) and @outputs.are_in(@nodes) and is_all_used
 }
 
 // Its outputs stand for these ones of the graph, each in the same role.

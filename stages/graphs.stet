@@ -212,7 +212,24 @@ fn Graph.declare(edit self, name: Str, take kind: Kind, type: Type) -> Value {
     return @value_at(id)
   }
 
+  // If two runs overlap, they share the first location of one of them.
+  spec before = @given
+  prove every node in @store.nodes {
+    if node.kind is :attribute(_, some(start)) {
+      was_given(node, start) and before.holders.has(start)
+    }
+  }
+
   if kind is :attribute(holder, some(first)) { @given.give(first, type.columns, holder) }
+  prove if kind is :attribute(_, some(first)) {
+    every node in @store.nodes {
+      not was_given(node, first)
+        and if node.kind is :attribute(_, some(start)) {
+          start + node.type.columns <= first or first + type.columns <= start
+        }
+    }
+  }
+
   id = @store.intern(kind, type, [])
   @inputs[name] = id
   @value_at(id)

@@ -22,6 +22,11 @@ internal fn list_inputs(nodes: [Node], locations: [Size?]) -> List<Input> {
 
   var inputs = List<Input>()
   for id, node in nodes {
+    invariant inputs.size == input_ids(nodes, id).size
+    invariant every row, at in input_ids(nodes, id) {
+      describes(inputs[row], nodes[at], locations[at])
+    }
+
     type = node.type
     if node.kind is :attribute(name, _) {
       kind = InputKind.attribute(locations[id] else panic("every attribute has a location"))
@@ -48,6 +53,9 @@ internal spec fn is_table_of(inputs: [Input], nodes: [Node], locations: [Size?])
 spec fn input_ids(nodes: [Node], count: Int) -> [Int] {
   require 0 <= count <= nodes.size
   claim every id in result { 0 <= id < count }
+  claim every later in 0..result.size {
+    every earlier in 0..later { result[earlier] < result[later] }
+  }
 
   if count == 0 { return [] }
   id = count - 1

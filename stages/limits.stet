@@ -1,7 +1,7 @@
 // Counts the room that a split takes on a device, and compares it with the caller's limits.
 import ./excerpts { Excerpt }
 import ./locations { count_locations, locations_needed }
-import ./nodes { Node }
+import ./nodes { Kind, Node }
 import ./packing { slots_for }
 import ./placement { Placement }
 import ./problems { Problem }
@@ -58,6 +58,9 @@ fn count_slots(nodes: [Node], placement: Placement) -> Int {
 
   var pixel_position_slots = 0, front_facing_slots = 0
   for id, node in nodes {
+    invariant pixel_position_slots == slot_for(:pixel_position, nodes[..id], placement.in_pixel)
+    invariant front_facing_slots == slot_for(:front_facing, nodes[..id], placement.in_pixel)
+
     if not placement.in_pixel[id] { continue }
     if node.kind is :pixel_position { pixel_position_slots = 1 }
     if node.kind is :front_facing { front_facing_slots = 1 }
@@ -127,17 +130,14 @@ internal spec fn Room.is_taken_by(
 spec fn slots_taken(nodes: [Node], placement: Placement) -> Int {
   require placement.is_sized_for(nodes)
 
-  has_pixel_position = any id, node in nodes {
-    placement.in_pixel.get(id) == true and node.kind is :pixel_position
-  }
-
-  has_front_facing = any id, node in nodes {
-    placement.in_pixel.get(id) == true and node.kind is :front_facing
-  }
-
   placement.carried.sum(id => nodes[id].type.components()).ceil_div(4)
-    + (if has_pixel_position { 1 } else { 0 })
-    + (if has_front_facing { 1 } else { 0 })
+    + slot_for(:pixel_position, nodes, placement.in_pixel)
+    + slot_for(:front_facing, nodes, placement.in_pixel)
+}
+
+spec fn slot_for(built_in: Kind, nodes: [Node], in_pixel: [Bool]) -> Int {
+  is_read = any id, node in nodes { in_pixel.get(id) == true and node.kind == built_in }
+  if is_read { 1 } else { 0 }
 }
 
 // How many of the marked nodes are textures.

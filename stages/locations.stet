@@ -2,7 +2,7 @@
 //
 // A list of locations has an item for each node. That's an attribute's first location, and none for
 // any other node.
-import ./given { GivenLocations, Width, are_given_apart }
+import ./given { GivenLocations, Width, are_given_apart, was_given }
 import ./nodes { Node, is_well_formed }
 import ./types { Type }
 
@@ -17,12 +17,62 @@ internal fn locate_attributes(nodes: [Node], given: GivenLocations) -> List<Size
 
   var locations = List<Size?>(), taken = TakenLocations.around(given)
   locations.reserve(nodes.size)
-  for node in nodes {
-    locations.push(match node.kind {
-      :attribute(_, some(first)) => some(first)
-      :attribute(_, none) => some(taken.take_lowest(node.type.columns))
-      else => none
-    })
+  for id, node in nodes {
+    invariant locations.size == id
+    invariant every at, location in locations {
+      is_in_its_place(nodes, locations[..at], location, given)
+    }
+
+    invariant every location: Int {
+      taken.has(location) == is_taken(given, nodes, locations, location)
+    }
+
+    invariant share_no_location(nodes, locations)
+
+    // No attribute is where a later one was asked to be.
+    invariant every at, location in locations {
+      every later in id..nodes.size {
+        if location is some(first) and nodes[later].kind is :attribute(_, some(asked)) {
+          first + width_of(nodes[at].type) <= asked or asked + nodes[later].type.columns <= first
+        }
+      }
+    }
+
+    invariant if gives_none {
+      have_no_gaps(nodes, locations) and every location: Int {
+        taken.has(location) == (0 <= location < nodes[..id].sum(locations_taken))
+      }
+    }
+
+    :attribute(_, asked) = node.kind else {
+      locations.push(none)
+      continue
+    }
+
+    spec before = taken
+    location = asked else taken.take_lowest(node.type.columns)
+
+    // If two runs overlap, they share the first location of one of them.
+    prove every at, start in locations {
+      if start is some(first) {
+        width_of(nodes[at].type) >= 1
+          and is_taken(given, nodes, locations, first)
+          and before.has(first)
+      }
+    }
+
+    prove if asked is none { not is_taken(given, nodes, locations, location) }
+    prove every other in nodes {
+      if other.kind is :attribute(_, some(first)) { was_given(other, first) and before.has(first) }
+    }
+
+    // With no gaps, the lowest free run is the one that follows the others.
+    prove if gives_none {
+      before.is_free_run(nodes[..id].sum(locations_taken), node.type.columns)
+    }
+
+    prove if gives_none { location == nodes[..id].sum(locations_taken) }
+    locations.push(location)
   }
 
   locations
@@ -169,6 +219,9 @@ spec fn have_no_gaps(nodes: [Node], locations: [Size?]) -> Bool {
 // One more than the highest location, or 0 if there are no attributes.
 internal spec fn locations_needed(nodes: [Node], locations: [Size?]) -> Int {
   require locations.size <= nodes.size
+  claim every id, location in locations {
+    if location is some(first) { first + width_of(nodes[id].type) <= result }
+  }
 
   if locations.is_empty() { return 0 }
   id = locations.size - 1

@@ -1,27 +1,29 @@
 // Decides everything about a split, before any text is written.
 import ./carrying { narrowest_choice, preferred_choice, unavoidable_at_pixel }
 import ./excerpts { Excerpt }
-import ./given { GivenLocations, are_given_apart }
+import ./given { GivenLocations }
 import ./limits { Limits, Room }
 import ./locations { are_located, locate_attributes, share_no_location }
-import ./nodes { is_well_formed }
 import ./placement { Placement, place }
 
 internal data Plan { excerpt: Excerpt, locations: List<Size?>, placement: Placement, room: Room }
 
 // If no plan fits, this returns the one whose problem is to be reported.
 internal fn Plan.of(take excerpt: Excerpt, given: GivenLocations, limits: Limits) -> Plan {
-  proved require can_be_planned(excerpt, given)
+  proved require excerpt.is_sound(), given.covers(excerpt.nodes)
   claim result.excerpt == old excerpt and result.is_sound(given)
 
   locations = locate_attributes(excerpt.nodes, given)
   Candidate { placement, room } = take choose_candidate(excerpt, locations, limits)
+  proof no_node_is_left_out(excerpt, placement, 0)
   Plan { excerpt, locations, placement, room }
 }
 
 data Candidate { placement: Placement, room: Room }
 
 fn choose_candidate(excerpt: Excerpt, locations: [Size?], limits: Limits) -> Candidate {
+  proved require excerpt.is_sound(), locations.size == excerpt.nodes.size
+
   nodes = excerpt.nodes
   is_unavoidable = unavoidable_at_pixel(nodes, excerpt.outputs)
   preferred = Candidate.of(excerpt, locations, preferred_choice(nodes, is_unavoidable))
@@ -43,6 +45,8 @@ fn choose_candidate(excerpt: Excerpt, locations: [Size?], limits: Limits) -> Can
 }
 
 fn Candidate.of(excerpt: Excerpt, locations: [Size?], choice: [Bool]) -> Candidate {
+  proved require excerpt.is_sound(), locations.size == excerpt.nodes.size
+
   placement = place(excerpt.nodes, excerpt.outputs, choice)
   room = Room.of(excerpt, locations, placement)
   Candidate { placement, room }
@@ -55,26 +59,30 @@ pub proof fn more_room_never_hurts(
   tight: Limits,
   roomy: Limits,
 ) {
-  require can_be_planned(excerpt, given)
+  require excerpt.is_sound(), given.covers(excerpt.nodes)
   require tight.slots <= roomy.slots, tight.locations <= roomy.locations
   require tight.colors <= roomy.colors, tight.textures <= roomy.textures
-  claim if Plan.of(excerpt, given, tight).room.is_within(tight) {
-    Plan.of(excerpt, given, roomy).room.is_within(roomy)
+  claim if Plan.of(excerpt, given, tight) returns first {
+    if Plan.of(excerpt, given, roomy) returns second {
+      if first.room.is_within(tight) { second.room.is_within(roomy) }
+    }
   }
 }
 
-spec fn can_be_planned(excerpt: Excerpt, given: GivenLocations) -> Bool {
-  is_well_formed(excerpt.nodes)
-    and excerpt.outputs.are_in(excerpt.nodes)
-    and are_given_apart(excerpt.nodes)
-    and given.covers(excerpt.nodes)
+// A node is in a program if all the later ones are, since it's an output or one of their operands.
+proof fn no_node_is_left_out(excerpt: Excerpt, placement: Placement, first: Size) {
+  require excerpt.is_sound(), placement.is_correct(excerpt.nodes, excerpt.outputs)
+  claim every id in first..excerpt.nodes.size { placement.in_vertex[id] or placement.in_pixel[id] }
+  decreases excerpt.nodes.size - first
+
+  if first < excerpt.nodes.size { no_node_is_left_out(excerpt, placement, first + 1) }
 }
 
 // Each program has all that it needs and nothing else, and between them they use every node. Each
 // attribute is where it belongs, and the room is counted right.
 internal spec fn Plan.is_sound(self, given: GivenLocations) -> Bool {
   Excerpt { nodes, outputs, .. } = @excerpt
-  can_be_planned(@excerpt, given)
+  @excerpt.is_sound()
     and @placement.is_correct(nodes, outputs)
     and @placement.is_lean(nodes, outputs)
     and @placement.uses_all()
