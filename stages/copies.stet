@@ -6,12 +6,17 @@ import ./nodes { Kind, Node }
 import ./types { Type }
 
 // Has a bit for each component of a value, with a matrix's in column order.
-internal type Components = u16
+internal type ComponentMask = u16
 
-internal fn all_components(type: Type) -> Components { u16((1 << type.components()) - 1) }
+internal fn full_mask(type: Type) -> ComponentMask { u16((1 << type.components()) - 1) }
 
-// Which components of a step's result may be copies, given the ones of its operands that may be.
-internal fn copies_after(earlier: [Node], kind: Kind, type: Type, operands: [Size]) -> Components {
+// Which components of a step's result may be copies, going by those of its operands.
+internal fn copies_after(
+  earlier: [Node],
+  kind: Kind,
+  type: Type,
+  operands: [Size],
+) -> ComponentMask {
   match (kind, operands) {
     (:apply(:choose), [_, first, second]) => earlier[first].copies | earlier[second].copies
     (:apply(:join | :matrix), _) => {
@@ -22,7 +27,7 @@ internal fn copies_after(earlier: [Node], kind: Kind, type: Type, operands: [Siz
 
       copies
     }
-    (:swizzle(components), [id]) => picked(earlier[id], type, (_, row) => (0, components[row]))
+    (:swizzle(indexes), [id]) => picked(earlier[id], type, (_, row) => (0, indexes[row]))
     (:column(index), [id]) => picked(earlier[id], type, (_, row) => (index, row))
     (:upper_left, [id]) => picked(earlier[id], type, (column, row) => (column, row))
     (:apply(:transpose), [id]) => picked(earlier[id], type, (column, row) => (row, column))
@@ -31,7 +36,7 @@ internal fn copies_after(earlier: [Node], kind: Kind, type: Type, operands: [Siz
 }
 
 // `origin` takes a column and a row of the result, and says which ones of the source it comes from.
-fn picked(source: Node, type: Type, origin: fn(Int, Int) -> (Int, Int)) -> Components {
+fn picked(source: Node, type: Type, origin: fn(Int, Int) -> (Int, Int)) -> ComponentMask {
   var copies = u16(0)
   for at in 0..type.components() {
     (column, row) = origin(at / type.rows, at % type.rows)

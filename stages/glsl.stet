@@ -103,7 +103,7 @@ fn calculate(edit text: Text, nodes: [Node], id: Size) {
     :number(_) | :truth(_) | :attribute(_, _) | :setting(_) => return
     :pixel_position | :front_facing => return
     :per_vertex | :per_pixel => names[0]
-    :swizzle(components) => "{names[0]}.{components.map(at => "xyzw"[at..=at]).join("")}"
+    :swizzle(indexes) => "{names[0]}.{indexes.map(at => "xyzw"[at..=at]).join("")}"
     :column(index) => "{names[0]}[{index}]"
     :upper_left => call(node.type.glsl, names)
     :apply(operation) if operation.is_by_component() => {
@@ -178,16 +178,12 @@ data Part { source: Text, size: Size, index: Size }
 // What the vertex program writes to a slot.
 fn slot_contents(nodes: [Node], carried: [Size], layout: Layout, slot: Size) -> Text {
   gather(:vec4, List.filled_by(lanes_per_slot, offset => {
-    component = layout.lanes.get(slot * lanes_per_slot + offset)
+    held = layout.lanes.get(slot * lanes_per_slot + offset)
       else return Part { source: "0.0", size: 1, index: 0 }  // The last slot may not be full.
-    id = carried[component.value]
+    id = carried[held.value]
     type = nodes[id].type
-    column = if type.is_matrix() { "[{component.index / type.rows}]" } else { "" }
-    Part {
-      source: name_of(nodes, id) + column,
-      size: type.rows,
-      index: component.index % type.rows,
-    }
+    column = if type.is_matrix() { "[{held.index / type.rows}]" } else { "" }
+    Part { source: name_of(nodes, id) + column, size: type.rows, index: held.index % type.rows }
   }))
 }
 

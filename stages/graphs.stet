@@ -129,13 +129,13 @@ pub fn Graph.swizzle(edit self, vector: Value, letters: Str) -> Value fails Prob
   if not vector.type.is_vector() { fail Problem.wrong_types("swizzle", [vector.type]) }
 
   set = (if letters.bytes.all(letter => "rgba".has(letter)) { "rgba" } else { "xyzw" }).bytes
-  components = letters.bytes.filter_map(letter => set[..vector.type.rows].find(letter))
-  picked = if components.size == letters.size { vector_of(letters.size) } else { none }
+  indexes = letters.bytes.filter_map(letter => set[..vector.type.rows].find(letter))
+  picked = if indexes.size == letters.size { vector_of(letters.size) } else { none }
   type = picked else fail Problem.no_such_part(vector.type, "\"{letters}\"")
 
   // GLSL ES can't swizzle a float.
   if vector.type is :float { return @apply(:join, List.filled(letters.size, vector)) }
-  @intern(:swizzle(components), type, [id])
+  @intern(:swizzle(indexes), type, [id])
 }
 
 // Columns are numbered from 0.
@@ -235,7 +235,7 @@ fn Graph.declare(edit self, name: Str, take kind: Kind, type: Type) -> Value {
   @value_at(id)
 }
 
-// Finds or adds a step that isn't an input.
+// Finds or adds a step that isn't an attribute, which only `declare` may add.
 fn Graph.intern(edit self, take kind: Kind, type: Type, take operands: List<Size>) -> Value {
   proved require can_follow(@store.nodes, kind, type, operands), kind is not :attribute(_, _)
 

@@ -69,7 +69,7 @@ fn count_slots(nodes: [Node], placement: Placement) -> Int {
   slots_for(placement.sizes(nodes)) + pixel_position_slots + front_facing_slots
 }
 
-// How many textures a program declares, given the nodes that it uses.
+// How many textures a program declares, if it uses the marked nodes.
 fn count_textures(nodes: [Node], is_used: [Bool]) -> Int {
   proved require is_used.size == nodes.size
   claim result == textures_among(nodes, is_used)

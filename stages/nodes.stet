@@ -1,5 +1,5 @@
 // How a graph is stored: a list of nodes, each of which refers to earlier ones by their positions.
-import ./copies { Components, all_components, copies_after }
+import ./copies { ComponentMask, full_mask, copies_after }
 import ./operations { Operation }
 import ./types { Type }
 
@@ -7,9 +7,9 @@ internal type Kind =
   | number(bits: u32)  // A float can't be a Map's key, and 0.0 has to stay apart from -0.0.
   | truth(Bool)
   | attribute(name: Text, location: Size?)  // The location is the one that the caller gave.
-  | setting(name: Text)                     // So is a texture or a switch.
+  | setting(name: Text)                     // A texture or a switch is one too.
   | apply(Operation)
-  | swizzle(components: List<Int>)  // Not letters, since "rgb" is the same step as "xyz".
+  | swizzle(indexes: List<Int>)  // Not letters, since "rgb" is the same step as "xyz".
   | column(index: Int)
   | upper_left
   | pixel_position
@@ -34,7 +34,7 @@ internal data Node {
   operands: List<Size>,
   rate: Rate,
   is_pixel_only: Bool,
-  copies: Components,  // Those that may be numbers that don't vary, or copies of them.
+  copies: ComponentMask,  // Those that may be numbers that don't vary, or copies of them.
 }
 
 // Interpolating it gives the right answer, and rounds no number that has to stay exact.
@@ -53,11 +53,7 @@ internal fn Node.after(
 
   rate = infer_rate(kind, operands.map(id => earlier[id].rate))
   is_pixel_only = kind.is_pixel_only() or operands.any(id => earlier[id].is_pixel_only)
-  copies = if rate.varies() {
-    copies_after(earlier, kind, type, operands)
-  } else {
-    all_components(type)
-  }
+  copies = if rate.varies() { copies_after(earlier, kind, type, operands) } else { full_mask(type) }
 
   Node { kind, type, operands, rate, is_pixel_only, copies }
 }

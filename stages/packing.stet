@@ -6,21 +6,23 @@
 
 internal const lanes_per_slot = 4
 
-// One component of one of the packed values.
-internal data Component { value: Size, index: Size }
+// What a lane holds, which is one component of one of the packed values.
+internal data LaneSource { value: Size, index: Size }
 
 // The vertex program is written from `lanes`, and the pixel program from `starts`.
 internal type Layout {
   internal readonly sizes: List<Size>,
   internal readonly starts: List<Size>,
-  internal readonly lanes: List<Component>,
+  internal readonly lanes: List<LaneSource>,
 }
   claim @starts.size == @sizes.size
   claim every value, size in @sizes { @starts[value] + size <= @lanes.size }
 
   // Where the pixel program looks for a component is where the vertex program puts it.
   claim every value, size in @sizes {
-    every index in 0..size { @lanes[@starts[value] + index] == Component { value, index } }
+    every index in 0..size {
+      @lanes[@starts[value] + index] == LaneSource { value, index }
+    }
   }
 
   // No two values overlap.
@@ -37,10 +39,10 @@ internal fn pack(sizes: [Size]) -> Layout {
   // Every lane is inside a slot, and one slot fewer wouldn't do.
   claim sizes.sum() == result.lanes.size <= 4 * result.slot_count() < sizes.sum() + 4
 
-  var starts = List<Size>(), lanes = List<Component>()
+  var starts = List<Size>(), lanes = List<LaneSource>()
   for value, size in sizes {
     starts.push(lanes.size)
-    for index in 0..size { lanes.push(Component { value, index }) }
+    for index in 0..size { lanes.push(LaneSource { value, index }) }
   }
 
   Layout { sizes, starts, lanes }

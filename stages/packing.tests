@@ -1,7 +1,7 @@
 test "five vec3s fit in four slots" {
   layout = pack([3, 3, 3, 3, 3])
   expect layout.slot_count() == 4 and layout.starts == [0, 3, 6, 9, 12]
-  expect layout.lanes[4] == Component { value: 1, index: 1 }
+  expect layout.lanes[4] == LaneSource { value: 1, index: 1 }
 }
 
 test "the slots are counted exactly, before packing and after" {

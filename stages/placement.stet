@@ -18,7 +18,7 @@ internal fn Placement.sizes(self, nodes: [Node]) -> List<Size> {
   @carried.map(id => nodes[id].type.components())
 }
 
-// Any proposal gives a correct placement, so a mistake in choosing one can only cost slots.
+// Any proposal gives a correct placement, so a mistake in carrying.stet can only cost room.
 internal fn place(nodes: [Node], outputs: Outputs, is_proposed: [Bool]) -> Placement {
   proved require is_well_formed(nodes), outputs.are_in(nodes)
   claim result.is_correct(nodes, outputs)

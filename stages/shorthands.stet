@@ -25,7 +25,8 @@ pub fn Graph.divide(edit self, a: Value, b: Value) -> Value fails Problem {
 
 pub fn Graph.negate(edit self, x: Value) -> Value fails Problem { @apply(:negate, [x]) }
 
-// Functions of each component. Any operand may be a float, which stands for them all.
+// Functions of each component. Any operand may be a float, which stands for them all. Those that
+// jump, such as `step` and `floor`, can go either way at a threshold, as a comparison can.
 
 pub fn Graph.abs(edit self, x: Value) -> Value fails Problem { @apply(:abs, [x]) }
 pub fn Graph.sign(edit self, x: Value) -> Value fails Problem { @apply(:sign, [x]) }
@@ -118,7 +119,8 @@ pub fn Graph.sample_level(edit self, texture: Value, at: Value, level: Value) ->
   @apply(:sample_level, [texture, at, level])
 }
 
-// Comparisons of two floats. How a NaN compares is left to the device.
+// Comparisons of two floats. Interpolated values are rounded, so any comparison of them can go
+// either way at its threshold. How a NaN compares is left to the device.
 
 pub fn Graph.less(edit self, a: Value, b: Value) -> Value fails Problem { @apply(:less, [a, b]) }
 
@@ -134,8 +136,7 @@ pub fn Graph.greater_or_equal(edit self, a: Value, b: Value) -> Value fails Prob
   @apply(:greater_or_equal, [a, b])
 }
 
-// Two floats, or two vectors of one size, are equal when all their components are. Rounding makes
-// that unreliable on interpolated values.
+// Two floats, or two vectors of one size, are equal when all their components are.
 
 pub fn Graph.equal(edit self, a: Value, b: Value) -> Value fails Problem { @apply(:equal, [a, b]) }
 

@@ -73,7 +73,7 @@ pub fn Graph.split(
   @write(plan)
 }
 
-// Returns the nodes of the values that `split` was given, or refuses them.
+// Returns the nodes of `split`'s outputs, or refuses them.
 fn Graph.check_outputs(self, position: Value, colors: [Value], cut_out: Value?) -> Outputs {
   claim succeeds == @are_good_outputs(position, colors, cut_out)
   claim if succeeds {
