@@ -1,3 +1,4 @@
+// Checks a whole split: its texts, its table and which outputs it accepts.
 test "a small graph becomes two programs and a table" {
   var g = Graph.new()
   position = g.attribute("position", :vec4)
@@ -77,24 +78,6 @@ test "steps that aren't used leave no trace in the programs" {
   expect padded == plain
 }
 
-test "the next attribute's location comes after all of a matrix's columns" {
-  var g = Graph.new()
-  (type, location) = each((Type.mat2, 2), (Type.mat3, 3), (Type.mat4, 4))
-  color = g.swizzle(g.determinant(g.attribute("frame", type)), "xxxx")
-  programs = g.split(g.attribute("position", :vec4), [color])
-  expect programs.inputs.map(input => input.kind) == [:attribute(0), :attribute(location)]
-  expect programs.vertex.contains("layout(location = {location}) in vec4 a_position;")
-}
-
-test "too many slots are reported" {
-  var g = Graph.new()
-  colors = List.filled_by(16, index => g.attribute("color{index}", :vec4))
-  expect g.split(colors[0], colors[..15], max_colors: 15).slot_count == 15
-  expect g.split(colors[0], colors) fails :too_many_slots(16, 15)
-  expect g.split(colors[0], colors, max_slots: 16, max_colors: 16).slot_count == 16
-  expect g.split(colors[0], [], max_slots: 0).slot_count == 0
-}
-
 test "the outputs are checked" {
   var g = Graph.new(), other = Graph.new()
   position = g.attribute("position", :vec4)
@@ -118,81 +101,6 @@ test "a bad position is reported first, then a value of another graph, then type
   expect g.split(window, [foreign]) fails :pixel_only
   expect g.split(x, [foreign]) fails :foreign_value
   expect g.split(x, [a], max_slots: 0) fails :wrong_types("split", [:float, :vec4])
-}
-
-test "a constant or a repeated component isn't carried" {
-  var g = Graph.new()
-  position = g.attribute("position", :vec4)
-  tint = g.attribute("tint", :vec3)
-  gray = g.attribute("gray", :float)
-  colors = [g.apply(:join, [tint, g.number(1.0)]), g.swizzle(gray, "xxxx")]
-  expect g.split(position, colors).carried == [tint, gray]
-}
-
-test "only the part of an attribute that's used is carried" {
-  var g = Graph.new()
-  position = g.attribute("position", :vec4)
-  height = g.swizzle(position, "y")
-  color = g.swizzle(g.apply(:sin, [height]), "xxxx")
-  expect g.split(position, [color]).carried == [height]
-}
-
-test "a value that's used as both rgb and xyz is carried once" {
-  var g = Graph.new()
-  position = g.attribute("position", :vec4)
-  alpha = g.attribute("alpha", :float)
-  colors = ["rgb", "xyz"].map(letters => g.join([g.sin(g.swizzle(position, letters)), alpha]))
-  expect g.split(position, colors, max_slots: 1).carried == [alpha, g.swizzle(position, "xyz")]
-}
-
-test "a guarded division moves to the vertex program, however small the guard is" {
-  var g = Graph.new()
-  p = g.attribute("p", :vec4)
-  width = g.max(g.setting("width", :float), g.number(each(F32(1e-6), 1e-19, 1.17549435e-38)))
-  quotient = g.divide(g.attribute("d", :float), width)
-  edge = g.clamp(quotient, g.number(0.0), g.number(1.0))
-  color = g.swizzle(edge, "xxxx")
-  expect g.split(p, [color]).carried == [quotient]
-}
-
-test "a blur's offsets move to the vertex program only if they fit" {
-  var g = Graph.new()
-  position = g.attribute("position", :vec4)
-  uv = g.apply(:multiply, [g.attribute("uv", :vec2), g.setting("tiling", :vec2)])
-  taps = List.filled_by(8, tap => g.apply(:add, [uv, g.vector([F32(tap), 0.0])]))
-  var color = g.number(0.0)
-  for tap in taps {
-    color = g.apply(:add, [color, g.apply(:sample, [g.texture("image"), tap])])
-  }
-
-  expect g.split(position, [color], max_slots: 4).carried == taps
-
-  // The tiling costs no room, so it still moves.
-  expect g.split(position, [color], max_slots: 3).carried == [uv]
-  expect g.split(position, [color], max_slots: 0) fails :too_many_slots(1, 0)
-}
-
-test "the narrowest place may be between the attributes and the pixel's work" {
-  var g = Graph.new()
-  a = g.attribute("a", :vec4)
-  b = g.attribute("b", :vec4)
-  waist = g.apply(:dot, [g.apply(:add, [a, b]), g.setting("plane", :vec4)])
-  colors = List.filled_by(2, index => g.apply(:multiply, [waist, g.setting("ink{index}", :vec4)]))
-  expect g.split(a, colors, max_slots: 1).carried == [waist]
-}
-
-test "what the caller asked for is never undone to save room" {
-  var g = Graph.new()
-  position = g.attribute("position", :vec4)
-  x = g.swizzle(position, "xxxx")
-  colors = [g.per_vertex(g.apply(:sin, [x])), g.per_vertex(g.apply(:cos, [x]))]
-  expect g.split(position, colors, max_slots: 1) fails :too_many_slots(2, 1)
-}
-
-test "what the caller asked for is carried even if it's the same at every corner" {
-  var g = Graph.new()
-  color = g.per_vertex(g.sin(g.setting("time", :vec4)))
-  expect g.split(g.attribute("position", :vec4), [color]).carried == [color]
 }
 
 test "a mat2 that fills one slot is read back as a matrix" {

@@ -1,9 +1,9 @@
 // Checks that a number that doesn't vary, and is only copied, is never interpolated.
 import random
 import shaderstages { Graph, Operation, Type, Value }
+import /test/support/interpreter { Variables, run }
 import /test/support/numbers { Numbers, evaluate, truth, vector }
 import /test/support/scenes { random_numbers }
-import ./interpreter { Variables, run }
 
 fn alpha(edit g: Graph) -> Value {
   g.multiply(g.setting("opacity", :float), g.setting("fade", :float))

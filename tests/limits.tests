@@ -1,7 +1,7 @@
 // Checks that a graph is refused if a device has no room for its programs, and not otherwise.
 import random
 import shaderstages { Graph, Problem, Programs, Type, Value }
-import ./interpreter { declarations }
+import /test/support/interpreter { declarations }
 
 // Declares four mat4 attributes, and transforms the attribute p by the first `count` of them.
 fn instanced(edit g: Graph, count: Size) -> Value {
@@ -19,6 +19,15 @@ fn texel_sum(edit g: Graph, count: Size, at: Value) -> Value {
   }
 
   total
+}
+
+test "too many slots are reported" {
+  var g = Graph.new()
+  colors = List.filled_by(16, index => g.attribute("color{index}", :vec4))
+  expect g.split(colors[0], colors[..15], max_colors: 15).slot_count == 15
+  expect g.split(colors[0], colors) fails :too_many_slots(16, 15)
+  expect g.split(colors[0], colors, max_slots: 16, max_colors: 16).slot_count == 16
+  expect g.split(colors[0], [], max_slots: 0).slot_count == 0
 }
 
 test "a position and four mat4 attributes are refused" {

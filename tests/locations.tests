@@ -1,7 +1,7 @@
 // Checks where attributes are put, with and without locations from the caller.
 import random
 import shaderstages { Graph, Programs, Type, Value }
-import ./interpreter { declarations }
+import /test/support/interpreter { declarations }
 
 // The table's attributes and their locations, which have to be just what the vertex program
 // declares.
@@ -58,6 +58,15 @@ test "the table keeps the order of declaration, whatever the locations are" {
 
   p_first = [other.attribute("p", :vec4, location: 3), other.attribute("uv", :vec2, location: 5)]
   expect bindings(pass_using(edit other, p_first)) == [("p", 3), ("uv", 5)]
+}
+
+test "the next attribute's location comes after all of a matrix's columns" {
+  var g = Graph.new()
+  (type, location) = each((Type.mat2, 2), (Type.mat3, 3), (Type.mat4, 4))
+  color = g.swizzle(g.determinant(g.attribute("frame", type)), "xxxx")
+  programs = g.split(g.attribute("position", :vec4), [color])
+  expect programs.inputs.map(input => input.kind) == [:attribute(0), :attribute(location)]
+  expect programs.vertex.contains("layout(location = {location}) in vec4 a_position;")
 }
 
 test "attributes with no location go around those that were given one" {

@@ -1,9 +1,9 @@
 // Runs the programs of random graphs as a graphics card would, and compares them with the model.
 import shaderstages { Operation, Programs }
+import /test/support/interpreter { Declaration, declarations, is_dropped, run }
 import /test/support/numbers { Numbers, truth, weighted_sum }
 import /test/support/overloads { overloads }
 import /test/support/scenes { Scene, cut_out_scene, random_scene, scene_of, weights }
-import ./interpreter { Declaration, declarations, is_dropped, run }
 
 // Only what the table lists is supplied.
 fn supplies(scene: Scene, programs: Programs, corner: Int) -> Map<Text, Numbers> {

@@ -1,3 +1,4 @@
+// Checks the method that each operation has.
 import shaderstages { Graph, Operation, Value }
 
 test "each shorthand applies its own operation, to its operands in order" {

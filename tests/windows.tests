@@ -1,7 +1,7 @@
 // Draws the pictures that were worked out by hand, as a graphics card would.
+import /test/support/interpreter { Variables, declarations, is_dropped, run }
 import /test/support/numbers { Numbers, truth, vector, weighted_sum }
 import /test/support/windows { Pixel, Window, window_size, windows }
-import ./interpreter { Variables, declarations, is_dropped, run }
 
 data Point { x: F64, y: F64 }
 

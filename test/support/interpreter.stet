@@ -2,8 +2,8 @@
 // a driver would refuse, such as a name that wasn't declared or an operand of the wrong type.
 import scan
 import shaderstages { Operation, Type }
-import /test/support/numbers { Numbers, evaluate, truth, vector }
-import /test/support/overloads { Overload, glsl_overloads }
+import ./numbers { Numbers, evaluate, truth, vector }
+import ./overloads { Overload, glsl_overloads }
 
 pub data Declaration { qualifier: Text, type: Type, name: Text, location: Int? }
 

@@ -1,4 +1,4 @@
-// Checks which values are carried, against a model that tries every choice.
+// Checks which values are carried, against a model that tries every choice, and then by examples.
 //
 // The model keeps its own record of the graph, and uses nothing of the package's placement. It does
 // take each value's rate from the package.
@@ -310,4 +310,79 @@ test "a product with 0 isn't folded, so it's carried" {
   programs = g.split(p, [product])
   expect product.rate == :vertex and programs.carried == [product]
   expect programs.inputs.map(input => input.name) == ["p", "a"]
+}
+
+test "a constant or a repeated component isn't carried" {
+  var g = Graph.new()
+  position = g.attribute("position", :vec4)
+  tint = g.attribute("tint", :vec3)
+  gray = g.attribute("gray", :float)
+  colors = [g.apply(:join, [tint, g.number(1.0)]), g.swizzle(gray, "xxxx")]
+  expect g.split(position, colors).carried == [tint, gray]
+}
+
+test "only the part of an attribute that's used is carried" {
+  var g = Graph.new()
+  position = g.attribute("position", :vec4)
+  height = g.swizzle(position, "y")
+  color = g.swizzle(g.apply(:sin, [height]), "xxxx")
+  expect g.split(position, [color]).carried == [height]
+}
+
+test "a value that's used as both rgb and xyz is carried once" {
+  var g = Graph.new()
+  position = g.attribute("position", :vec4)
+  alpha = g.attribute("alpha", :float)
+  colors = ["rgb", "xyz"].map(letters => g.join([g.sin(g.swizzle(position, letters)), alpha]))
+  expect g.split(position, colors, max_slots: 1).carried == [alpha, g.swizzle(position, "xyz")]
+}
+
+test "a guarded division moves to the vertex program, however small the guard is" {
+  var g = Graph.new()
+  p = g.attribute("p", :vec4)
+  width = g.max(g.setting("width", :float), g.number(each(F32(1e-6), 1e-19, 1.17549435e-38)))
+  quotient = g.divide(g.attribute("d", :float), width)
+  edge = g.clamp(quotient, g.number(0.0), g.number(1.0))
+  color = g.swizzle(edge, "xxxx")
+  expect g.split(p, [color]).carried == [quotient]
+}
+
+test "a blur's offsets move to the vertex program only if they fit" {
+  var g = Graph.new()
+  position = g.attribute("position", :vec4)
+  uv = g.apply(:multiply, [g.attribute("uv", :vec2), g.setting("tiling", :vec2)])
+  taps = List.filled_by(8, tap => g.apply(:add, [uv, g.vector([F32(tap), 0.0])]))
+  var color = g.number(0.0)
+  for tap in taps {
+    color = g.apply(:add, [color, g.apply(:sample, [g.texture("image"), tap])])
+  }
+
+  expect g.split(position, [color], max_slots: 4).carried == taps
+
+  // The tiling costs no room, so it still moves.
+  expect g.split(position, [color], max_slots: 3).carried == [uv]
+  expect g.split(position, [color], max_slots: 0) fails :too_many_slots(1, 0)
+}
+
+test "the narrowest place may be between the attributes and the pixel's work" {
+  var g = Graph.new()
+  a = g.attribute("a", :vec4)
+  b = g.attribute("b", :vec4)
+  waist = g.apply(:dot, [g.apply(:add, [a, b]), g.setting("plane", :vec4)])
+  colors = List.filled_by(2, index => g.apply(:multiply, [waist, g.setting("ink{index}", :vec4)]))
+  expect g.split(a, colors, max_slots: 1).carried == [waist]
+}
+
+test "what the caller asked for is never undone to save room" {
+  var g = Graph.new()
+  position = g.attribute("position", :vec4)
+  x = g.swizzle(position, "xxxx")
+  colors = [g.per_vertex(g.apply(:sin, [x])), g.per_vertex(g.apply(:cos, [x]))]
+  expect g.split(position, colors, max_slots: 1) fails :too_many_slots(2, 1)
+}
+
+test "what the caller asked for is carried even if it's the same at every corner" {
+  var g = Graph.new()
+  color = g.per_vertex(g.sin(g.setting("time", :vec4)))
+  expect g.split(g.attribute("position", :vec4), [color]).carried == [color]
 }
