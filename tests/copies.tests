@@ -4,6 +4,7 @@ import shaderstages { Graph, Operation, Type, Value }
 import /test/support/interpreter { Variables, run }
 import /test/support/numbers { Numbers, evaluate, truth, vector }
 import /test/support/scenes { random_numbers }
+import /test/support/slots { fewest_slots }
 
 fn alpha(edit g: Graph) -> Value {
   g.multiply(g.setting("opacity", :float), g.setting("fade", :float))
@@ -210,11 +211,7 @@ test "a number that doesn't vary and is only copied reaches the pixel exactly" (
   values = colors.map(color => color.value)
   position = tracer.g.attribute("p", :vec4)
 
-  fewest = (tracer.g.split(position, values, 0, 100, values.size).slot_count) catch e {
-    :too_many_slots(needed, _) = e else panic("{e}")
-    Size(needed)
-  }
-
+  fewest = fewest_slots(max_slots => tracer.g.split(position, values, max_slots, 100, values.size))
   for max_slots in [fewest, 1000] {
     programs = tracer.g.split(position, values, max_slots, 100, values.size)
     var supplied = copy tracer.settings

@@ -2,6 +2,7 @@
 import random
 import shaderstages { Graph, Problem, Programs, Type, Value }
 import /test/support/interpreter { declarations }
+import /test/support/slots { fewest_slots }
 
 // Declares four mat4 attributes, and transforms the attribute p by the first `count` of them.
 fn instanced(edit g: Graph, count: Size) -> Value {
@@ -311,15 +312,13 @@ const plenty = Limits { slots: 1000, locations: 1000, colors: 1000, textures: 10
 
 type Outcome = written(Programs) | refused(Problem)
 
-fn Shader.split(self, limits: Limits) -> Outcome {
+fn Shader.programs(self, limits: Limits) -> Programs {
   Limits { slots, locations, colors, textures } = limits
-  programs = @graph.split(
-    @position, @colors, slots, locations, colors, textures, @cut_out,
-  ) catch e {
-    return :refused(e)
-  }
+  @graph.split(@position, @colors, slots, locations, colors, textures, @cut_out)
+}
 
-  :written(programs)
+fn Shader.split(self, limits: Limits) -> Outcome {
+  Outcome.written(@programs(limits)) catch e { :refused(e) }
 }
 
 data Usage { slots: Int, locations: Int, colors: Int, vertex_textures: Int, pixel_textures: Int }
@@ -362,13 +361,8 @@ fn around(needed: Int) -> List<Size> { [needed, needed - 1].filter_map(limit => 
 
 // The programs for the fewest slots that will do.
 fn Shader.tightest(self) -> Programs {
-  fewest = match @split(Limits { ..plenty, slots: 0 }) {
-    :refused(:too_many_slots(needed, _)) => Size(needed)
-    else => 0
-  }
-
-  :written(programs) = @split(Limits { ..plenty, slots: fewest }) else panic("that many will do")
-  programs
+  fewest = fewest_slots(slots => @programs(Limits { ..plenty, slots }))
+  @programs(Limits { ..plenty, slots: fewest })
 }
 
 data Choice { carried: List<Value>, used: Usage }
@@ -413,7 +407,7 @@ test "a graph is refused only for the first limit that its texts would be over" 
   var rng = random.new(seed)
   shader = random_shader(edit rng, has_gaps: each(false, true))
   narrowest = shader.narrowest()
-  :written(roomy) = shader.split(plenty) else panic("there's plenty of room")
+  roomy = shader.programs(plenty)
   expect_exact_limits(shader, plenty.slots, roomy, narrowest)
 
   tight = shader.tightest()
@@ -423,7 +417,7 @@ test "a graph is refused only for the first limit that its texts would be over" 
 test "raising a limit never turns success into a refusal" (seed: Int) {
   var rng = random.new(seed)
   shader = random_shader(edit rng, has_gaps: each(false, true))
-  :written(roomy) = shader.split(plenty) else panic("there's plenty of room")
+  roomy = shader.programs(plenty)
   used = usage_of(roomy)
   for slots in 0..=used.slots {
     for textures in 0..=used.vertex_textures + used.pixel_textures {

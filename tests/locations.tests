@@ -1,7 +1,7 @@
 // Checks where attributes are put, with and without locations from the caller.
 import random
 import shaderstages { Graph, Programs, Type, Value }
-import /test/support/interpreter { declarations }
+import /test/support/interpreter { declared_as }
 
 // The table's attributes and their locations, which have to be just what the vertex program
 // declares.
@@ -11,7 +11,7 @@ fn bindings(programs: Programs) -> List<(Text, Int)> {
     if input.kind is :attribute(location) { listed.push((input.name, location)) }
   }
 
-  declared = declarations(programs.vertex).filter(line => line.qualifier == "in")
+  declared = declared_as("in", programs.vertex)
   expect declared.map(line => (line.name, line.location))
     == listed.map(((name, location)) => ("a_{name}", some(location)))
   listed

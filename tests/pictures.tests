@@ -1,34 +1,23 @@
 // Runs the programs of random graphs as a graphics card would, and compares them with the model.
 import shaderstages { Operation, Programs }
-import /test/support/interpreter { Declaration, declarations, is_dropped, run }
-import /test/support/numbers { Numbers, truth, weighted_sum }
+import /test/support/interpreter { Declaration, declared_as, is_dropped }
 import /test/support/overloads { overloads }
+import /test/support/pipeline { Spot, run_corners, run_pixels }
 import /test/support/scenes { Scene, cut_out_scene, random_scene, scene_of, weights }
 
-// Only what the table lists is supplied.
-fn supplies(scene: Scene, programs: Programs, corner: Int) -> Map<Text, Numbers> {
-  Map.of(programs.inputs, input => (input.identifier, scene.inputs[input.name][corner]))
-}
-
 fn expect_the_models_picture(scene: Scene, programs: Programs) {
-  corners = run(programs.vertex, List.filled_by(3, corner => supplies(scene, programs, corner)))
+  corners = run_corners(programs, scene.inputs)
   for corner, variables in corners {
     expect variables["gl_Position"].gap_to(scene.position.corners[corner]) < 1e-9
   }
 
-  slots = declared_as("out", programs.vertex)
-  pixels = run(programs.pixel, List.filled_by(3, at => {
-    var supplied = supplies(scene, programs, 0)
-    supplied.retain((name, _) => name.starts_with("u_"))
-    supplied["gl_FragCoord"] = scene.pixel_positions[at]
-    supplied["gl_FrontFacing"] = truth(true)
-    for slot in slots {
-      supplied[slot.name] = weighted_sum(corners.map(corner => corner[slot.name]), weights[at])
-    }
+  spots = List.filled_by(3, at => Spot {
+    weights: weights[at],
+    pixel_position: scene.pixel_positions[at],
+    is_front_facing: true,
+  })
 
-    supplied
-  }))
-
+  pixels = run_pixels(programs, scene.inputs, corners, spots)
   expect is_dropped(pixels[0]) == scene.is_dropped()
   for output in declared_as("out", programs.pixel) {
     target = output.location else panic("a color has no location")
@@ -36,10 +25,6 @@ fn expect_the_models_picture(scene: Scene, programs: Programs) {
   }
 
   expect declared_as("out", programs.pixel).size == scene.colors.size
-}
-
-fn declared_as(qualifier: Str, program: Str) -> List<Declaration> {
-  declarations(program).filter(declaration => declaration.qualifier == qualifier)
 }
 
 test "splitting doesn't change the picture, with room to spare or with none" (seed: Int) {

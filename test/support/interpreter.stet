@@ -22,6 +22,10 @@ pub fn declarations(program: Str) -> List<Declaration> {
   })
 }
 
+pub fn declared_as(qualifier: Str, program: Str) -> List<Declaration> {
+  declarations(program).filter(declaration => declaration.qualifier == qualifier)
+}
+
 pub type Variables = Map<Text, Numbers>
 
 pub fn is_dropped(variables: Variables) -> Bool { variables.get("discard") == truth(true) }

@@ -5,6 +5,8 @@
 import random
 import shaderstages { Graph, Operation, Programs, Type, Value }
 import ./numbers { Numbers, evaluate, truth, vector, weighted_sum }
+import ./pipeline { Inputs }
+import ./slots { fewest_slots }
 
 // The triangle covers a window of one pixel and shows its front. Its corners are at different
 // depths.
@@ -30,7 +32,7 @@ pub data Known { value: Value, corners: List<Numbers>, pixels: List<Numbers> }
 
 pub data Scene {
   graph: Graph,
-  inputs: Map<Text, List<Numbers>>,  // What each input is at each corner.
+  inputs: Inputs,
   position: Known,
   colors: List<Known>,
   pixel_positions: List<Numbers>,
@@ -48,17 +50,12 @@ pub fn Scene.split(self, max_slots: Size) -> Programs {
 
 pub fn Scene.is_dropped(self) -> Bool { @cut_out is some(known) and known.pixels[0].is_true() }
 
-pub fn Scene.fewest_slots(self) -> Size {
-  (@split(0).slot_count) catch e {
-    :too_many_slots(needed, _) = e else panic("{e}")
-    Size(needed)
-  }
-}
+pub fn Scene.fewest_slots(self) -> Size { fewest_slots(max_slots => @split(max_slots)) }
 
 type Builder {
   rng: random.Rng,
   graph: Graph = Graph.new(),
-  inputs: Map<Text, List<Numbers>> = Map(),
+  inputs: Inputs = Map(),
   known: List<Known> = [],
 }
 
