@@ -5,10 +5,12 @@ import io
 import json { Json }
 import shaderstages { Graph, Operation, Programs, Type, Value }
 import system
+import ./support/numbers { Numbers, vector }
 import ./support/overloads { overloads }
 import ./support/scenes { Scene, cut_out_scene, random_scene, scene_of }
 import ./support/surfaces { surfaces }
-import ./support/windows { Pixel, Window, leaf_passes, levels_beside_a_cut_out, windows }
+import ./support/triangles { Pixel, Triangle, Window, flat_corners }
+import ./support/windows { leaf_passes, levels_beside_a_cut_out, windows }
 
 data Supply { identifier: Text, type: Text, location: Int?, corners: List<List<F64>> }
 
@@ -79,98 +81,87 @@ fn main() -> u8 {
 }
 
 fn drawn_window(window: Window) -> Case {
-  case_of(window.title, window.programs, window.pixels, name => {
-    window.inputs[name].map(corner => corner.items)
+  Window { title, programs, inputs, pixels } = window
+  supplies = programs.inputs.map(input => Supply {
+    identifier: input.identifier,
+    type: input.type.name,
+    location: if input.kind is :attribute(location) { location } else { none },
+    corners: inputs[input.name].map(corner => corner.items),
   })
+
+  Case { ..linked(title, programs), inputs: supplies, pixels }
 }
 
 fn drawn_scene(title: Str, scene: Scene, max_slots: Size) -> Case {
-  case_of(
-    "{title} in {max_slots} slots",
-    scene.split(max_slots),
-    [
-      if scene.is_dropped() {
-        none
-      } else {
-        some(scene.colors.map(color => color.pixels[0].items))
-      },
-    ],
-    name => scene.inputs[name].map(corner => corner.items),
-  )
+  colors = scene.colors.map(color => color.pixels[0].items)
+  drawn_window(Window {
+    title: "{title} in {max_slots} slots",
+    programs: scene.split(max_slots),
+    inputs: scene.inputs,
+    pixels: [if scene.is_dropped() { none } else { some(colors) }],
+  })
 }
 
 // These slopes were worked out by hand. Clip space is two units across the one pixel.
 fn derivatives() -> Case {
-  var g = Graph.new()
-  corner = g.attribute("corner", :vec4)
-  slopes = [g.apply(:dx, [corner]), g.apply(:dy, [corner])]
+  var triangle = Triangle { window_size: 1 }
+  corner = triangle.attribute("corner", :vec4, flat_corners)
+  slopes = [triangle.g.dx(corner), triangle.g.dy(corner)]
   colors: List<List<F64>> = [[2.0, 0.0, 0.0, 0.0], [0.0, 2.0, 0.0, 0.0]]
-  drawn("derivatives", g.split(corner, slopes), colors, _ => flat_triangle())
+  drawn("derivatives", triangle, triangle.g.split(corner, slopes), colors)
 }
 
 // The texture is far smaller than the pixel, so that reads its second level. A vertex reads the
 // base level. See `sample` in support/numbers.stet for the texels.
 fn levels() -> Case {
-  var g = Graph.new()
-  corner = g.attribute("corner", :vec4)
-  texel = g.sample(g.texture("image"), g.swizzle(corner, "xy"))
+  var triangle = Triangle { window_size: 1 }
+  corner = triangle.attribute("corner", :vec4, flat_corners)
+  image = triangle.setting("image", Numbers { items: [1.0, 2.0, 2.0], columns: 0 })
+  texel = triangle.g.sample(image, triangle.g.swizzle(corner, "xy"))
+  texels = [texel, triangle.g.per_vertex(texel)]
   colors: List<List<F64>> = [[-1.0, -1.0, -1.0, -1.0], [0.25, 0.25, 0.0, 1.0]]
-  drawn("levels", g.split(corner, [texel, g.per_vertex(texel)]), colors, name => {
-    if name == "image" { [[1.0, 2.0, 2.0]] } else { flat_triangle() }
-  })
+  drawn("levels", triangle, triangle.g.split(corner, texels), colors)
 }
 
 // A texel whose place doesn't vary comes from the base level, so the linear work that uses it can
 // take it along to the vertices.
 fn steady_texel() -> Case {
-  var g = Graph.new()
-  corner = g.attribute("corner", :vec4)
-  texel = g.sample(g.texture("image"), g.vector([0.5, 0.625]))
-  one = g.swizzle(corner, "w")
-  colors = [g.multiply(texel, one), g.multiply(texel, g.per_pixel(one))]
+  var triangle = Triangle { window_size: 1 }
+  corner = triangle.attribute("corner", :vec4, flat_corners)
+  image = triangle.setting("image", Numbers { items: [1.0, 2.0, 2.0], columns: 0 })
+  texel = triangle.g.sample(image, triangle.g.vector([0.5, 0.625]))
+  one = triangle.g.swizzle(corner, "w")
+  colors = [triangle.g.multiply(texel, one), triangle.g.multiply(texel, triangle.g.per_pixel(one))]
   expected: List<F64> = [0.5, 0.75, 0.0, 1.0]
-  drawn("steady texel", g.split(corner, colors), [expected, expected], name => {
-    if name == "image" { [[1.0, 2.0, 2.0]] } else { flat_triangle() }
-  })
+  drawn("steady texel", triangle, triangle.g.split(corner, colors), [expected, expected])
 }
 
 // A ramp of no width divides by zero. An infinity can't be interpolated, so the README says to keep
 // such a division at the pixel.
 fn hard_edge() -> Case {
-  var g = Graph.new()
-  corner = g.attribute("corner", :vec4)
-  offsets = g.add(corner, g.vector([0.5, -0.5, 0.5, -2.0]))
-  ramp = g.divide(g.per_pixel(offsets), g.setting("width", :float))
-  color = g.clamp(ramp, g.number(0.0), g.number(1.0))
-  drawn("hard edge", g.split(corner, [color]), [[1.0, 0.0, 1.0, 0.0]], name => {
-    if name == "width" { [[0.0]] } else { flat_triangle() }
-  })
+  var triangle = Triangle { window_size: 1 }
+  corner = triangle.attribute("corner", :vec4, flat_corners)
+  offsets = triangle.g.add(corner, triangle.g.vector([0.5, -0.5, 0.5, -2.0]))
+  ramp = triangle.g.divide(triangle.g.per_pixel(offsets), triangle.setting("width", vector([0.0])))
+  color = triangle.g.clamp(ramp, triangle.g.number(0.0), triangle.g.number(1.0))
+  drawn("hard edge", triangle, triangle.g.split(corner, [color]), [[1.0, 0.0, 1.0, 0.0]])
 }
 
 // The products are carried in three slots and not in two, since pixel_position takes one.
 fn two_waves(max_slots: Size) -> Case {
-  var g = Graph.new()
-  p = g.attribute("p", :vec4)
-  a = g.attribute("a", :vec4)
-  waves = ["s", "t"].map(name => g.sin(g.multiply(a, g.setting(name, :float))))
-  color = g.add(g.add(waves[0], waves[1]), g.pixel_position())
+  var triangle = Triangle { window_size: 1 }
+  p = triangle.attribute("p", :vec4, flat_corners)
+  a = triangle.attribute("a", :vec4, flat_corners)
+  waves = [("s", 2.0), ("t", 0.5)].map(((name, scale)) => {
+    triangle.g.sin(triangle.g.multiply(a, triangle.setting(name, vector([scale]))))
+  })
+
+  color = triangle.g.add(triangle.g.add(waves[0], waves[1]), triangle.g.pixel_position())
 
   // At the pixel, a is (0, 0, 0, 1) and pixel_position is (0.5, 0.5, 0.5, 1).
   expected: List<F64> = [0.5, 0.5, 0.5, (2.0).sin() + (0.5).sin() + 1.0]
-  drawn(
-    "two waves in {max_slots} slots",
-    g.split(p, [color], max_slots),
-    [expected],
-    name => match name {
-      "s" => [[2.0]]
-      "t" => [[0.5]]
-      else => flat_triangle()
-    },
-  )
-}
-
-fn flat_triangle() -> List<List<F64>> {
-  [[-1.0, -1.0, 0.0, 1.0], [3.0, -1.0, 0.0, 1.0], [-1.0, 3.0, 0.0, 1.0]]
+  programs = triangle.g.split(p, [color], max_slots)
+  drawn("two waves in {max_slots} slots", triangle, programs, [expected])
 }
 
 fn odd_names_and_numbers() -> Case {
@@ -198,17 +189,15 @@ fn sixteen_locations() -> Case {
 
 // The mat2 skips location 0, which the corner then takes, and the mat4 ends at the last of 16.
 fn given_locations() -> Case {
-  var g = Graph.new()
-  last = g.column(g.attribute("last", :mat4, location: 12), 3)
-  _ = g.attribute("unused", :float, location: 1)
-  turn = g.swizzle(g.column(g.attribute("turn", :mat2), 1), "xyxy")
-  programs = g.split(g.attribute("corner", :vec4), [last, turn])
+  var triangle = Triangle { window_size: 1 }
+  counting = List.filled(3, List.filled_by(16, at => F64(at)))
+  last = triangle.g.column(triangle.attribute("last", :mat4, counting, location: 12), 3)
+  _ = triangle.g.attribute("unused", :float, location: 1)
+  matrix = triangle.attribute("turn", :mat2, List.filled(3, [-1.0, -2.0, -3.0, -4.0]))
+  turn = triangle.g.swizzle(triangle.g.column(matrix, 1), "xyxy")
+  corner = triangle.attribute("corner", :vec4, flat_corners)
   colors: List<List<F64>> = [[12.0, 13.0, 14.0, 15.0], [-3.0, -4.0, -3.0, -4.0]]
-  drawn("given locations", programs, colors, name => match name {
-    "last" => List.filled(3, List.filled_by(16, at => F64(at)))
-    "turn" => List.filled(3, [-1.0, -2.0, -3.0, -4.0])
-    else => flat_triangle()
-  })
+  drawn("given locations", triangle, triangle.g.split(corner, [last, turn]), colors)
 }
 
 // This is more than every device has, but Mesa has it.
@@ -260,30 +249,11 @@ fn sum(edit g: Graph, values: [Value]) -> Value {
   total
 }
 
-fn linked(title: Str, programs: Programs) -> Case { case_of(title, programs, [], _ => []) }
-
-// A window of one pixel.
-fn drawn(
-  title: Str,
-  programs: Programs,
-  colors: [List<F64>],
-  corners_of: fn(Str) -> List<List<F64>>,
-) -> Case {
-  case_of(title, programs, [some(copy colors)], corners_of)
+fn linked(title: Str, programs: Programs) -> Case {
+  Case { title, vertex: programs.vertex, pixel: programs.pixel, inputs: [], pixels: [] }
 }
 
-fn case_of(
-  title: Str,
-  programs: Programs,
-  pixels: [Pixel],
-  corners_of: fn(Str) -> List<List<F64>>,
-) -> Case {
-  inputs = programs.inputs.map(input => Supply {
-    identifier: input.identifier,
-    type: input.type.name,
-    location: if input.kind is :attribute(location) { location } else { none },
-    corners: corners_of(input.name),
-  })
-
-  Case { title, vertex: programs.vertex, pixel: programs.pixel, inputs, pixels }
+// Every pixel of the triangle's window should have these colors.
+fn drawn(title: Str, triangle: Triangle, programs: Programs, colors: [List<F64>]) -> Case {
+  drawn_window(triangle.window(title, programs, (_, _) => some(copy colors)))
 }

@@ -2,7 +2,8 @@
 import /test/support/interpreter { Variables, declared_as, is_dropped }
 import /test/support/numbers { Numbers, vector }
 import /test/support/pipeline { Spot, run_corners, run_pixels }
-import /test/support/windows { Pixel, Window, window_size, windows }
+import /test/support/triangles { Pixel, Window }
+import /test/support/windows { window_size, windows }
 
 data Point { x: F64, y: F64 }
 

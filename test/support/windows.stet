@@ -1,18 +1,9 @@
 // Pictures of 4 by 4 pixels, worked out by hand, for both the interpreter and the driver to draw.
-import shaderstages { Graph, Operation, Programs, Type, Value }
+import shaderstages { Operation, Value }
 import ./numbers { Numbers, truth, vector }
+import ./triangles { Triangle, Window, flat_corners, grays }
 
 pub const window_size = 4
-
-// A color for each render target, or none if the pixel is dropped.
-pub type Pixel = List<List<F64>>?
-
-pub data Window {
-  title: Text,
-  programs: Programs,
-  inputs: Map<Text, List<Numbers>>,  // What each input is at each corner.
-  pixels: List<Pixel>,               // In rows, from the bottom.
-}
 
 pub fn windows() -> List<Window> {
   comparisons()
@@ -26,66 +17,29 @@ pub fn windows() -> List<Window> {
     + leaf_passes()
 }
 
-// One triangle, which covers the window and shows its front.
-data Triangle { g: Graph = Graph.new(), inputs: Map<Text, List<Numbers>> = Map() }
-
-fn Triangle.attribute(
-  edit self,
-  name: Str,
-  type: Type,
-  corners: [List<F64>],
-  location: Size? = none,
-) -> Value {
-  @inputs[name] = corners.map(items => vector(items))
-  @g.attribute(name, type, location)
-}
-
-fn Triangle.setting(edit self, name: Str, numbers: Numbers) -> Value {
-  @inputs[name] = List.filled(3, numbers)
-  @g.setting(name, numbers.type() else panic("{name} has no type"))
-}
-
-fn Triangle.p(edit self, location: Size? = none) -> Value {
-  corners: List<List<F64>> = [[-1.0, -1.0, 0.0, 1.0], [3.0, -1.0, 0.0, 1.0], [-1.0, 3.0, 0.0, 1.0]]
-  @attribute("p", :vec4, corners, location)
+fn declare_p(edit triangle: Triangle, location: Size? = none) -> Value {
+  triangle.attribute("p", :vec4, flat_corners, location)
 }
 
 // This is 0.5, 1.5, 2.5 and 3.5 along each row.
-fn Triangle.x(edit self) -> Value { @attribute("x", :float, [[0.0], [8.0], [0.0]]) }
+fn declare_x(edit triangle: Triangle) -> Value {
+  triangle.attribute("x", :float, [[0.0], [8.0], [0.0]])
+}
 
-// This is (x, 1, 2, 3).
-fn Triangle.a(edit self) -> Value {
-  @attribute("a", :vec4, [[0.0, 1.0, 2.0, 3.0], [8.0, 1.0, 2.0, 3.0], [0.0, 1.0, 2.0, 3.0]])
+fn declare_a(edit triangle: Triangle) -> Value {
+  triangle.attribute("a", :vec4, [a_at(0.0), a_at(8.0), a_at(0.0)])
 }
 
 fn a_at(x: F64) -> List<F64> { [x, 1.0, 2.0, 3.0] }
 
-// `pixel_at` takes the pixel's center.
-fn Triangle.window(
-  self,
-  title: Str,
-  programs: Programs,
-  pixel_at: fn(F64, F64) -> Pixel,
-) -> Window {
-  pixels = List.filled_by(window_size * window_size, at => {
-    pixel_at(F64(at % window_size) + 0.5, F64(at / window_size) + 0.5)
-  })
-
-  Window { title, programs, inputs: @inputs, pixels }
+fn stripes(edit triangle: Triangle, title: Str, float: Value, row: [F64]) -> Window {
+  p = declare_p(edit triangle)
+  triangle.stripes(title, p, float, row)
 }
 
-// The float fills all of the one color, and is the same in every row.
-fn Triangle.stripes(edit self, title: Str, float: Value, row: [F64]) -> Window {
-  position = @p()
-  color = @g.swizzle(float, "xxxx")
-  @window(title, @g.split(position, [color]), (x, _) => grays(row, x))
-}
-
-fn grays(row: [F64], x: F64) -> Pixel { [List.filled(4, row[x.to_int() else panic("no column")])] }
-
-fn Triangle.verdict(edit self, title: Str, condition: Value, is_true: Bool) -> Window {
-  shown = @g.choose(condition, @g.number(1.0), @g.number(-1.0))
-  @stripes(title, shown, List.filled(window_size, if is_true { 1.0 } else { -1.0 }))
+fn verdict(edit triangle: Triangle, title: Str, condition: Value, is_true: Bool) -> Window {
+  shown = triangle.g.choose(condition, triangle.g.number(1.0), triangle.g.number(-1.0))
+  stripes(edit triangle, title, shown, List.filled(window_size, if is_true { 1.0 } else { -1.0 }))
 }
 
 // What each comparison gives for an `s` that's less than `t`, equal to it, and greater.
@@ -99,13 +53,13 @@ const orders: [(Operation, [Bool; 3]); 6] = [
 ]
 
 fn comparisons() -> List<Window> {
-  var triangle = Triangle {}, all = List<Window>()
+  var triangle = Triangle { window_size }, all = List<Window>()
   t = triangle.setting("t", vector([1.0]))
   for (operation, answers) in orders {
     for number, is_true in answers {
       s = triangle.setting("s", vector([F64(number)]))
       condition = triangle.g.apply(operation, [s, t])
-      all.push(triangle.verdict("{number} {operation} 1", condition, is_true))
+      all.push(verdict(edit triangle, "{number} {operation} 1", condition, is_true))
     }
   }
 
@@ -117,15 +71,15 @@ fn equalities() -> List<Window> {
   var all = List<Window>()
   for size in 2..=4 {
     for odd in 0..=size {
-      var triangle = Triangle {}
+      var triangle = Triangle { window_size }
       u = triangle.setting("u", vector(List.filled_by(size, at => F64(at + 1))))
       v = triangle.setting("v", vector(List.filled_by(size, at => {
         F64(if at == odd { at + 2 } else { at + 1 })
       })))
 
       title = "of size {size}, apart from component {odd}"
-      all.push(triangle.verdict("equal {title}", triangle.g.equal(u, v), odd == size))
-      all.push(triangle.verdict("unequal {title}", triangle.g.unequal(u, v), odd < size))
+      all.push(verdict(edit triangle, "equal {title}", triangle.g.equal(u, v), odd == size))
+      all.push(verdict(edit triangle, "unequal {title}", triangle.g.unequal(u, v), odd < size))
     }
   }
 
@@ -133,16 +87,18 @@ fn equalities() -> List<Window> {
 }
 
 fn logic() -> List<Window> {
-  var triangle = Triangle {}, all = List<Window>()
+  var triangle = Triangle { window_size }, all = List<Window>()
   for first in [false, true] {
     on = triangle.setting("on", truth(first))
-    all.push(triangle.verdict("not {first}", triangle.g.not(on), not first))
+    all.push(verdict(edit triangle, "not {first}", triangle.g.not(on), not first))
     for second in [false, true] {
       fixed = triangle.g.truth(second)
       all.push(
-        triangle.verdict("{first} and {second}", triangle.g.and(on, fixed), first and second)
+        verdict(edit triangle, "{first} and {second}", triangle.g.and(on, fixed), first and second)
       )
-      all.push(triangle.verdict("{first} or {second}", triangle.g.or(on, fixed), first or second))
+      all.push(
+        verdict(edit triangle, "{first} or {second}", triangle.g.or(on, fixed), first or second)
+      )
     }
   }
 
@@ -151,8 +107,8 @@ fn logic() -> List<Window> {
 
 // The side that isn't picked is infinite or NaN, whichever stage chooses.
 fn unused_sides() -> List<Window> {
-  var triangle = Triangle {}, all = List<Window>()
-  x = triangle.x()
+  var triangle = Triangle { window_size }, all = List<Window>()
+  x = declare_x(edit triangle)
   s = triangle.setting("s", vector([0.0]))
   off = triangle.setting("on", truth(false))
   two = triangle.g.number(2.0)
@@ -160,28 +116,32 @@ fn unused_sides() -> List<Window> {
 
   root = triangle.g.sqrt(triangle.g.subtract(x, two))
   safe_root = triangle.g.choose(triangle.g.greater(x, two), root, seven)
-  all.push(triangle.stripes("a root", safe_root, [7.0, 7.0, (0.5).sqrt(), (1.5).sqrt()]))
+  all.push(stripes(edit triangle, "a root", safe_root, [7.0, 7.0, (0.5).sqrt(), (1.5).sqrt()]))
 
   for kind, bad in [triangle.g.divide(x, s), triangle.g.divide(s, s), root] {
     for stage, never_true in [off, triangle.g.per_pixel(off), triangle.g.less(x, s)] {
       second = triangle.g.choose(never_true, bad, seven)
       first = triangle.g.choose(triangle.g.not(never_true), seven, bad)
-      all.push(triangle.stripes("bad side {kind} first, by condition {stage}", second, [7.0; 4]))
-      all.push(triangle.stripes("bad side {kind} second, by condition {stage}", first, [7.0; 4]))
+      all.push(
+        stripes(edit triangle, "bad side {kind} first, by condition {stage}", second, [7.0; 4])
+      )
+      all.push(
+        stripes(edit triangle, "bad side {kind} second, by condition {stage}", first, [7.0; 4])
+      )
     }
   }
 
   bad_matrix = triangle.g.divide(triangle.setting("m", Numbers { items: [7.0; 4], columns: 2 }), s)
   matrix = triangle.g.choose(off, bad_matrix, triangle.g.setting("m", :mat2))
   entry = triangle.g.swizzle(triangle.g.column(matrix, 1), "y")
-  all + [triangle.stripes("a bad matrix", entry, [7.0; 4])]
+  all + [stripes(edit triangle, "a bad matrix", entry, [7.0; 4])]
 }
 
 // Both choices are carried in two slots, and neither is in one.
 fn two_choices() -> List<Window> {
-  var triangle = Triangle {}, all = List<Window>()
-  p = triangle.p()
-  a = triangle.a()
+  var triangle = Triangle { window_size }, all = List<Window>()
+  p = declare_p(edit triangle)
+  a = declare_a(edit triangle)
   doubled = triangle.g.multiply(a, triangle.setting("s", vector([2.0])))
   halved = triangle.g.multiply(a, triangle.setting("t", vector([0.5])))
   for (is_on, scale) in [(true, 2.0), (false, 0.5)] {
@@ -200,17 +160,17 @@ fn two_choices() -> List<Window> {
 }
 
 fn edges() -> List<Window> {
-  var triangle = Triangle {}
-  x = triangle.x()
+  var triangle = Triangle { window_size }
+  x = declare_x(edit triangle)
   is_left = triangle.g.less(x, triangle.g.number(2.0))
   step = triangle.g.choose(is_left, triangle.g.number(0.0), triangle.g.number(1.0))
-  sharp = triangle.stripes("each pixel decides", step, [0.0, 0.0, 1.0, 1.0])
+  sharp = stripes(edit triangle, "each pixel decides", step, [0.0, 0.0, 1.0, 1.0])
   ramp = triangle.g.per_vertex(step)
-  smooth = triangle.stripes("each corner decides", ramp, [0.0625, 0.1875, 0.3125, 0.4375])
+  smooth = stripes(edit triangle, "each corner decides", ramp, [0.0625, 0.1875, 0.3125, 0.4375])
 
   // Taking the second corner alone from this makes the triangle twice as wide, which halves x.
   a = triangle.attribute("a", :vec4, List.filled(3, [7.0, -1.0, 0.0, 1.0]))
-  p = triangle.p()
+  p = declare_p(edit triangle)
   position = triangle.g.choose(is_left, p, a)
   color = triangle.g.swizzle(x, "xxxx")
   stretched = triangle.window("a chosen position", triangle.g.split(position, [color]), (at, _) => {
@@ -222,9 +182,9 @@ fn edges() -> List<Window> {
 
 // Both sides are carried in four slots, and only `a` is in three.
 fn faces() -> List<Window> {
-  var triangle = Triangle {}, all = List<Window>()
-  p = triangle.p()
-  a = triangle.a()
+  var triangle = Triangle { window_size }, all = List<Window>()
+  p = declare_p(edit triangle)
+  a = declare_a(edit triangle)
   side = triangle.g.choose(triangle.g.front_facing(), a, triangle.g.negate(a))
   color = triangle.g.add(side, triangle.g.pixel_position())
   for sign in [1.0, -1.0] {
@@ -243,9 +203,9 @@ fn faces() -> List<Window> {
 }
 
 fn cut_outs() -> List<Window> {
-  var triangle = Triangle {}, all = List<Window>()
-  p = triangle.p()
-  x = triangle.x()
+  var triangle = Triangle { window_size }, all = List<Window>()
+  p = declare_p(edit triangle)
+  x = declare_x(edit triangle)
 
   // The pixels read the left texels in the left half of the window, and the right ones in the
   // right.
@@ -261,7 +221,7 @@ fn cut_outs() -> List<Window> {
   is_first = triangle.g.less(x, triangle.g.number(1.0))
   slope = triangle.g.dx(triangle.g.multiply(x, x))
   slopes = [2.0, 2.0, 6.0, 6.0]
-  all.push(triangle.stripes("slopes", slope, slopes))
+  all.push(stripes(edit triangle, "slopes", slope, slopes))
 
   color = triangle.g.swizzle(slope, "xxxx")
   conditions: List<(Value, F64)> = [
@@ -287,8 +247,8 @@ fn cut_outs() -> List<Window> {
 // A color pass, and a shadow pass that doesn't use the normal. Reading the normal in place of uv
 // would drop no pixel.
 pub fn leaf_passes() -> List<Window> {
-  var triangle = Triangle {}
-  p = triangle.p(location: 0)
+  var triangle = Triangle { window_size }
+  p = declare_p(edit triangle, location: 0)
   normal = triangle.attribute("normal", :vec3, List.filled(3, [1.0, 0.5, 0.25]), location: 1)
   uv = triangle.attribute("uv", :vec2, [[-1.5, 0.0], [6.5, 0.0], [-1.5, 1.0]], location: 2)
   leaf = triangle.setting("leaf", Numbers { items: [0.0, 2.0, 1.0, 1.0], columns: 0 })
@@ -308,9 +268,9 @@ pub fn leaf_passes() -> List<Window> {
 // Only a driver can draw this, since the model doesn't choose levels. From one column to the next,
 // the place moves by at least two texels, so each pixel that's left reads the second level.
 pub fn levels_beside_a_cut_out() -> Window {
-  var triangle = Triangle {}
-  p = triangle.p()
-  x = triangle.x()
+  var triangle = Triangle { window_size }
+  p = declare_p(edit triangle)
+  x = declare_x(edit triangle)
   is_first = triangle.g.less(x, triangle.g.number(1.0))
   image = triangle.setting("image", Numbers { items: [1.0, 2.0, 2.0], columns: 0 })
   texel = triangle.g.sample(image, triangle.g.swizzle(triangle.g.multiply(x, x), "xx"))
