@@ -69,7 +69,7 @@ pub fn cut_out_scene(seed: Int, steps: Size) -> Scene {
   var builder = Builder { rng: random.new(seed) }
   scene = builder.add_scene(steps)
   for _ in 0..3 {
-    builder.look_for_step(6, builder.pick([Operation.less, :greater, :and, :or]))
+    builder.look_for_step(:apply, builder.pick([Operation.less, :greater, :and, :or]))
   }
 
   cut_out = copy builder.known.last_where(known => known.value.type is :condition)
@@ -146,6 +146,18 @@ pub fn random_numbers(edit rng: random.Rng, type: Type) -> Numbers {
   }
 }
 
+type StepKind = swizzle | column | upper_left | per_vertex | per_pixel | apply
+
+// Each is here as often as it's to be drawn.
+const step_kinds: List<StepKind> = [
+  StepKind.swizzle,
+  :swizzle,
+  :column,
+  :upper_left,
+  :per_vertex,
+  :per_pixel,
+] + List.filled(8, StepKind.apply)
+
 // These are drawn more often, or few steps would get the chance to move.
 const often: [Operation; 9] = [
   :add,
@@ -160,38 +172,40 @@ const often: [Operation; 9] = [
 ]
 
 fn Builder.add_step(edit self) {
-  kind = @rng.below(14)
+  kind = step_kinds[@rng.below(step_kinds.size)]
   @look_for_step(kind, @pick(if @rng.chance(0.4) { often[..] } else { Operation.all[..] }))
 }
 
 // Looks for operands that the graph accepts and that give a stable result.
-fn Builder.look_for_step(edit self, kind: Int, operation: Operation) {
+fn Builder.look_for_step(edit self, kind: StepKind, operation: Operation) {
   for _ in 0..200 {
     step = @attempt(kind, operation) catch _ { continue }
     if step is some(known) { return @known.push(known) }
   }
 }
 
-fn Builder.attempt(edit self, kind: Int, operation: Operation) -> Known? {
-  operands = List.filled_by(if kind < 6 { 1 } else { 1 + @rng.below(4) }, _ => @pick_operand())
+// Only the kind `apply` uses the operation.
+fn Builder.attempt(edit self, kind: StepKind, operation: Operation) -> Known? {
+  count = if kind is :apply { 1 + @rng.below(4) } else { 1 }
+  operands = List.filled_by(count, _ => @pick_operand())
   first = copy @known[operands[0]]
   match kind {
-    0 | 1 => {
+    :swizzle => {
       set = @pick([["x", "y", "z", "w"], ["r", "g", "b", "a"]])
       letters = List.filled_by(1 + @rng.below(4), _ => @pick(set)).join("")
       derived(@graph.swizzle(first.value, letters), [first], xs => xs[0].swizzle(letters))
     }
-    2 => {
+    :column => {
       index = @rng.below(4)
       derived(@graph.column(first.value, index), [first], xs => xs[0].column(index))
     }
-    3 => {
+    :upper_left => {
       size = 2 + @rng.below(3)
       derived(@graph.upper_left(first.value, size), [first], xs => xs[0].upper_left(size))
     }
-    4 => interpolated(@graph.per_vertex(first.value), first.corners)
-    5 => Known { value: @graph.per_pixel(first.value), corners: [], pixels: first.pixels }
-    else => {
+    :per_vertex => interpolated(@graph.per_vertex(first.value), first.corners)
+    :per_pixel => Known { value: @graph.per_pixel(first.value), corners: [], pixels: first.pixels }
+    :apply => {
       value = @graph.apply(operation, operands.map(at => @known[at].value))
       stable(value, operation, operands.map(at => @known[at]))
     }
