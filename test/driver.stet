@@ -5,14 +5,20 @@ import io
 import json { Json }
 import shaderstages { Graph, Operation, Programs, Type, Value }
 import system
-import ./support/numbers { Numbers, vector }
+import ./support/numbers { Texture, vector }
 import ./support/overloads { overloads }
 import ./support/scenes { Scene, cut_out_scene, random_scene, scene_of }
 import ./support/surfaces { surfaces }
 import ./support/triangles { Pixel, Triangle, Window, flat_corners }
 import ./support/windows { leaf_passes, levels_beside_a_cut_out, windows }
 
-data Supply { identifier: Text, type: Text, location: Int?, corners: List<List<F64>> }
+data Supply {
+  identifier: Text,
+  type: Text,
+  location: Int?,
+  corners: List<List<F64>>,
+  texture: Texture?,
+}
 
 // The pixels fill a square window. A case with none is only compiled and linked.
 data Case is Json {
@@ -87,6 +93,7 @@ fn drawn_window(window: Window) -> Case {
     type: input.type.name,
     location: if input.kind is :attribute(location) { location } else { none },
     corners: inputs[input.name].map(corner => corner.items),
+    texture: inputs[input.name][0].texture,
   })
 
   Case { ..linked(title, programs), inputs: supplies, pixels }
@@ -112,11 +119,11 @@ fn derivatives() -> Case {
 }
 
 // The texture is far smaller than the pixel, so that reads its second level. A vertex reads the
-// base level. See `sample` in support/numbers.stet for the texels.
+// base level. `Texture` says what the texels are.
 fn levels() -> Case {
   var triangle = Triangle { window_size: 1 }
   corner = triangle.attribute("corner", :vec4, flat_corners)
-  image = triangle.setting("image", Numbers { items: [1.0, 2.0, 2.0], columns: 0 })
+  image = triangle.setting("image", Texture { alpha: 1.0, levels: 2 }.numbers())
   texel = triangle.g.sample(image, triangle.g.swizzle(corner, "xy"))
   texels = [texel, triangle.g.per_vertex(texel)]
   colors: List<List<F64>> = [[-1.0, -1.0, -1.0, -1.0], [0.25, 0.25, 0.0, 1.0]]
@@ -128,7 +135,7 @@ fn levels() -> Case {
 fn steady_texel() -> Case {
   var triangle = Triangle { window_size: 1 }
   corner = triangle.attribute("corner", :vec4, flat_corners)
-  image = triangle.setting("image", Numbers { items: [1.0, 2.0, 2.0], columns: 0 })
+  image = triangle.setting("image", Texture { alpha: 1.0, levels: 2 }.numbers())
   texel = triangle.g.sample(image, triangle.g.vector([0.5, 0.625]))
   one = triangle.g.swizzle(corner, "w")
   colors = [triangle.g.multiply(texel, one), triangle.g.multiply(texel, triangle.g.per_pixel(one))]

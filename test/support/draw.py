@@ -119,8 +119,10 @@ def set_level(type, level, size, color_of):
             gl.glTexImage2D(target, level, RGBA32F, size, size, 0, RGBA, FLOAT, texels)
 
 
-def bind_texture(unit, type, alpha, levels, right_alpha):
-    """Makes the texture that `sample` in numbers.stet describes."""
+def bind_texture(unit, texture):
+    """Makes a `Texture` as numbers.stet describes it."""
+    type, alpha, levels = texture["type"], texture["alpha"], texture["levels"]
+    right_alpha = texture.get("right_alpha", alpha)
     target, is_cube = TEXTURES[type], type == "texture_cube"
     gl.glActiveTexture(TEXTURE_UNIT + unit)
     gl.glBindTexture(target, generate(gl.glGenTextures))
@@ -148,7 +150,7 @@ def supply(program, inputs, keeps_mesh):
             if not keeps_mesh:
                 bind_attribute(input["location"], columns, input["corners"])
         elif type in TEXTURES:
-            bind_texture(unit, type, items[0], int(items[2]), items[3] if len(items) > 3 else items[0])
+            bind_texture(unit, input["texture"])
             gl.glUniform1i(uniform, unit)
         elif type.startswith("mat"):
             getattr(gl, f"glUniformMatrix{type[3]}fv")(uniform, 1, 0, floats(items))

@@ -2,11 +2,22 @@
 // a result undefined, this gives NaN.
 import shaderstages { Operation, Type }
 
-// A float, a vector, a matrix in column order, a texture or a condition. No vector has more than
+// A float, a vector, a matrix in column order, a condition or a texture. No vector has more than
 // one column, and the last two have none.
-pub data Numbers { items: List<F64>, columns: Size = 1 }
+pub data Numbers { items: List<F64>, columns: Size = 1, texture: Texture? = none }
+
+// In the base level, a 2D or 3D texture has two texels a side, which are filtered, and whose colors
+// are their coordinates. A cube's red is the number of the face. Any second level is all -1.
+pub data Texture {
+  type: Type = :texture_2d,
+  alpha: F64,
+  right_alpha: F64? = none,  // That of the right-hand texels, if it's different.
+  levels: Size = 1,
+}
 
 pub fn vector(items: [F64]) -> Numbers { Numbers { items } }
+
+pub fn Texture.numbers(self) -> Numbers { Numbers { items: [], columns: 0, texture: self } }
 
 pub fn truth(is_true: Bool) -> Numbers {
   Numbers { items: [if is_true { 1.0 } else { 0.0 }], columns: 0 }
@@ -21,14 +32,12 @@ pub fn Numbers.is_true(self) -> Bool {
 pub fn Numbers.rows(self) -> Size { @items.size / @columns }
 
 pub fn Numbers.type(self) -> Type? {
-  match (@columns, @items) {
-    (0, [_]) => :condition
-    (0, [_, kind, _, ..]) if kind == 6.0 => :texture_cube
-    (0, [_, kind, _, ..]) => if kind == 3.0 { :texture_3d } else { :texture_2d }
-    else =>
-      Type.all.first_where(type => type.columns == @columns and type.components() == @items.size)
-  }
+  if @texture is some(texture) { return texture.type }
+  if @columns == 0 { return :condition }
+  Type.all.first_where(type => type.columns == @columns and type.components() == @items.size)
 }
+
+pub fn Numbers.as_texture(self) -> Texture { @texture else panic("that isn't a texture") }
 
 pub fn Numbers.column(self, index: Int) -> Numbers {
   if not 0 <= index < @columns { panic("there's no column {index}") }
@@ -84,8 +93,8 @@ pub fn evaluate(operation: Operation, operands: [Numbers]) -> Numbers {
     :transpose => square(a.columns, (column, row) => a.entry(row, column))
     :inverse => square(a.columns, (column, row) => cofactor(a, row, column) / determinant(a))
     :determinant => vector([determinant(a)])
-    :sample => sample(a, b.items)
-    :sample_level => sample_level(a, b.items, operands[2].items[0])
+    :sample => sample(a.as_texture(), b.items)
+    :sample_level => sample_level(a.as_texture(), b.items, operands[2].items[0])
     :choose => if a.is_true() { b } else { operands[2] }
     :less => truth(a.items[0] < b.items[0])
     :less_or_equal => truth(a.items[0] <= b.items[0])
@@ -136,30 +145,26 @@ fn evaluate_component(operation: Operation, operands: [F64]) -> F64 {
   }
 }
 
-// A texture is modeled as its alpha, then a 2 for a 2D one, a 3 for 3D or a 6 for a cube, and then
-// how many levels it has. Given two, each driver has its own way to choose between them. A fourth
-// item gives the right-hand texels an alpha of their own.
-fn sample(texture: Numbers, at: [F64]) -> Numbers {
-  if texture.items[2] == 1.0 { base_level(texture, at) } else { vector([F64.nan(); 4]) }
+// Given two levels, each driver has its own way to choose between them.
+fn sample(texture: Texture, at: [F64]) -> Numbers {
+  if texture.levels == 1 { base_level(texture, at) } else { vector([F64.nan(); 4]) }
 }
 
-// A second level is all -1, and is blended with the base level.
-fn sample_level(texture: Numbers, at: [F64], level: F64) -> Numbers {
-  share = level.clamp(0.0, texture.items[2] - 1.0)
+// A second level is blended with the base level.
+fn sample_level(texture: Texture, at: [F64], level: F64) -> Numbers {
+  share = level.clamp(0.0, F64(texture.levels - 1))
   weighted_sum([base_level(texture, at), vector([-1.0])], [1.0 - share, share])
 }
 
-// A 2D or 3D texture has two texels a side, which are filtered, and whose colors are their
-// coordinates. A cube's red is the number of the face.
-fn base_level(texture: Numbers, at: [F64]) -> Numbers {
-  alpha = texture.items[0]
-  if texture.items[1] == 6.0 {
+fn base_level(texture: Texture, at: [F64]) -> Numbers {
+  alpha = texture.alpha
+  if texture.type is :texture_cube {
     axis = at.find_max_by(x => x.abs()) else panic("a direction has components")
     return vector([F64(2 * axis) + (if at[axis] < 0.0 { 1.0 } else { 0.0 }), 0.0, 0.0, alpha])
   }
 
   color = List.filled_by(3, axis => (2.0 * (at.get(axis) else 0.0) - 0.5).clamp(0.0, 1.0))
-  right_alpha = texture.items.get(3) else alpha
+  right_alpha = texture.right_alpha else alpha
   vector(color + [alpha + (right_alpha - alpha) * color[0]])
 }
 

@@ -11,7 +11,7 @@ test "matrices are in column order" {
 }
 
 test "a level between a texture's two blends them" {
-  texture = Numbers { items: [1.0, 2.0, 2.0], columns: 0 }
+  texture = Texture { alpha: 1.0, levels: 2 }.numbers()
   at = vector([1.0, 0.0])
   expect result_of(:sample_level, [texture, at, vector([-1.0])]) == [1.0, 0.0, 0.0, 1.0]
   expect result_of(:sample_level, [texture, at, vector([0.25])]) == [0.5, -0.25, -0.25, 0.5]

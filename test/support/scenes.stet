@@ -4,7 +4,7 @@
 // caller asked for by per_vertex, and works out all the rest at the pixel.
 import random
 import shaderstages { Graph, Operation, Programs, Type, Value }
-import ./numbers { Numbers, evaluate, truth, vector, weighted_sum }
+import ./numbers { Numbers, Texture, evaluate, truth, vector, weighted_sum }
 import ./pipeline { Inputs }
 import ./slots { fewest_slots }
 
@@ -92,7 +92,9 @@ pub fn scene_of(operation: Operation, types: [Type], seed: Int) -> Scene {
     }
 
     // Only a second level shows which one was asked for.
-    if operation is :sample_level and builder.known[0].pixels[0].items[2] == 1.0 { continue }
+    if operation is :sample_level and builder.known[0].pixels[0].as_texture().levels == 1 {
+      continue
+    }
 
     value = builder.graph.apply(operation, builder.known.map(known => known.value))
     if stable(value, operation, builder.known) is some(result) { return builder.finish([result]) }
@@ -136,11 +138,9 @@ fn Builder.add_input(edit self, name: Str, type: Type, is_attribute: Bool) {
 // These are all exact in an F32.
 pub fn random_numbers(edit rng: random.Rng, type: Type) -> Numbers {
   items = List.filled_by(max(type.components(), 1), _ => F64(rng.between(-96, 96)) / 64.0)
-  levels = F64(rng.between(1, 2))
+  levels = Size(rng.between(1, 2))
   match type {
-    :texture_2d => Numbers { items: items + [2.0, levels], columns: 0 }
-    :texture_3d => Numbers { items: items + [3.0, levels], columns: 0 }
-    :texture_cube => Numbers { items: items + [6.0, levels], columns: 0 }
+    :texture_2d | :texture_3d | :texture_cube => Texture { type, alpha: items[0], levels }.numbers()
     :condition => truth(rng.chance(0.5))
     else => Numbers { items, columns: type.columns }
   }

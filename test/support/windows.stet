@@ -1,6 +1,6 @@
 // Pictures of 4 by 4 pixels, worked out by hand, for both the interpreter and the driver to draw.
 import shaderstages { Operation, Value }
-import ./numbers { Numbers, truth, vector }
+import ./numbers { Numbers, Texture, truth, vector }
 import ./triangles { Triangle, Window, flat_corners, grays }
 
 pub const window_size = 4
@@ -210,7 +210,7 @@ fn cut_outs() -> List<Window> {
   // The pixels read the left texels in the left half of the window, and the right ones in the
   // right.
   uv = triangle.attribute("uv", :vec2, [[-1.5, 0.0], [6.5, 0.0], [-1.5, 1.0]])
-  leaf = triangle.setting("leaf", Numbers { items: [0.0, 2.0, 1.0, 1.0], columns: 0 })
+  leaf = triangle.setting("leaf", Texture { alpha: 0.0, right_alpha: 1.0 }.numbers())
   alpha = triangle.g.swizzle(triangle.g.sample(leaf, uv), "a")
   is_hole = triangle.g.less(alpha, triangle.setting("s", vector([0.5])))
   all.push(triangle.window("a shadow", triangle.g.split(p, [], cut_out: is_hole), (at, _) => {
@@ -251,7 +251,7 @@ pub fn leaf_passes() -> List<Window> {
   p = declare_p(edit triangle, location: 0)
   normal = triangle.attribute("normal", :vec3, List.filled(3, [1.0, 0.5, 0.25]), location: 1)
   uv = triangle.attribute("uv", :vec2, [[-1.5, 0.0], [6.5, 0.0], [-1.5, 1.0]], location: 2)
-  leaf = triangle.setting("leaf", Numbers { items: [0.0, 2.0, 1.0, 1.0], columns: 0 })
+  leaf = triangle.setting("leaf", Texture { alpha: 0.0, right_alpha: 1.0 }.numbers())
   alpha = triangle.g.swizzle(triangle.g.sample(leaf, uv), "a")
   is_hole = triangle.g.less(alpha, triangle.g.number(0.5))
   color = triangle.g.join([normal, alpha])
@@ -272,7 +272,7 @@ pub fn levels_beside_a_cut_out() -> Window {
   p = declare_p(edit triangle)
   x = declare_x(edit triangle)
   is_first = triangle.g.less(x, triangle.g.number(1.0))
-  image = triangle.setting("image", Numbers { items: [1.0, 2.0, 2.0], columns: 0 })
+  image = triangle.setting("image", Texture { alpha: 1.0, levels: 2 }.numbers())
   texel = triangle.g.sample(image, triangle.g.swizzle(triangle.g.multiply(x, x), "xx"))
   programs = triangle.g.split(p, [texel], cut_out: is_first)
   triangle.window("levels beside a cut-out", programs, (at, _) => {
