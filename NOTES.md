@@ -17,17 +17,33 @@ None.
 11. A split's time doesn't grow with the steps that it doesn't use.
 
 ## Other rules
+Building a graph:
 - A name has up to 1022 ASCII letters, digits and single underscores, and starts with a letter. Words that GLSL reserves are allowed, since the texts add a prefix.
-- Attributes, settings and textures share one set of names. Declaring a name again gives the same value if its kind, type and location are all alike, and is refused otherwise. Giving no location isn't the same as giving one.
-- A mistake in an attribute's type or name is reported before a location that's in use.
-- A constant is a finite 32-bit float. Nothing is folded, so `x * 0` still varies.
+- Attributes, settings and textures share one set of names. Declaring a name again gives the same value if its kind, type and location are all alike, and is otherwise refused as `name_in_use`. Giving no location isn't the same as giving one.
+- A constant is a finite 32-bit float. Nothing is folded, so `x * 0` still varies, and both sides of a choice have their inputs in the table even if its condition is a constant.
 - A value may be used with a copy of its graph that was made after it. Any other graph refuses it, unless that built the same expression at the same place in its order of steps.
+- `equal` and `unequal` take two floats or two vectors of one size, and the other comparisons take two floats. Vectors are equal when all their components are. How a NaN compares is left to the device.
+- The sides of a choice have one type, which can be any but a texture. A float doesn't stand for a vector there.
+- Neither a position nor `per_vertex` can use anything that comes from `dx`, `dy`, `pixel_position`, `front_facing` or `per_pixel`. That's refused as `pixel_only`.
+
+Locations:
+- Any `Size` can be given as a location. If another attribute was given one of an attribute's locations, it's refused as `location_in_use`, with the lowest of them. A mistake in its type or name is reported first.
+- Attributes that were given none are placed in order of declaration, and a matrix takes the lowest free run. A location that was given to an unused attribute isn't free, but doesn't itself count toward the limit.
+
+Stages:
+- A condition can't be an attribute or be given to `per_vertex`, and its rate is `pixel` if anything in it varies. Each pixel then makes its own choice, though each corner does for the position or for `per_vertex`.
+- A choice whose condition doesn't vary is linear work, and so are the linear steps that lead to a comparison or a cut-out. Rule 1's bounds cover them, apart from the side of a choice that isn't picked. Such work moves even if a setting could make it huge or infinite.
+- A value that may hold a copy still has the rate `vertex`, and arithmetic on it still moves, as in `model * join([point, one])`.
+- A choice that may hold a copy still moves if the pixel uses only its other components, and those are then carried. If the pixel needs the copy, it makes the choice, and the other components come from there where that saves room.
+- `per_vertex` is never undone to save room, and its result is carried even if it's the same at every corner.
 - `sample` in the vertex program reads the texture's base level.
-- The linear steps that lead to a comparison or a cut-out move like any others. Rule 1's bounds cover them and a choice, apart from the side that isn't picked.
+
+Room and refusals:
 - Room in the slots is counted by whole values of the graph. Using `v.xy` and `v.yz` of a vec4 costs four components, and not three, and `v` and `per_vertex(v)` are both carried. `v.xy` and `v.rg` are one value.
 - A value may begin in one slot and end in the next.
 - Putting components together or picking them apart stays at the pixel where that saves room.
+- What a cut-out needs is counted together with what the colors need, but it isn't a color.
 - When the linear work doesn't all fit, the narrowest choice is carried, even if a wider one would also fit. Of equally narrow choices, it's the one that leaves the pixel the least to do, even if another would need fewer textures.
-- A choice that may hold a copy still moves if the pixel uses only its other components, and those are then carried. If the pixel needs the copy, it makes the choice, and the other components come from there where that saves room.
-- `per_vertex` is never undone to save room, and its result is carried even if it's the same at every corner.
-- A cut-out of the wrong type is refused as `wrong_types("split", types)`, with its type after those of the position and the colors.
+- Linear work that moves takes its textures to the vertex program. A texture that both programs declare counts in both.
+- If neither choice fits, the problem is the narrowest's where the preferred one takes too many slots, and otherwise the preferred one's.
+- A position that's another graph's or `pixel_only` is reported first, then a color or a cut-out of another graph, then wrong types, and then a limit. Wrong types are refused as `wrong_types("split", types)`, with those of the position, the colors and any cut-out.
