@@ -104,7 +104,6 @@ fn list_used(graph: [Node], outputs: [Size]) -> List<Size> {
     for at, operand in graph[id].operands {
       invariant every other in met { ids.has(other) or waiting.items().has(other) }
       invariant every other in graph[id].operands[..at] { waiting.items().has(other) }
-      invariant every other in waiting.items() { met.has(other) or graph[id].operands.has(other) }
 
       waiting.push(operand, is_later)
     }

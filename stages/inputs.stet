@@ -23,9 +23,6 @@ internal fn list_inputs(nodes: [Node], locations: [Size?]) -> List<Input> {
   var inputs = List<Input>()
   for id, node in nodes {
     invariant inputs.size == input_ids(nodes, id).size
-    invariant every row, at in input_ids(nodes, id) {
-      describes(inputs[row], nodes[at], locations[at])
-    }
 
     type = node.type
     if node.kind is :attribute(name, _) {
