@@ -108,6 +108,7 @@ const operators: [(Str, Operation); 12] = [
 ]
 
 fn read_expression(edit input: scan.Scanner, points: [Variables], at: Size) -> Numbers {
+  // allow(may-not-terminate): each level reads a bracket or an operator, from one short line
   if input.eat_token("-") { return apply(:negate, [read_term(edit input, points, at)]) }
   if input.eat_token("!") { return apply(:not, [read_term(edit input, points, at)]) }
 
