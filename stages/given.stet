@@ -53,7 +53,7 @@ internal fn GivenLocations.give(edit self, first: Size, width: Width, name: Str)
 
   for location in first..end { @holders[location] = name }
   for run_width in 1..=4 {
-    for start in max(first + 1 - run_width, 0)..end { @blocked[run_width - 1].add(start) }
+    @blocked[run_width - 1].add(max(first + 1 - run_width, 0), end)
   }
 }
 

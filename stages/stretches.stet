@@ -22,14 +22,27 @@ internal fn Stretches.new() -> Stretches {
 
 internal fn Stretches.has(self, number: Int) -> Bool { @members.has(number) }
 
-internal fn Stretches.add(edit self, number: Int) {
-  claim every other: Int { @has(other) == (other == number or (old self).has(other)) }
+// Adds the numbers from `from` up to, but not including, `to`.
+internal fn Stretches.add(edit self, from: Int, to: Int) {
+  claim every other: Int { @has(other) == (from <= other < to or (old self).has(other)) }
 
-  if not @members.add(number) { return }
+  var first_new = from
+  for number in from..to {
+    if @members.add(number) { continue }
+    @join(first_new, number)
+    first_new = number + 1
+  }
 
-  // The number joins any stretch that ends just below it to any that starts just above it.
-  start = @starts.swap_remove(number) else number
-  end = @ends.swap_remove(number + 1) else number + 1
+  @join(first_new, to)
+}
+
+// Makes one stretch of some new members, any that ends just below them and any that starts above.
+fn Stretches.join(edit self, from: Int, to: Int) {
+  proved require every number in from..to { @members.has(number) }
+
+  if from >= to { return }
+  start = @starts.swap_remove(from) else from
+  end = @ends.swap_remove(to) else to
   @ends[start] = end
   @starts[end] = start
 }

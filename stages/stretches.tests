@@ -1,14 +1,15 @@
 type Small = Int where 0 <= it < 12
+type Length = Int where 1 <= it <= 4
 
 test "a search passes each stretch in one step, in whatever order it was added" (
-  numbers: List<Small>,
+  runs: List<(Small, Length)>,
 ) {
   var stretches = Stretches.new()
-  for number in numbers { stretches.add(number) }
+  for (first, length) in runs { stretches.add(first, first + length) }
 
   var count = 0
-  for start in 0..12 {
-    expect stretches.has(start) == numbers.has(start)
+  for start in 0..16 {
+    expect stretches.has(start) == runs.any(((first, length)) => first <= start < first + length)
     if not stretches.has(start) or stretches.has(start - 1) { continue }
     var end: Int = start
     while stretches.has(end) { end += 1 }
